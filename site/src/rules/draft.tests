@@ -1,0 +1,45 @@
+import ./kiln { Form }
+
+const pine = Stick { wood: :pine, spot: Spot { x: 100, y: 150 } }
+const oak = Stick { wood: :oak, spot: Spot { x: 100, y: 150 } }
+
+fn pot_at(form: Form, x: Int, y: Int) -> Pot { Pot { form, spot: Spot { x, y }, order: :amber } }
+
+test "the heat fades as it climbs, and the ash falls thickest some way up" {
+  doses = [146, 340, 560, 720].map(x => dose(oak, Spot { x, y: 150 }, []))
+  expect doses.map(it => it.heat) == [23, 12, 0, 0]
+  expect doses.map(it => it.ash) == [5, 26, 11, 0]
+}
+
+test "pine is hotter than oak, and leaves less ash" {
+  expect dose(pine, Spot { x: 340, y: 150 }, []) == Dose { heat: 19, ash: 9 }
+}
+
+test "the plume is weaker to either side, and ends" {
+  heats = [60, 105, 150, 195, 240].map(y => dose(pine, Spot { x: 200, y }, []).heat)
+  expect heats == [0, 23, 31, 23, 0]
+}
+
+test "a big jar shelters what's behind it, but not what's beside it or before it" {
+  pots = [pot_at(:jar, 220, 150)]
+  expect dose(oak, Spot { x: 340, y: 150 }, pots) == Dose { heat: 6, ash: 0 }
+  expect dose(oak, Spot { x: 340, y: 209 }, pots).ash == 0
+  expect dose(oak, Spot { x: 340, y: 211 }, pots).ash == 19
+  expect dose(oak, Spot { x: 146, y: 150 }, pots) == Dose { heat: 23, ash: 5 }
+}
+
+test "a jar doesn't shelter itself, or anything from a fire that's above it" {
+  expect dose(oak, Spot { x: 340, y: 150 }, [pot_at(:jar, 340, 150)]).ash == 26
+  expect dose(oak, Spot { x: 340, y: 150 }, [pot_at(:jar, 60, 150)]).ash == 26
+}
+
+test "a small pot shelters nothing" {
+  expect dose(oak, Spot { x: 340, y: 150 }, [pot_at(:vase, 220, 150)]).ash == 26
+}
+
+test "the sheltered patch swings round as the fire moves" {
+  pots = [pot_at(:jar, 220, 150)]
+  aside = Spot { x: 100, y: 80 }
+  expect not is_sheltered(Spot { x: 340, y: 150 }, aside, pots)
+  expect is_sheltered(Spot { x: 340, y: 220 }, aside, pots)
+}

@@ -1,0 +1,44 @@
+// The kiln's plan, and what's stacked in it. Lengths are in centimeters.
+import ./finish { Finish }
+
+pub const length = 1080
+pub const width = 300
+pub const wall_thickness = 16
+pub const sill_height = 12
+pub const shelf_height = 10
+
+// The ports are in the near wall. These are their middles, from the bottom of the hill to the top.
+pub const ports = [80, 280, 480, 680, 880]
+pub const port_half_width = 25
+
+pub type Port = Int where 0 <= it < ports.size
+
+// This is wide enough for the kiln and the yard around it.
+pub type Coordinate = Int where -2000 <= it <= 2000
+
+// A place on the ground. `x` runs uphill from the kiln's foot, and `y` runs away from the ports.
+pub data Spot { x: Coordinate, y: Coordinate }
+
+pub fn Spot.is_in_kiln(self) -> Bool { 0 <= @x <= length and 0 <= @y <= width }
+
+pub table Form | label: Str | radius: Int | height: Int | is_large: Bool {
+  cup          | "Cup"      | 12          | 26          | false
+  bowl         | "Tea bowl" | 18          | 22          | false
+  bottle       | "Bottle"   | 14          | 42          | false
+  teapot       | "Teapot"   | 17          | 30          | false
+  vase         | "Vase"     | 15          | 44          | false
+  jar          | "Big jar"  | 29          | 62          | true
+  urn          | "Tall urn" | 25          | 72          | true
+}
+
+// A pot as it's set in the kiln, with the finish that its buyer has asked for.
+pub data Pot { form: Form, spot: Spot, order: Finish }
+
+pub data Shelf { left: Coordinate, right: Coordinate, near: Coordinate, far: Coordinate }
+
+pub fn Shelf.covers(self, spot: Spot) -> Bool {
+  @left <= spot.x <= @right and @near <= spot.y <= @far
+}
+
+// Everything that's stacked in the kiln for one night. Nothing in it moves until dawn.
+pub data Load { shelves: List<Shelf>, pots: List<Pot> }
