@@ -36,6 +36,9 @@ pub table Finish | label: Str    | heat: Band | ash: Band {
 
 pub fn Finish.is_spoiled(self) -> Bool { self is :raw | :slumped }
 
+// A finish that a buyer might ask for.
+pub type Order = Finish where not it.is_spoiled()
+
 pub fn finish_for(heat: Int, ash: Int) -> Finish {
   require heat >= 0 and ash >= 0
 

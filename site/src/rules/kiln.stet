@@ -1,5 +1,5 @@
 // The kiln's plan, and what's stacked in it. Lengths are in centimeters.
-import ./finish { Finish }
+import ./finish { Order }
 
 pub const length = 1080
 pub const width = 300
@@ -32,7 +32,7 @@ pub table Form | label: Str | radius: Int | height: Int | is_large: Bool {
 }
 
 // A pot as it's set in the kiln, with the finish that its buyer has asked for.
-pub data Pot { form: Form, spot: Spot, order: Finish }
+pub data Pot { form: Form, spot: Spot, order: Order }
 
 pub data Shelf { left: Coordinate, right: Coordinate, near: Coordinate, far: Coordinate }
 

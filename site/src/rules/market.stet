@@ -1,0 +1,53 @@
+// What the pots fetch at dawn, and how the night is marked.
+import ./finish { Order }
+import ./firing { Firing, Record }
+
+pub const ordered_price = 10
+pub const other_price = 4
+
+pub type Stars = Int where 0 <= it <= 3
+
+pub fn price(record: Record, order: Order) -> Int {
+  claim 0 <= result <= ordered_price
+  claim (result == 0) == record.finish().is_spoiled()
+  claim (result == ordered_price) == (record.finish() == order and not record.is_chipped)
+
+  finish = record.finish()
+  if finish.is_spoiled() { return 0 }
+  whole = if finish == order { ordered_price } else { other_price }
+  if record.is_chipped { whole / 2 } else { whole }
+}
+
+pub fn takings(firing: Firing) -> Int {
+  var total = 0
+  for i, pot in firing.load.pots { total += price(firing.records[i], pot.order) }
+  total
+}
+
+pub fn full_takings(firing: Firing) -> Int { firing.load.pots.size * ordered_price }
+
+// A night earns a star for 40% of what it might have made, two for 70%, and three for all of it.
+pub fn stars(firing: Firing) -> Stars {
+  (made, possible) = (takings(firing), full_takings(firing))
+  if made == possible { return 3 }
+  if made * 100 >= possible * 70 { return 2 }
+  if made * 100 >= possible * 40 { 1 } else { 0 }
+}
+
+// How a pot is getting on with its order, in the middle of a firing.
+pub type Progress = wants_both | wants_heat | wants_ash | ready | too_hot | too_ashy | overheated
+
+pub fn progress(record: Record, order: Order) -> Progress {
+  claim (result == :ready) == (record.finish() == order)
+  claim (result == :overheated) == record.is_overheated()
+
+  if record.is_overheated() { return :overheated }
+  if order.heat.is_passed_by(record.heat) { return :too_hot }
+  if order.ash.is_passed_by(record.ash) { return :too_ashy }
+  match (order.heat.has(record.heat), order.ash.has(record.ash)) {
+    (true, true) => :ready
+    (true, false) => :wants_ash
+    (false, true) => :wants_heat
+    (false, false) => :wants_both
+  }
+}
