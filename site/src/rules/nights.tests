@@ -1,0 +1,77 @@
+import ./draft { Wood }
+import ./firing { Firing }
+import ./flight { Toss, fly }
+import ./market
+
+// For each night, the throws of one perfect firing.
+pub const solutions: List<Solution> = [
+  Solution {
+    pine: [
+      (80, 200), (110, 200), (110, 160), (260, 210), (290, 210), (510, 240), (670, 40), (710, 70),
+      (910, 150),
+    ],
+    oak: [],
+  },
+  Solution {
+    pine: [
+      (100, 100), (110, 60), (250, 240), (260, 170), (490, 160), (670, 110), (670, 210), (710, 220),
+      (900, 230),
+    ],
+    oak: [(280, 90), (450, 110), (510, 110)],
+  },
+  Solution {
+    pine: [
+      (70, 160), (100, 170), (110, 200), (300, 140), (460, 160), (490, 120), (710, 170), (850, 180),
+      (880, 90),
+    ],
+    oak: [(260, 100), (270, 120), (310, 180), (470, 140), (650, 270), (680, 270)],
+  },
+  Solution {
+    pine: [
+      (70, 190), (90, 250), (100, 130), (250, 140), (450, 40), (660, 150), (690, 100), (690, 210),
+      (690, 100),
+    ],
+    oak: [(50, 210), (90, 260), (270, 190), (280, 140), (300, 160), (690, 190)],
+  },
+  Solution {
+    pine: [
+      (90, 100), (100, 90), (100, 90), (110, 250), (280, 200), (280, 60), (470, 60), (490, 220),
+      (660, 150), (670, 40), (670, 100), (860, 220), (870, 150),
+    ],
+    oak: [(80, 190), (310, 260), (500, 180), (510, 190), (910, 110)],
+  },
+]
+
+pub data Solution { pine: List<(Int, Int)>, oak: List<(Int, Int)> }
+
+fn throw_all(edit firing: Firing, wood: Wood, spots: [(Int, Int)]) {
+  for (x, y) in spots {
+    toss = Toss { port: x / 200, toward: Spot { x, y } }
+    expect firing.throw(fly(wood, toss, firing.load).landing)
+    firing.land()
+  }
+}
+
+test "every order of every night can be filled, with at least two sticks to spare" {
+  for i, night in season {
+    var firing = Firing(night.load, night.supply)
+    throw_all(edit firing, :pine, solutions[i].pine)
+    throw_all(edit firing, :oak, solutions[i].oak)
+    expect market.stars(firing) == 3
+    expect firing.pile.pine + firing.pile.oak >= 2
+  }
+}
+
+pub fn expect_sound_stacking(load: Load) {
+  for i, one in load.pots {
+    expect load.shelves.any(shelf => shelf.covers(one.spot))
+    for other in load.pots[..i] {
+      gap = F64(one.spot.x - other.spot.x).hypot(F64(one.spot.y - other.spot.y))
+      expect gap >= F64(one.form.radius + other.form.radius + 10)
+    }
+  }
+}
+
+test "every pot stands on a shelf, clear of the others" {
+  for night in season { expect_sound_stacking(night.load) }
+}
