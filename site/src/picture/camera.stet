@@ -1,0 +1,49 @@
+// Where each point of the kiln falls in the picture.
+import ../rules/flight { Point }
+import ./ink { Pixel }
+
+// `along` and `across` are how far the picture moves for a centimeter of x and of y, and `up` is
+// the same for height. Pots and people always stand upright, at `scale`.
+pub data Camera {
+  width: F64,
+  height: F64,
+  origin: Pixel,
+  along: Pixel,
+  across: Pixel,
+  up: F64,
+  scale: F64,
+}
+
+// The kiln from the yard, climbing to the right.
+pub const side_on = Camera {
+  width: 1280.0,
+  height: 600.0,
+  origin: Pixel { x: 92.0, y: 514.0 },
+  along: Pixel { x: 0.925, y: -0.155 },
+  across: Pixel { x: 0.36, y: -0.68 },
+  up: 0.9,
+  scale: 1.1,
+}
+
+pub fn Camera.at(self, x: F64, y: F64, z: F64 = 0.0) -> Pixel {
+  @origin + @along * x + @across * y - Pixel { y: z * @up }
+}
+
+pub fn Camera.see(self, point: Point) -> Pixel { @at(point.x, point.y, z: point.z) }
+
+// The point on the floor that shows at this pixel.
+pub fn Camera.floor_under(self, pixel: Pixel) -> Point {
+  offset = pixel - @origin
+  area = @along.x * @across.y - @along.y * @across.x
+  Point {
+    x: (offset.x * @across.y - offset.y * @across.x) / area,
+    y: (@along.x * offset.y - @along.y * offset.x) / area,
+  }
+}
+
+// The corners of a level rectangle that reaches from `low` to `high`, at the height of `high`.
+pub fn Camera.lid(self, low: Point, high: Point) -> List<Pixel> {
+  [(low.x, low.y), (high.x, low.y), (high.x, high.y), (low.x, high.y)].map(
+    ((x, y)) => @at(x, y, z: high.z)
+  )
+}

@@ -1,0 +1,40 @@
+// Keeps a canvas as sharp as the screen, and paints each frame on it.
+import browser
+import ../rules/firing { Firing }
+import ./camera { Camera }
+import ./ink { Pen }
+import ./scene
+
+pub type Easel {
+  pen: Pen,
+  backdrop: Pen,
+  // The canvas's width when the backdrop was painted.
+  backdrop_width: Int = 0,
+}
+
+pub fn Easel.on(canvas: HTMLCanvasElement) -> Easel? {
+  pen = try canvas.get_context("2d")
+  backdrop = try document.create_element("canvas").get_context("2d")
+  Easel { pen, backdrop }
+}
+
+pub fn Easel.paint(edit self, camera: Camera, firing: Firing) {
+  density = min(window.device_pixel_ratio, 2.0)
+  width = (F64(@pen.canvas.client_width) * density).to_int_clamped(1, 4000)
+  if width != @backdrop_width {
+    @backdrop_width = width
+    for pen in [@pen, @backdrop] { resize(pen, camera, width) }
+    scene.draw_backdrop(@backdrop, camera, 0.0)
+  }
+
+  @pen.draw_image(@backdrop.canvas, 0, 0, camera.width, camera.height)
+  scene.draw(@pen, camera, firing)
+}
+
+// After this, the pen draws in the camera's units, however many pixels there are.
+fn resize(pen: Pen, camera: Camera, width: Int) {
+  zoom = F64(width) / camera.width
+  pen.canvas.width = width
+  pen.canvas.height = (camera.height * zoom).round().to_int_clamped(1, 8000)
+  pen.scale(zoom, zoom)
+}
