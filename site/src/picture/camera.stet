@@ -22,7 +22,7 @@ pub const side_on = Camera {
   along: Pixel { x: 0.925, y: -0.155 },
   across: Pixel { x: 0.36, y: -0.68 },
   up: 0.9,
-  scale: 1.1,
+  scale: 1.2,
 }
 
 pub fn Camera.at(self, x: F64, y: F64, z: F64 = 0.0) -> Pixel {

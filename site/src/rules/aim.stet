@@ -1,0 +1,36 @@
+// Turns the place that the player points at, and how long they've held on, into a throw.
+import ./flight { Point, Toss, stoker_y }
+import ./kiln { Port, Spot }
+
+// The swing goes from a throw that falls in the yard to one that hits the far wall, and back.
+const weakest_y = -50.0
+const strongest_y = 340.0
+const seconds_per_swing = 1.5
+const widest_sway = 26.0
+
+// The nearest place to this point that can be aimed at.
+pub fn mark_near(point: Point) -> Spot {
+  Point { x: point.x.clamp(10.0, 990.0), y: point.y.clamp(20.0, 290.0) }.spot()
+}
+
+pub fn port_for(mark: Spot) -> Port {
+  claim every middle in kiln.ports {
+    (kiln.ports[result] - mark.x).abs() <= (middle - mark.x).abs()
+  }
+
+  ((mark.x - kiln.ports[0] + 100) / 200).clamp(0, kiln.ports.size - 1)
+}
+
+pub fn straight_at(mark: Spot) -> Toss { Toss { port: port_for(mark), toward: mark } }
+
+// The throw that's made by letting go after this long. The first swing passes right over the mark.
+// After that the arm tires, and sways from side to side.
+pub fn swung_at(mark: Spot, seconds: F64) -> Toss {
+  port = port_for(mark)
+  strength = 1.0 - ((seconds / seconds_per_swing).floor_mod(2.0) - 1.0).abs()
+  y = weakest_y + strength * (strongest_y - weakest_y)
+  slant = F64(mark.x - kiln.ports[port]) / F64(mark.y - stoker_y)
+  sway = ((seconds - seconds_per_swing) * 6.0).clamp(0.0, widest_sway) * (seconds * 3.1).sin()
+  x = F64(kiln.ports[port]) + slant * (y - F64(stoker_y)) + sway
+  Toss { port, toward: Point { x, y }.spot() }
+}

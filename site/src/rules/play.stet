@@ -1,0 +1,99 @@
+// A night as it's played: the aim, the swing and the stick in the air, as time passes.
+import ./aim
+import ./draft { Wood }
+import ./firing { Firing, Record }
+import ./flight { Flight, Point, Toss, fly }
+import ./kiln { Spot }
+import ./nights { Night }
+
+// A press that's shorter than this is taken for a slip, and costs no stick.
+const shortest_hold = 0.2
+
+// What's holding the stick back. Only the same thing can let it go.
+pub type Grip = pointer(id: Int) | key
+pub data Hold { grip: Grip, seconds: F64 = 0.0 }
+
+// A throw that has been made, and the time when it was.
+pub data Throw { flight: Flight, at: F64 }
+
+pub fn Throw.step(self, clock: F64) -> Size {
+  ((clock - @at) * flight.steps_per_second).to_int_clamped(0, 1_000_000)
+}
+
+pub fn Throw.lands_at(self) -> F64 { @at + F64(@flight.path.size) / flight.steps_per_second }
+
+// The last thing that the player should be told of.
+pub type News = nothing | let_go_too_soon | landed(spot: Spot, before: List<Record>)
+
+pub type Play {
+  pub readonly night: Night,
+  pub readonly firing: Firing,
+  pub readonly wood: Wood = :pine,
+  pub readonly mark: Spot = Spot { x: 80, y: 150 },
+  pub readonly hold: Hold? = none,
+  pub readonly throws: List<Throw> = [],
+  pub readonly news: News = :nothing,
+  // The seconds since the night began.
+  pub readonly clock: F64 = 0.0,
+}
+
+pub fn Play.new(night: Night) -> Play { Play { night, firing: Firing(night.load, night.supply) } }
+
+pub fn Play.has_stick(self) -> Bool { @firing.pile.count(@wood) > 0 }
+
+pub fn Play.choose(edit self, wood: Wood) {
+  if @firing.pile.count(wood) > 0 { @wood = wood }
+}
+
+pub fn Play.aim_at(edit self, point: Point) { @mark = aim.mark_near(point) }
+
+// The flight that letting go would start, or else the one that would stop right on the mark.
+pub fn Play.next_flight(self) -> Flight? {
+  if not @has_stick() or @firing.in_air is not none { return none }
+  toss = if @hold is some(hold) {
+    aim.swung_at(@mark, hold.seconds)
+  } else {
+    aim.straight_at(@mark)
+  }
+
+  fly(@wood, toss, @firing.load)
+}
+
+pub fn Play.grab(edit self, grip: Grip) {
+  if @hold is none and @has_stick() { @hold = Hold { grip } }
+}
+
+pub fn Play.put_down(edit self) { @hold = none }
+
+pub fn Play.let_go(edit self, grip: Grip) {
+  hold = @hold else return
+  if hold.grip != grip { return }
+  if hold.seconds < shortest_hold {
+    @news = :let_go_too_soon
+  } else if @next_flight() is some(flight) and @firing.throw(flight.landing) {
+    @throws.push(Throw { flight, at: @clock })
+    @news = :nothing
+    if not @has_stick() {
+      @choose(if @wood == :pine { :oak } else { :pine })
+    }
+  }
+
+  @hold = none
+}
+
+pub fn Play.advance(edit self, seconds: F64) {
+  @clock += seconds
+
+  // A swing waits for the stick before it to land.
+  if @firing.in_air is none {
+    if edit @hold is some(hold) { hold.seconds += seconds }
+  } else if @throws.all(it => it.lands_at() <= @clock) {
+    @land()
+  }
+}
+
+fn Play.land(edit self) {
+  landing = @firing.in_air else return
+  @news = :landed(landing.stick.spot, @firing.records)
+  @firing.land()
+}

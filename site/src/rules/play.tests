@@ -1,0 +1,78 @@
+import ./firing { Pile }
+
+fn new_play(pine: Size = 3, oak: Size = 0) -> Play {
+  Play(Night { ..nights.season[0], supply: Pile { pine, oak } })
+}
+
+fn throw_after(edit play: Play, seconds: F64) {
+  play.grab(:key)
+  play.advance(seconds)
+  play.let_go(:key)
+}
+
+test "the stick lands where the swing had got to, and burns only once it has" {
+  var play = new_play()
+  throw_after(edit play, 0.75)
+  play.advance(0.5)
+  expect play.firing.pile.pine == 2 and play.firing.burnt.is_empty()
+  play.advance(0.5)
+  expect play.firing.burnt.map(it => it.spot) == [Spot { x: 80, y: 145 }]
+}
+
+test "a quick tap costs no stick" {
+  var play = new_play()
+  throw_after(edit play, 0.1)
+  expect play.firing.pile.pine == 3 and play.news == :let_go_too_soon and play.hold is none
+}
+
+test "a second finger neither restarts the swing nor lets it go" {
+  var play = new_play()
+  play.grab(:pointer(1))
+  play.advance(0.5)
+  play.grab(:pointer(2))
+  play.let_go(:pointer(2))
+  play.let_go(:key)
+  expect play.hold == some(Hold { grip: :pointer(1), seconds: 0.5 })
+}
+
+test "a swing that's begun early waits for the last stick to land" {
+  var play = new_play()
+  throw_after(edit play, 0.75)
+  play.grab(:key)
+  for seconds in [0.5, 0.5, 0.5] { play.advance(seconds) }
+  play.let_go(:key)
+  expect play.firing.in_air?.stick.spot == some(Spot { x: 80, y: 80 })
+}
+
+test "when one wood runs out the stoker turns to the other, and can't turn back" {
+  var play = new_play(pine: 1, oak: 1)
+  throw_after(edit play, 0.75)
+  play.choose(:pine)
+  expect play.wood == :oak
+}
+
+type Gesture = point(u8, u8) | choose(Wood) | grab(Bool) | let_go(Bool) | put_down | pause(u8)
+
+fn grip(is_key: Bool) -> Grip {
+  if is_key { :key } else { :pointer(1) }
+}
+
+test "whatever the player does, just the sticks that were seen to fly are burnt" (
+  gestures: List<Gesture>,
+) {
+  var play = new_play(pine: 2, oak: 2)
+  for gesture in gestures {
+    match gesture {
+      :point(x, y) => play.aim_at(Point { x: F64(x) * 4.0, y: F64(y) })
+      :choose(wood) => play.choose(wood)
+      :grab(is_key) => play.grab(grip(is_key))
+      :let_go(is_key) => play.let_go(grip(is_key))
+      :put_down => play.put_down()
+      :pause(hundredths) => play.advance(F64(hundredths) / 100.0)
+    }
+  }
+
+  play.advance(5.0)
+  expect play.firing.burnt == play.throws.map(it => it.flight.landing.stick)
+  expect play.has_stick() or play.firing.is_burnt_out()
+}
