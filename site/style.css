@@ -6,6 +6,10 @@
   --font-heading: "Iowan Old Style", "Palatino Linotype", Palatino, Georgia, "Liberation Serif", serif;
   --night: #100d0e;
   --paper: #f3e7d3;
+  --faded: #b9aa96;
+  --ember: #ff9a3c;
+  --panel: #1e1817;
+  --edge: #43352f;
   background: var(--night);
 }
 
@@ -16,6 +20,7 @@ body { background: var(--night); }
   max-width: max(56rem, (100dvh - 12.5rem) * 1280 / 600);
   margin: 0 auto;
   padding: 0;
+  background: none;
   color: var(--paper);
 }
 
@@ -31,4 +36,21 @@ body { background: var(--night); }
 
 .scene { position: relative; }
 
-#kiln { display: block; width: 100%; aspect-ratio: 1280 / 600; }
+#kiln {
+  display: block;
+  width: 100%;
+  aspect-ratio: 1280 / 600;
+  cursor: crosshair;
+  touch-action: none;
+  user-select: none;
+}
+
+/* These two lie over the empty sky and the empty hillside. */
+.tonight, .yard { position: absolute; pointer-events: none; }
+.tonight { top: 1rem; left: 1.25rem; max-width: 31%; }
+.tonight h2 { margin: 0; font-size: 2rem; font-weight: 500; }
+.tonight p { margin: 0.25rem 0 0; color: #c9cbe4; }
+
+.yard { right: 1rem; bottom: 0.75rem; display: grid; justify-items: end; gap: 0.5rem; }
+.yard button { pointer-events: auto; }
+.news { max-width: 23rem; margin: 0; text-align: end; text-shadow: 0 1px 4px black; }

@@ -1,19 +1,69 @@
-import test_tabs { css, open_tab, wait }
+import test_tabs { css, wait }
+import ./helpers { kiln, news, open_game, pixel, point, sticks_left, swing }
 
 with test_tabs
 
 test "the page opens on the kiln, under a night sky" {
-  tab = open_tab("/")
-  wait(100ms)
-  sky = tab.color_at(css("#kiln"), 300.0, 20.0)
+  tab = open_game()
+  sky = tab.color_at(kiln(), 300.0, 20.0)
   expect sky.a == 255 and sky.r < sky.b < 80
 }
 
 test "an unfired pot stands on its shelf, the color of clay" {
-  tab = open_tab("/")
-  wait(100ms)
+  tab = open_game()
 
   // This is the belly of the big jar, on the top shelf.
-  clay = tab.color_at(css("#kiln"), 1042.0, 218.0)
+  clay = tab.color_at(kiln(), 1042.0, 218.0)
   expect 140 < clay.r < 170 and 120 < clay.g < 145
+}
+
+test "holding and letting go throws one stick" {
+  tab = open_game()
+  expect sticks_left(tab) == ["Pine 11"]
+  swing(tab, 80.0, 150.0, 750ms)
+  expect sticks_left(tab) == ["Pine 10"] and tab.count(css(".sticks .spent")) == 1
+  expect news(tab) == "That stick reached pots 1, 2 and 3."
+}
+
+test "a quick click throws nothing, and says how to throw" {
+  tab = open_game()
+  swing(tab, 80.0, 150.0, 50ms)
+  expect sticks_left(tab) == ["Pine 11"] and news(tab).starts_with("Hold on a little longer")
+}
+
+test "a throw that misses the port costs its stick" {
+  tab = open_game()
+  swing(tab, 170.0, 60.0, 750ms)
+  expect sticks_left(tab) == ["Pine 10"]
+  expect news(tab) == "That stick fell outside, and burns there for nothing."
+}
+
+test "a swing that's dragged off the picture, or interrupted, throws nothing" {
+  tab = open_game()
+  point(tab, 80.0, 150.0)
+  tab.pointer_down()
+  wait(750ms)
+  tab.point_at(kiln(), 200.0, 640.0)
+  tab.pointer_up()
+
+  (x, y) = pixel(80.0, 150.0)
+  tab.finger_down(kiln(), x, y)
+  wait(750ms)
+  tab.cancel_touch()
+  wait(1s)
+  expect sticks_left(tab) == ["Pine 11"]
+}
+
+test "a second finger doesn't move the aim, or throw" {
+  tab = open_game()
+  (x, y) = pixel(880.0, 150.0)
+  tab.finger_down(kiln(), x, y)
+  wait(400ms)
+  tab.finger_down(kiln(), 220.0, 400.0, finger: 2)
+  tab.finger_up(finger: 2)
+  wait(350ms)
+  expect sticks_left(tab) == ["Pine 11"]
+  tab.finger_up()
+  wait(1200ms)
+  expect news(tab) == "That stick reached pot 5."
 }

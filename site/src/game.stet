@@ -1,6 +1,23 @@
-// The state of the night that's being played.
-import ./rules/firing { Firing }
-import ./rules/nights { Night }
+// The page's state, and all the ways in which it changes.
+import ./rules/draft { Wood }
+import ./rules/flight { Point }
+import ./rules/nights
+import ./rules/play { Grip, Play }
 
-pub var night: Night = nights.season[0]
-pub var firing = Firing(@night.load, @night.supply)
+pub var play = Play(nights.season[0])
+pub live firing = @play.firing
+
+pub fn advance(seconds: F64) { @play.advance(seconds) }
+pub fn choose(wood: Wood) { @play.choose(wood) }
+pub fn aim_at(point: Point) { @play.aim_at(point) }
+pub fn grab(grip: Grip) { @play.grab(grip) }
+pub fn let_go(grip: Grip) { @play.let_go(grip) }
+pub fn put_down() { @play.put_down() }
+
+// A key or a button that's let go in another window is never reported.
+task put_down_on_leaving {
+  loop {
+    await Window.wait_for(["blur"])
+    put_down()
+  }
+}

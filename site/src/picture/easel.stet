@@ -1,6 +1,6 @@
 // Keeps a canvas as sharp as the screen, and paints each frame on it.
 import browser
-import ../rules/firing { Firing }
+import ../rules/play { Play }
 import ./camera { Camera }
 import ./ink { Pen }
 import ./scene
@@ -10,6 +10,8 @@ pub type Easel {
   backdrop: Pen,
   // The canvas's width when the backdrop was painted.
   backdrop_width: Int = 0,
+  // The stoker takes a moment to run from one port to the next.
+  stoker_x: F64 = 0.0,
 }
 
 pub fn Easel.on(canvas: HTMLCanvasElement) -> Easel? {
@@ -18,7 +20,8 @@ pub fn Easel.on(canvas: HTMLCanvasElement) -> Easel? {
   Easel { pen, backdrop }
 }
 
-pub fn Easel.paint(edit self, camera: Camera, firing: Firing) {
+// `seconds` is the time since the last frame.
+pub fn Easel.paint(edit self, camera: Camera, play: Play, seconds: F64) {
   density = min(window.device_pixel_ratio, 2.0)
   width = (F64(@pen.canvas.client_width) * density).to_int_clamped(1, 4000)
   if width != @backdrop_width {
@@ -28,7 +31,8 @@ pub fn Easel.paint(edit self, camera: Camera, firing: Firing) {
   }
 
   @pen.draw_image(@backdrop.canvas, 0, 0, camera.width, camera.height)
-  scene.draw(@pen, camera, firing)
+  @stoker_x += (play.port_x() - @stoker_x) * min(seconds * 14.0, 1.0)
+  scene.draw(@pen, camera, play, @stoker_x)
 }
 
 // After this, the pen draws in the camera's units, however many pixels there are.

@@ -3,11 +3,14 @@ import browser
 import ../rules/firing { Firing }
 import ../rules/flight { point_at }
 import ../rules/kiln
+import ../rules/play { Play }
 import ./camera { Camera }
+import ./guide
 import ./ink { Pen, placed }
 import ./landscape
 import ./masonry
 import ./pottery
+import ./stoker
 import ./vault
 
 // What doesn't move, which can be painted once and kept.
@@ -18,10 +21,15 @@ pub fn draw_backdrop(pen: Pen, camera: Camera, daylight: F64) {
   vault.draw_firebox(pen, camera)
 }
 
-pub fn draw(pen: Pen, camera: Camera, firing: Firing) {
-  for shelf in firing.load.shelves { masonry.draw_shelf(pen, camera, shelf) }
-  draw_pots(pen, camera, firing)
+pub fn draw(pen: Pen, camera: Camera, play: Play, stoker_x: F64) {
+  next_flight = play.next_flight()
+  for shelf in play.firing.load.shelves { masonry.draw_shelf(pen, camera, shelf) }
+  if play.has_stick() { guide.draw_reach(pen, camera, play) }
+  draw_pots(pen, camera, play.firing)
   masonry.draw_front(pen, camera)
+  if next_flight is some(flight) { guide.draw(pen, camera, play, flight) }
+  if play.throws.last() is some(throw) { stoker.draw_flying(pen, camera, throw, play.clock) }
+  stoker.draw(pen, camera, play, stoker_x)
 }
 
 fn draw_pots(pen: Pen, camera: Camera, firing: Firing) {

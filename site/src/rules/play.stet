@@ -47,6 +47,9 @@ pub fn Play.choose(edit self, wood: Wood) {
 
 pub fn Play.aim_at(edit self, point: Point) { @mark = aim.mark_near(point) }
 
+// How far up the kiln the port in use is.
+pub fn Play.port_x(self) -> F64 { F64(kiln.ports[aim.port_for(@mark)]) }
+
 // The flight that letting go would start, or else the one that would stop right on the mark.
 pub fn Play.next_flight(self) -> Flight? {
   if not @has_stick() or @firing.in_air is not none { return none }

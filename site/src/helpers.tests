@@ -1,0 +1,35 @@
+// What the page tests share.
+import test_tabs { BrowserTab, css, open_blank_tab, wait }
+
+pub fn kiln() -> Text { css("#kiln") }
+
+// Twenty frames a second is quick to test, and each moves the swing by 13 centimeters.
+pub fn open_game() -> BrowserTab {
+  tab = open_blank_tab()
+  tab.set_frame_rate(20)
+  tab.visit("/")
+  wait(200ms)
+  tab
+}
+
+// The pixel at which a place on the floor shows, in a window of the usual size.
+pub fn pixel(x: F64, y: F64) -> (F64, F64) {
+  (92.0 + 0.925 * x + 0.36 * y, 514.0 - 0.155 * x - 0.68 * y)
+}
+
+pub fn point(tab: BrowserTab, x: F64, y: F64) {
+  (left, top) = pixel(x, y)
+  tab.point_at(kiln(), left, top)
+}
+
+// Aims, holds on for this long, and waits for the stick to land.
+pub fn swing(tab: BrowserTab, x: F64, y: F64, time: Duration) {
+  point(tab, x, y)
+  tab.pointer_down()
+  wait(time)
+  tab.pointer_up()
+  wait(1200ms)
+}
+
+pub fn news(tab: BrowserTab) -> Text { tab.texts(css(".news")).join("") }
+pub fn sticks_left(tab: BrowserTab) -> List<Text> { tab.texts(css(".wood strong")) }

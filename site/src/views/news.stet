@@ -1,0 +1,41 @@
+// A line that says what to do, and then what each throw did.
+import ../game
+import ../rules/firing { Record }
+import ../rules/play { Play }
+
+pub view News() {
+  <p class="news" role="status">{describe(game.play)}</p>
+}
+
+fn describe(play: Play) -> Text {
+  match play.news {
+    :nothing if play.throws.is_empty() =>
+      "Point between the shelves, press and hold, and let go as the ring crosses your mark."
+    :nothing => ""
+    :let_go_too_soon => "Hold on a little longer, and let go as the ring crosses your mark."
+    :landed(spot, _) if not spot.is_in_kiln() =>
+      "That stick fell outside, and burns there for nothing."
+    :landed(_, before) => describe_changes(before, play.firing.records)
+  }
+}
+
+fn describe_changes(before: [Record], after: [Record]) -> Text {
+  reached = pots_where(before, after, (was, now) => now.heat > was.heat or now.ash > was.ash)
+  chipped = pots_where(before, after, (was, now) => now.is_chipped and not was.is_chipped)
+  ruined = pots_where(before, after, (was, now) => now.is_overheated() and not was.is_overheated())
+  var text = "That stick reached {reached else "no pots"}."
+  if chipped is some(pots) { text.add(" It chipped {pots}.") }
+  if ruined is some(pots) { text.add(" It overheated {pots}.") }
+  text
+}
+
+// Names the pots that changed in some way, as in "pots 1, 2 and 4".
+fn pots_where(before: [Record], after: [Record], changed: fn(Record, Record) -> Bool) -> Text? {
+  var numbers = List<Text>()
+  for i, now in after {
+    if changed(before[i], now) { numbers.push("{i + 1}") }
+  }
+
+  last = try numbers.pop()
+  if numbers.is_empty() { "pot {last}" } else { "pots {numbers.join(", ")} and {last}" }
+}

@@ -1,0 +1,24 @@
+.woodpile { display: flex; gap: 0.5rem; }
+
+.wood {
+  display: grid;
+  gap: 0.25rem;
+  min-width: 9.5rem;
+  padding: 0.5rem 0.7rem;
+  border: 1px solid var(--edge);
+  border-radius: 0.6rem;
+  background: var(--panel);
+  color: var(--paper);
+  text-align: start;
+  --bark: #e6b872;
+}
+
+.wood.oak { --bark: #b0a496; }
+.wood[aria-pressed="true"]:enabled { border-color: var(--ember); box-shadow: 0 0 0 1px var(--ember); }
+.wood:disabled { opacity: 0.55; }
+.wood strong { display: flex; justify-content: space-between; }
+.wood small { color: var(--faded); }
+
+.sticks { display: flex; gap: 3px; }
+.sticks i { width: 5px; height: 1.25rem; border-radius: 2px; background: var(--bark); rotate: 10deg; }
+.sticks i.spent { opacity: 0.15; }
