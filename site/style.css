@@ -48,7 +48,7 @@ body { background: var(--night); }
 /* These two lie over the empty sky and the empty hillside. */
 .tonight, .yard { position: absolute; pointer-events: none; }
 .tonight { top: 1rem; left: 1.25rem; max-width: 31%; }
-.tonight h2 { margin: 0; font-size: 2rem; font-weight: 500; }
+.tonight h2 { margin: 0; font-family: var(--font-heading); font-size: 2rem; font-weight: 500; }
 .tonight p { margin: 0.25rem 0 0; color: #c9cbe4; }
 
 .yard { right: 1rem; bottom: 0.75rem; display: grid; justify-items: end; gap: 0.5rem; }

@@ -1,5 +1,5 @@
 import test_tabs { css, wait }
-import ./helpers { kiln, news, open_game, pixel, point, sticks_left, swing }
+import ./helpers { kiln, news, open_game, pixel, point, redness, sticks_left, swing }
 
 with test_tabs
 
@@ -66,4 +66,24 @@ test "a second finger doesn't move the aim, or throw" {
   tab.finger_up()
   wait(1200ms)
   expect news(tab) == "That stick reached pot 5."
+}
+
+test "aiming lights the floor uphill of the mark, and not below it or far to one side" {
+  tab = open_game()
+  point(tab, 480.0, 230.0)
+  wait(100ms)
+  expect redness(tab, 680.0, 240.0) > 70
+  expect redness(tab, 290.0, 230.0) < 55 and redness(tab, 690.0, 100.0) < 55
+}
+
+test "a stick flares once where it lands, and the pot above it goes on glowing" {
+  tab = open_game()
+  swing(tab, 880.0, 150.0, 750ms)
+  point(tab, 80.0, 150.0)
+  wait(500ms)
+  expect redness(tab, 905.0, 160.0) > 200
+  wait(4s)
+  expect redness(tab, 905.0, 160.0) < 120
+  jar = tab.color_at(kiln(), 1042.0, 228.0)
+  expect jar.r > jar.g + 60
 }

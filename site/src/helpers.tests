@@ -33,3 +33,9 @@ pub fn swing(tab: BrowserTab, x: F64, y: F64, time: Duration) {
 
 pub fn news(tab: BrowserTab) -> Text { tab.texts(css(".news")).join("") }
 pub fn sticks_left(tab: BrowserTab) -> List<Text> { tab.texts(css(".wood strong")) }
+
+// How red the picture is at a place on the floor.
+pub fn redness(tab: BrowserTab, x: F64, y: F64) -> Int {
+  (left, top) = pixel(x, y)
+  tab.color_at(kiln(), left, top).r
+}

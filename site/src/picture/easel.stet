@@ -3,11 +3,13 @@ import browser
 import ../rules/play { Play }
 import ./camera { Camera }
 import ./ink { Pen }
+import ./plume
 import ./scene
 
 pub type Easel {
   pen: Pen,
   backdrop: Pen,
+  sheet: Pen,
   // The canvas's width when the backdrop was painted.
   backdrop_width: Int = 0,
   // The stoker takes a moment to run from one port to the next.
@@ -17,7 +19,7 @@ pub type Easel {
 pub fn Easel.on(canvas: HTMLCanvasElement) -> Easel? {
   pen = try canvas.get_context("2d")
   backdrop = try document.create_element("canvas").get_context("2d")
-  Easel { pen, backdrop }
+  Easel { pen, backdrop, sheet: try plume.new_sheet() }
 }
 
 // `seconds` is the time since the last frame.
@@ -32,7 +34,7 @@ pub fn Easel.paint(edit self, camera: Camera, play: Play, seconds: F64) {
 
   @pen.draw_image(@backdrop.canvas, 0, 0, camera.width, camera.height)
   @stoker_x += (play.port_x() - @stoker_x) * min(seconds * 14.0, 1.0)
-  scene.draw(@pen, camera, play, @stoker_x)
+  scene.draw(@pen, @sheet, camera, play, @stoker_x)
 }
 
 // After this, the pen draws in the camera's units, however many pixels there are.

@@ -1,14 +1,16 @@
 // Puts the whole picture together, from the back to the front.
 import browser
-import ../rules/firing { Firing }
-import ../rules/flight { point_at }
-import ../rules/kiln
+import ../rules/firing { Record }
+import ../rules/flight { Flight, point_at }
+import ../rules/kiln { Pot }
 import ../rules/play { Play }
 import ./camera { Camera }
+import ./fire
 import ./guide
-import ./ink { Pen, placed }
+import ./ink { Pen, Pixel, placed }
 import ./landscape
 import ./masonry
+import ./plume
 import ./pottery
 import ./stoker
 import ./vault
@@ -21,22 +23,55 @@ pub fn draw_backdrop(pen: Pen, camera: Camera, daylight: F64) {
   vault.draw_firebox(pen, camera)
 }
 
-pub fn draw(pen: Pen, camera: Camera, play: Play, stoker_x: F64) {
+pub fn draw(pen: Pen, sheet: Pen, camera: Camera, play: Play, stoker_x: F64) {
   next_flight = play.next_flight()
-  for shelf in play.firing.load.shelves { masonry.draw_shelf(pen, camera, shelf) }
-  if play.has_stick() { guide.draw_reach(pen, camera, play) }
-  draw_pots(pen, camera, play.firing)
+  draw_floor(pen, sheet, camera, play, next_flight)
+  draw_pots(pen, camera, play.firing.load.pots, play.firing.records)
   masonry.draw_front(pen, camera)
+  draw_fires(pen, camera, play)
   if next_flight is some(flight) { guide.draw(pen, camera, play, flight) }
   if play.throws.last() is some(throw) { stoker.draw_flying(pen, camera, throw, play.clock) }
   stoker.draw(pen, camera, play, stoker_x)
 }
 
-fn draw_pots(pen: Pen, camera: Camera, firing: Firing) {
-  feet = firing.load.pots.map(pot => camera.see(point_at(pot.spot, z: F64(kiln.shelf_height))))
-  for i in List.filled_by(feet.size, i => i).sorted_by(i => feet[i].y.to_int_clamped()) {
-    placed(pen, feet[i], camera.scale, () => {
-      pottery.draw_glowing(pen, firing.load.pots[i].form, firing.records[i])
-    })
+fn draw_floor(pen: Pen, sheet: Pen, camera: Camera, play: Play, next_flight: Flight?) {
+  load = play.firing.load
+  for shelf in load.shelves { masonry.draw_shelf(pen, camera, shelf) }
+  if next_flight is some(flight) {
+    guide.draw_reach(pen, camera, play)
+    plume.draw(pen, sheet, camera, flight.landing.stick, load.pots, 0.5)
   }
+
+  for throw in play.throws {
+    strength = fire.blaze(throw, play.clock)
+    if strength > 0.0 {
+      plume.draw(pen, sheet, camera, throw.flight.landing.stick, load.pots, strength * 0.8)
+    }
+  }
+
+  for throw in play.throws { fire.draw_stick(pen, camera, throw, play.clock) }
+}
+
+fn foot_of(camera: Camera, pot: Pot) -> Pixel {
+  camera.see(point_at(pot.spot, z: F64(kiln.shelf_height)))
+}
+
+fn draw_pots(pen: Pen, camera: Camera, pots: [Pot], records: [Record]) {
+  feet = pots.map(pot => foot_of(camera, pot))
+  for i in List.filled_by(feet.size, i => i).sorted_by(i => feet[i].y.to_int_clamped()) {
+    placed(pen, feet[i], camera.scale, () => pottery.draw_glowing(pen, pots[i].form, records[i]))
+  }
+}
+
+fn draw_fires(pen: Pen, camera: Camera, play: Play) {
+  var draft = 0.0
+  for throw in play.throws {
+    fire.draw_blaze(pen, camera, throw, play.firing.load.pots, play.clock)
+    fire.draw_shards(pen, camera, throw, play.clock)
+    if throw.flight.landing.stick.spot.is_in_kiln() {
+      draft = max(draft, fire.blaze(throw, play.clock - 0.5))
+    }
+  }
+
+  fire.draw_chimney(pen, camera, draft, play.clock)
 }
