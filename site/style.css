@@ -8,6 +8,8 @@
   --paper: #f3e7d3;
   --faded: #b9aa96;
   --ember: #ff9a3c;
+  --good: #7fdc8c;
+  --bad: #ff8590;
   --panel: #1e1817;
   --edge: #43352f;
   background: var(--night);

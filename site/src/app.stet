@@ -1,5 +1,6 @@
 import ./game
 import ./views/news { News }
+import ./views/orders { Orders }
 import ./views/stage { Stage }
 import ./views/woodpile { Woodpile }
 
@@ -17,5 +18,6 @@ view Page() {
         <Woodpile/>
       </div>
     </div>
+    <Orders/>
   </main>
 }

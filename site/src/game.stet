@@ -6,6 +6,7 @@ import ./rules/play { Grip, Play }
 
 pub var play = Play(nights.season[0])
 pub live firing = @play.firing
+pub live forecast = @play.forecast()
 
 pub fn advance(seconds: F64) { @play.advance(seconds) }
 pub fn choose(wood: Wood) { @play.choose(wood) }

@@ -32,7 +32,7 @@ pub fn Shape.height(self) -> F64 { -@lip().y }
 fn Shape.lip(self) -> Pixel { @side[@side.size - 1] }
 
 // Draws the pot, and has `decorate` paint its surface. Nothing painted there spills over its edge.
-pub fn Shape.draw(self, pen: Pen, clay: Color, decorate: fn()) {
+pub fn Shape.draw(self, pen: Pen, clay: Color, lip: Color, decorate: fn()) {
   oval(pen, Pixel { x: 2.0 }, @radius() * 0.95, @radius() * 0.26, "rgb(0 0 0 / 0.35)")
   pen.save()
   pen.transform(1, 0, -@lean, 1, 0, 0)
@@ -45,7 +45,7 @@ pub fn Shape.draw(self, pen: Pen, clay: Color, decorate: fn()) {
   decorate()
   @shade(pen)
   pen.restore()
-  @draw_mouth(pen, clay)
+  @draw_mouth(pen, lip)
   if @is_chipped { @draw_chip(pen) }
   pen.restore()
 }
@@ -117,7 +117,8 @@ pub fn draw_glowing(pen: Pen, form: Form, record: Record) {
   heat = F64(record.heat) / 100.0
   middle = Pixel { y: -shape.height() / 2.0 }
   glow(pen, middle, shape.radius() + shape.height() * 0.8, rgb(0xff7a2a), min(heat, 1.0) * 0.55)
-  shape.draw(pen, incandescence(heat), () => {
+  clay = incandescence(heat)
+  shape.draw(pen, clay, clay, () => {
     shoulder = Pixel { x: -shape.radius() * 0.5, y: -shape.height() * 0.85 }
     glow(pen, shoulder, shape.height() * 0.8, rgb(0xe4ece6), min(F64(record.ash) / 70.0, 0.9))
   })

@@ -13,6 +13,7 @@ import ./masonry
 import ./plume
 import ./pottery
 import ./stoker
+import ./tags
 import ./vault
 
 // What doesn't move, which can be painted once and kept.
@@ -29,6 +30,7 @@ pub fn draw(pen: Pen, sheet: Pen, camera: Camera, play: Play, stoker_x: F64) {
   draw_pots(pen, camera, play.firing.load.pots, play.firing.records)
   masonry.draw_front(pen, camera)
   draw_fires(pen, camera, play)
+  draw_tags(pen, camera, play)
   if next_flight is some(flight) { guide.draw(pen, camera, play, flight) }
   if play.throws.last() is some(throw) { stoker.draw_flying(pen, camera, throw, play.clock) }
   stoker.draw(pen, camera, play, stoker_x)
@@ -60,6 +62,15 @@ fn draw_pots(pen: Pen, camera: Camera, pots: [Pot], records: [Record]) {
   feet = pots.map(pot => foot_of(camera, pot))
   for i in List.filled_by(feet.size, i => i).sorted_by(i => feet[i].y.to_int_clamped()) {
     placed(pen, feet[i], camera.scale, () => pottery.draw_glowing(pen, pots[i].form, records[i]))
+  }
+}
+
+fn draw_tags(pen: Pen, camera: Camera, play: Play) {
+  forecast = play.forecast()
+  for i, pot in play.firing.load.pots {
+    placed(pen, foot_of(camera, pot) + Pixel { y: 7.0 }, 1.0, () => {
+      tags.draw(pen, i + 1, pot.order, play.firing.records[i], forecast[i])
+    })
   }
 }
 

@@ -37,6 +37,9 @@ pub fn stars(firing: Firing) -> Stars {
 // How a pot is getting on with its order, in the middle of a firing.
 pub type Progress = wants_both | wants_heat | wants_ash | ready | too_hot | too_ashy | overheated
 
+// Heat and ash only ever build up, so these orders can no longer be filled.
+pub fn Progress.is_lost(self) -> Bool { self is :too_hot | :too_ashy | :overheated }
+
 pub fn progress(record: Record, order: Order) -> Progress {
   claim (result == :ready) == (record.finish() == order)
   claim (result == :overheated) == record.is_overheated()
@@ -50,4 +53,10 @@ pub fn progress(record: Record, order: Order) -> Progress {
     (false, true) => :wants_heat
     (false, false) => :wants_both
   }
+}
+
+// The page never calls an order lost while more heat or ash could still fill it.
+pub proof fn lost_orders_stay_lost(now: Record, later: Record, order: Order) {
+  require later.heat >= now.heat and later.ash >= now.ash
+  claim if progress(now, order).is_lost() { later.finish() != order }
 }

@@ -62,6 +62,16 @@ pub fn Play.next_flight(self) -> Flight? {
   fly(@wood, toss, @firing.load)
 }
 
+// The records as they'd be after the stick that's in the air, or else after the next one.
+pub fn Play.forecast(self) -> List<Record> {
+  if @firing.in_air is some(landing) { return @firing.records_after(landing) }
+  if @next_flight() is some(flight) {
+    @firing.records_after(flight.landing)
+  } else {
+    @firing.records
+  }
+}
+
 pub fn Play.grab(edit self, grip: Grip) {
   if @hold is none and @has_stick() { @hold = Hold { grip } }
 }

@@ -1,0 +1,26 @@
+// A small canvas with one finished pot on it.
+import browser
+import ../picture/glaze
+import ../picture/ink { Pixel, placed }
+import ../rules/firing { Record }
+import ../rules/kiln { Form }
+
+fn paint(canvas: HTMLCanvasElement, form: Form, record: Record) {
+  pen = canvas.get_context("2d") else return
+  side = F64(canvas.width)
+
+  // Small pots are enlarged more than large ones, but still look smaller.
+  scale = side / (F64(max(form.height, form.radius * 2)) * 0.87 + 22.0)
+  placed(pen, Pixel { x: side / 2.0, y: side * 0.9 }, scale, () => glaze.draw(pen, form, record))
+}
+
+// The canvas has `pixels` each way, which should be about twice the size that it's shown at.
+pub view PotPicture(form: Form, record: Record, pixels: Int) {
+  <canvas
+    key={(form, record)}
+    width={pixels}
+    height={pixels}
+    aria-hidden="true"
+    on.mount={paint(element, form, record)}
+  ></canvas>
+}
