@@ -49,10 +49,12 @@ body { background: var(--night); }
 
 /* These two lie over the empty sky and the empty hillside. */
 .tonight, .yard { position: absolute; pointer-events: none; }
-.tonight { top: 1rem; left: 1.25rem; max-width: 31%; }
+.tonight { top: 1rem; left: 1.25rem; max-width: 31%; transition: opacity 1s; }
+.tonight.gone { opacity: 0; }
 .tonight h2 { margin: 0; font-family: var(--font-heading); font-size: 2rem; font-weight: 500; }
 .tonight p { margin: 0.25rem 0 0; color: #c9cbe4; }
 
 .yard { right: 1rem; bottom: 0.75rem; display: grid; justify-items: end; gap: 0.5rem; }
+.choices { display: flex; align-items: end; gap: 0.5rem; }
 .yard button { pointer-events: auto; }
 .news { max-width: 23rem; margin: 0; text-align: end; text-shadow: 0 1px 4px black; }

@@ -1,4 +1,7 @@
+import widgets/dialog
 import ./game
+import ./rules/market
+import ./views/dawn { Dawn }
 import ./views/news { News }
 import ./views/orders { Orders }
 import ./views/stage { Stage }
@@ -7,17 +10,31 @@ import ./views/woodpile { Woodpile }
 view Page() {
   <main class="dark game">
     <header class="top"><h1>"Stoking the Hill Kiln"</h1></header>
-    <div class="scene">
-      <hgroup class="tonight">
-        <h2>{game.play.night.title}</h2>
-        <p>{game.play.night.advice}</p>
-      </hgroup>
-      <Stage/>
-      <div class="yard">
-        <News/>
+    if game.play.is_kiln_open() { <Dawn/> } else { <Stoking/> }
+    <dialog.ConfirmDialog/>
+  </main>
+}
+
+view Stoking() {
+  <div class="scene">
+    <hgroup class="tonight" class.gone={game.play.daylight() > 0.0}>
+      <h2>{game.play.night.title}</h2>
+      <p>{game.play.night.advice}</p>
+    </hgroup>
+    <Stage/>
+    <div class="yard">
+      <News/>
+      <div class="choices">
+        <button
+          class.primary={market.orders_open(game.firing) == 0}
+          disabled={game.play.ended_at is not none}
+          on.click={game.wait_for_dawn()}
+        >
+          "Wait for dawn"
+        </button>
         <Woodpile/>
       </div>
     </div>
-    <Orders/>
-  </main>
+  </div>
+  <Orders/>
 }

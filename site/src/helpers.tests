@@ -31,6 +31,19 @@ pub fn swing(tab: BrowserTab, x: F64, y: F64, time: Duration) {
   wait(1200ms)
 }
 
+// Stops stoking with orders still unfilled, and waits until the pots are out.
+pub fn give_up(tab: BrowserTab) {
+  tab.click("Wait for dawn")
+  tab.click("Stop")
+  sleep_until_dawn(tab)
+}
+
+pub fn sleep_until_dawn(tab: BrowserTab) {
+  tab.set_frame_rate(4)
+  wait(6s)
+  tab.set_frame_rate(20)
+}
+
 pub fn news(tab: BrowserTab) -> Text { tab.texts(css(".news")).join("") }
 pub fn sticks_left(tab: BrowserTab) -> List<Text> { tab.texts(css(".wood strong")) }
 

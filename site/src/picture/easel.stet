@@ -10,8 +10,9 @@ pub type Easel {
   pen: Pen,
   backdrop: Pen,
   sheet: Pen,
-  // The canvas's width when the backdrop was painted.
-  backdrop_width: Int = 0,
+  // The canvas's width and the daylight when the backdrop was painted.
+  width: Int = 0,
+  daylight: F64 = 0.0,
   // The stoker takes a moment to run from one port to the next.
   stoker_x: F64 = 0.0,
 }
@@ -26,10 +27,10 @@ pub fn Easel.on(canvas: HTMLCanvasElement) -> Easel? {
 pub fn Easel.paint(edit self, camera: Camera, play: Play, seconds: F64) {
   density = min(window.device_pixel_ratio, 2.0)
   width = (F64(@pen.canvas.client_width) * density).to_int_clamped(1, 4000)
-  if width != @backdrop_width {
-    @backdrop_width = width
+  if width != @width or play.daylight() != @daylight {
+    (@width, @daylight) = (width, play.daylight())
     for pen in [@pen, @backdrop] { resize(pen, camera, width) }
-    scene.draw_backdrop(@backdrop, camera, 0.0)
+    scene.draw_backdrop(@backdrop, camera, @daylight)
   }
 
   @pen.draw_image(@backdrop.canvas, 0, 0, camera.width, camera.height)

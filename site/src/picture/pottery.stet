@@ -33,7 +33,7 @@ fn Shape.lip(self) -> Pixel { @side[@side.size - 1] }
 
 // Draws the pot, and has `decorate` paint its surface. Nothing painted there spills over its edge.
 pub fn Shape.draw(self, pen: Pen, clay: Color, lip: Color, decorate: fn()) {
-  oval(pen, Pixel { x: 2.0 }, @radius() * 0.95, @radius() * 0.26, "rgb(0 0 0 / 0.35)")
+  oval(pen, Pixel { x: 2.5 }, @radius() * 0.85, @radius() * 0.16, "rgb(20 8 0 / 0.3)")
   pen.save()
   pen.transform(1, 0, -@lean, 1, 0, 0)
   if @form == :teapot { @draw_spout_and_handle(pen, clay) }

@@ -6,8 +6,9 @@ import ../rules/kiln { Pot }
 import ../rules/play { Play }
 import ./camera { Camera }
 import ./fire
+import ./glaze
 import ./guide
-import ./ink { Pen, Pixel, placed }
+import ./ink { Pen, Pixel, glow, placed, rgb }
 import ./landscape
 import ./masonry
 import ./plume
@@ -27,13 +28,18 @@ pub fn draw_backdrop(pen: Pen, camera: Camera, daylight: F64) {
 pub fn draw(pen: Pen, sheet: Pen, camera: Camera, play: Play, stoker_x: F64) {
   next_flight = play.next_flight()
   draw_floor(pen, sheet, camera, play, next_flight)
-  draw_pots(pen, camera, play.firing.load.pots, play.firing.records)
+  draw_pots(pen, camera, play.firing.load.pots, play.firing.records, play.daylight())
   masonry.draw_front(pen, camera)
+  pen.global_alpha = 1.0 - play.daylight()
   draw_fires(pen, camera, play)
   draw_tags(pen, camera, play)
+  pen.global_alpha = 1
   if next_flight is some(flight) { guide.draw(pen, camera, play, flight) }
   if play.throws.last() is some(throw) { stoker.draw_flying(pen, camera, throw, play.clock) }
   stoker.draw(pen, camera, play, stoker_x)
+  if play.daylight() > 0.0 {
+    glow(pen, Pixel { y: 240.0 }, 2000.0, rgb(0xffd9a8), play.daylight() * 0.25)
+  }
 }
 
 fn draw_floor(pen: Pen, sheet: Pen, camera: Camera, play: Play, next_flight: Flight?) {
@@ -58,10 +64,15 @@ fn foot_of(camera: Camera, pot: Pot) -> Pixel {
   camera.see(point_at(pot.spot, z: F64(kiln.shelf_height)))
 }
 
-fn draw_pots(pen: Pen, camera: Camera, pots: [Pot], records: [Record]) {
+fn draw_pots(pen: Pen, camera: Camera, pots: [Pot], records: [Record], daylight: F64) {
   feet = pots.map(pot => foot_of(camera, pot))
   for i in List.filled_by(feet.size, i => i).sorted_by(i => feet[i].y.to_int_clamped()) {
-    placed(pen, feet[i], camera.scale, () => pottery.draw_glowing(pen, pots[i].form, records[i]))
+    placed(pen, feet[i], camera.scale, () => {
+      // At dawn the glow fades, and the finish shows through it.
+      if daylight > 0.0 { glaze.draw(pen, pots[i].form, records[i]) }
+      pen.global_alpha = 1.0 - daylight
+      pottery.draw_glowing(pen, pots[i].form, records[i])
+    })
   }
 }
 

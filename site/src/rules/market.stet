@@ -24,6 +24,22 @@ pub fn takings(firing: Firing) -> Int {
   total
 }
 
+pub fn orders_filled(firing: Firing) -> Int { count_pots(firing, it => it == :ready) }
+
+// The orders that aren't filled yet, and still could be.
+pub fn orders_open(firing: Firing) -> Int {
+  count_pots(firing, it => it != :ready and not it.is_lost())
+}
+
+fn count_pots(firing: Firing, counts: fn(Progress) -> Bool) -> Int {
+  var count = 0
+  for i, pot in firing.load.pots {
+    if counts(progress(firing.records[i], pot.order)) { count += 1 }
+  }
+
+  count
+}
+
 pub fn full_takings(firing: Firing) -> Int { firing.load.pots.size * ordered_price }
 
 // A night earns a star for 40% of what it might have made, two for 70%, and three for all of it.

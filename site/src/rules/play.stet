@@ -9,6 +9,11 @@ import ./nights { Night }
 // A press that's shorter than this is taken for a slip, and costs no stick.
 const shortest_hold = 0.2
 
+// The seconds from the end of the stoking until the sky lightens, and until the pots come out.
+const first_light = 1.6
+const full_light = 3.8
+const opening = 5.2
+
 // What's holding the stick back. Only the same thing can let it go.
 pub type Grip = pointer(id: Int) | key
 pub data Hold { grip: Grip, seconds: F64 = 0.0 }
@@ -35,11 +40,13 @@ pub type Play {
   pub readonly news: News = :nothing,
   // The seconds since the night began.
   pub readonly clock: F64 = 0.0,
+  // The time when the last stick landed, or when the player chose to stop.
+  pub readonly ended_at: F64? = none,
 }
 
 pub fn Play.new(night: Night) -> Play { Play { night, firing: Firing(night.load, night.supply) } }
 
-pub fn Play.has_stick(self) -> Bool { @firing.pile.count(@wood) > 0 }
+pub fn Play.has_stick(self) -> Bool { @ended_at is none and @firing.pile.count(@wood) > 0 }
 
 pub fn Play.choose(edit self, wood: Wood) {
   if @firing.pile.count(wood) > 0 { @wood = wood }
@@ -109,4 +116,24 @@ fn Play.land(edit self) {
   landing = @firing.in_air else return
   @news = :landed(landing.stick.spot, @firing.records)
   @firing.land()
+  if @firing.is_burnt_out() { @end() }
+}
+
+// Stops the stoking. A stick that's already in the air still lands and burns.
+pub fn Play.end(edit self) {
+  @hold = none
+  if @ended_at is none { @ended_at = @clock }
+}
+
+// This goes from 0 at night to 1 at dawn.
+pub fn Play.daylight(self) -> F64 {
+  ended_at = @ended_at else return 0.0
+  ((@clock - ended_at - first_light) / (full_light - first_light)).clamp(0.0, 1.0)
+}
+
+pub fn Play.is_kiln_open(self) -> Bool {
+  // The pots never come out while a stick has yet to burn.
+  claim if result { @firing.in_air is none }
+
+  @firing.in_air is none and @ended_at is some(ended_at) and @clock >= ended_at + opening
 }

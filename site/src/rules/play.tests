@@ -51,7 +51,18 @@ test "when one wood runs out the stoker turns to the other, and can't turn back"
   expect play.wood == :oak
 }
 
-type Gesture = point(u8, u8) | choose(Wood) | grab(Bool) | let_go(Bool) | put_down | pause(u8)
+test "stopping early still burns the stick in the air, and allows no more" {
+  var play = new_play()
+  throw_after(edit play, 0.75)
+  play.end()
+  play.advance(2.0)
+  throw_after(edit play, 0.75)
+  expect not play.is_kiln_open()
+  play.advance(3.0)
+  expect play.is_kiln_open() and play.firing.burnt.size == 1 and play.firing.pile.pine == 2
+}
+
+type Gesture = point(u8, u8) | choose(Wood) | grab(Bool) | let_go(Bool) | put_down | pause(u8) | end
 
 fn grip(is_key: Bool) -> Grip {
   if is_key { :key } else { :pointer(1) }
@@ -68,11 +79,12 @@ test "whatever the player does, just the sticks that were seen to fly are burnt"
       :grab(is_key) => play.grab(grip(is_key))
       :let_go(is_key) => play.let_go(grip(is_key))
       :put_down => play.put_down()
+      :end => play.end()
       :pause(hundredths) => play.advance(F64(hundredths) / 100.0)
     }
   }
 
   play.advance(5.0)
   expect play.firing.burnt == play.throws.map(it => it.flight.landing.stick)
-  expect play.has_stick() or play.firing.is_burnt_out()
+  expect play.has_stick() == (play.ended_at is none)
 }

@@ -1,13 +1,15 @@
 // A line that says what to do, and then what each throw did.
 import ../game
 import ../rules/firing { Record }
+import ../rules/market
 import ../rules/play { Play }
 
 pub view News() {
-  <p class="news" role="status">{describe(game.play)}</p>
+  <p class="news" role="status">{describe(game.play)} {outlook(game.play)}</p>
 }
 
 fn describe(play: Play) -> Text {
+  if play.ended_at is not none and play.news is not :landed(_, _) { return "" }
   match play.news {
     :nothing if play.throws.is_empty() =>
       "Point between the shelves, press and hold, and let go as the ring crosses your mark."
@@ -16,6 +18,15 @@ fn describe(play: Play) -> Text {
     :landed(spot, _) if not spot.is_in_kiln() =>
       "That stick fell outside, and burns there for nothing."
     :landed(_, before) => describe_changes(before, play.firing.records)
+  }
+}
+
+fn outlook(play: Play) -> Str {
+  if play.ended_at is not none { return " The fire dies down, and the kiln cools." }
+  if market.orders_open(play.firing) == 0 {
+    " No order needs more wood, so wait for dawn."
+  } else {
+    ""
   }
 }
 

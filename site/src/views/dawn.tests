@@ -1,0 +1,46 @@
+import test_tabs { css, role }
+import ../helpers { give_up, news, open_game, sleep_until_dawn, sticks_left, swing }
+
+with test_tabs
+
+test "at dawn each pot has the finish that its heat and ash call for, and is priced" {
+  tab = open_game()
+  for _ in 0..3 { swing(tab, 80.0, 150.0, 750ms) }
+  give_up(tab)
+  expect tab.texts(css(".dawn h3")) == ["Fire red", "Sesame", "Raw clay", "Raw clay", "Raw clay"]
+  expect tab.texts(css(".facts"))[..3]
+    == ["1 Teapot · heat 93 · ash 12", "2 Bottle · heat 42 · ash 24", "3 Tea bowl · heat 0 · ash 6"]
+  expect tab.texts(css(".sale"))[..3]
+    == ["As ordered · 10 coins", "Not Amber · 4 coins", "Not Sesame · 0 coins"]
+  expect tab.texts(css(".takings")) == ["1 of 5 pots came out as ordered. You made 14 of 50 coins."]
+  expect tab.is_visible(role(:img, "0 of 3 stars"))
+
+  // The teapot is drawn in the red that it came out, and the raw vase is gray.
+  teapot = tab.color_at(css(".dawn li:nth-child(1) canvas"), 100.0, 140.0)
+  vase = tab.color_at(css(".dawn li:nth-child(4) canvas"), 100.0, 110.0)
+  expect teapot.r > teapot.g + 70 and vase.a == 255 and vase.r < vase.b + 35
+}
+
+test "dawn comes by itself when the wood runs out, and the load can be fired afresh" {
+  set_time_limit(2m)
+  tab = open_game()
+  tab.set_frame_rate(4)
+  for _ in 0..11 { swing(tab, 80.0, 150.0, 750ms) }
+  expect news(tab).ends_with("The fire dies down, and the kiln cools.")
+  expect tab.is_disabled("Wait for dawn")
+  sleep_until_dawn(tab)
+  expect tab.texts(css(".dawn h3"))[..2] == ["Slumped", "Slumped"]
+  tab.click("Fire this load again")
+  expect sticks_left(tab) == ["Pine 11"]
+  expect tab.texts(css(".heat .reading b")) == ["0", "0", "0", "0", "0"]
+}
+
+test "someone who thinks better of stopping can go on stoking" {
+  tab = open_game()
+  tab.click("Wait for dawn")
+  expect tab.is_visible("5 orders aren't filled yet, and you still have wood.")
+  tab.click("Keep stoking")
+  sleep_until_dawn(tab)
+  swing(tab, 80.0, 150.0, 750ms)
+  expect sticks_left(tab) == ["Pine 10"]
+}

@@ -1,0 +1,10 @@
+import icons { Icon }
+import ../rules/market { Stars }
+
+pub view StarRow(count: Stars) {
+  <span class="stars" role="img" aria-label="{count} of 3 stars">
+    for i in 0..3 {
+      <span class.earned={i < count}><Icon name={icons.star}/></span>
+    }
+  </span>
+}
