@@ -1,17 +1,20 @@
 import widgets/dialog
+import widgets/tooltips
 import ./game
 import ./rules/market
 import ./views/dawn { Dawn }
 import ./views/news { News }
 import ./views/orders { Orders }
 import ./views/stage { Stage }
+import ./views/top_bar { TopBar }
 import ./views/woodpile { Woodpile }
 
 view Page() {
   <main class="dark game">
-    <header class="top"><h1>"Stoking the Hill Kiln"</h1></header>
+    <TopBar/>
     if game.play.is_kiln_open() { <Dawn/> } else { <Stoking/> }
     <dialog.ConfirmDialog/>
+    <tooltips.Tooltips/>
   </main>
 }
 

@@ -3,10 +3,11 @@ import widgets/dialog
 import ./rules/draft { Wood }
 import ./rules/flight { Point }
 import ./rules/market
-import ./rules/nights
+import ./rules/nights { Night }
 import ./rules/play { Grip, Play }
+import ./saved
 
-pub var play = Play(nights.season[0])
+pub var play = Play(saved.next_night())
 pub live firing = @play.firing
 pub live forecast = @play.forecast()
 
@@ -17,7 +18,29 @@ pub fn grab(grip: Grip) { @play.grab(grip) }
 pub fn let_go(grip: Grip) { @play.let_go(grip) }
 pub fn put_down() { @play.put_down() }
 
-pub fn start_again() { @play = Play(@play.night) }
+// Asks first, if that would throw away a firing that has begun.
+pub action switch_to(night: Night) {
+  skip if running
+
+  put_down()
+  is_under_way = not @play.throws.is_empty() and not @play.is_over()
+  if is_under_way
+      and not await dialog.confirm(
+        "Abandon this firing?",
+        accept: "Abandon",
+        decline: "Keep stoking",
+      ) {
+    return
+  }
+
+  @play = Play(night)
+}
+
+task keep_score {
+  run while @play.is_over()
+
+  saved.record(@play.night, market.stars(@play.firing))
+}
 
 // Asks first, if there are orders that the rest of the wood might still fill.
 pub action wait_for_dawn() {

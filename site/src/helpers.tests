@@ -44,6 +44,12 @@ pub fn sleep_until_dawn(tab: BrowserTab) {
   tab.set_frame_rate(20)
 }
 
+pub fn pick_night(tab: BrowserTab, name: Str) {
+  tab.click("Nights")
+  tab.click(name)
+}
+
+pub fn title(tab: BrowserTab) -> Text { tab.texts(css(".tonight h2")).join("") }
 pub fn news(tab: BrowserTab) -> Text { tab.texts(css(".news")).join("") }
 pub fn sticks_left(tab: BrowserTab) -> List<Text> { tab.texts(css(".wood strong")) }
 

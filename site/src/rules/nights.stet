@@ -123,3 +123,8 @@ const great_firing = Night {
 }
 
 pub const season: List<Night> = [first_fire, falling_ash, in_the_lee, tight_pack, great_firing]
+
+pub fn after(night: Night) -> Night? {
+  position = try season.find_where(it => it.title == night.title)
+  season.get(position + 1)
+}

@@ -131,9 +131,12 @@ pub fn Play.daylight(self) -> F64 {
   ((@clock - ended_at - first_light) / (full_light - first_light)).clamp(0.0, 1.0)
 }
 
+// Whether the records are final.
+pub fn Play.is_over(self) -> Bool { @ended_at is not none and @firing.in_air is none }
+
 pub fn Play.is_kiln_open(self) -> Bool {
   // The pots never come out while a stick has yet to burn.
   claim if result { @firing.in_air is none }
 
-  @firing.in_air is none and @ended_at is some(ended_at) and @clock >= ended_at + opening
+  @is_over() and @ended_at is some(ended_at) and @clock >= ended_at + opening
 }

@@ -3,6 +3,7 @@ import ../game
 import ../rules/firing { Record }
 import ../rules/kiln { Pot }
 import ../rules/market { Stars }
+import ../rules/nights
 import ./pot_picture { PotPicture }
 import ./star_row { StarRow }
 
@@ -29,7 +30,12 @@ pub view Dawn() {
         </p>
       </div>
       <div class="row">
-        <button class="primary" on.click={game.start_again()}>"Fire this load again"</button>
+        <button class.primary={@stars == 0} on.click={game.switch_to(game.play.night)}>
+          "Fire this load again"
+        </button>
+        if nights.after(game.play.night) is some(next) {
+          <button class.primary={@stars > 0} on.click={game.switch_to(next)}>"Next night"</button>
+        }
       </div>
     </header>
     <ol class="table">

@@ -1,0 +1,23 @@
+// What the browser keeps between visits.
+import json { Json }
+import storage
+import ./rules/market { Stars }
+import ./rules/nights { Night }
+
+// The most stars that each night of the season has earned, by its title.
+data Ledger { best: Map<Text, Stars> = Map() }
+Ledger is Json
+
+live ledger = storage.slot("ledger", Ledger {})
+
+pub fn best_stars(night: Night) -> Stars { @ledger.value.best.get(night.title) else 0 }
+
+pub fn record(night: Night, stars: Stars) {
+  title = night.title
+  @ledger.change(it => it.best[title] = max(stars, it.best.get(title) else 0))
+}
+
+// Someone who comes back goes on from the first night that has no stars.
+pub fn next_night() -> Night {
+  nights.season.first_where(night => best_stars(night) == 0) else nights.season[0]
+}

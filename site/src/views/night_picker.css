@@ -1,0 +1,19 @@
+.nights { display: grid; gap: 0.4rem; margin: 0; padding: 0; list-style: none; }
+.nights li { margin: 0; }
+
+.nights button {
+  display: flex;
+  align-items: center;
+  justify-content: space-between;
+  width: 100%;
+  padding: 0.55rem 0.8rem;
+  border: 1px solid var(--edge);
+  border-radius: 0.5rem;
+  font-size: 1.3rem;
+  text-align: start;
+}
+
+.nights button:hover { background: #ffffff0d; }
+.nights button[aria-current="true"] { border-color: var(--ember); }
+.nights strong { display: block; font-family: var(--font-heading); font-size: 1.15rem; font-weight: 500; }
+.nights small { display: block; color: var(--faded); font-size: 0.8rem; }
