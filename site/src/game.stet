@@ -5,6 +5,7 @@ import ./rules/flight { Point }
 import ./rules/market
 import ./rules/nights { Night }
 import ./rules/play { Grip, Play }
+import ./rules/potluck
 import ./saved
 
 pub var play = Play(saved.next_night())
@@ -35,6 +36,8 @@ pub action switch_to(night: Night) {
 
   @play = Play(night)
 }
+
+pub fn new_potluck() -> Night { potluck.night(Random.below(1_000_000_000)) }
 
 task keep_score {
   run while @play.is_over()

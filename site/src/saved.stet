@@ -4,13 +4,13 @@ import storage
 import ./rules/market { Stars }
 import ./rules/nights { Night }
 
-// The most stars that each night of the season has earned, by its title.
+// The most stars that each night has earned, by its title.
 data Ledger { best: Map<Text, Stars> = Map() }
 Ledger is Json
 
 live ledger = storage.slot("ledger", Ledger {})
 
-pub fn best_stars(night: Night) -> Stars { @ledger.value.best.get(night.title) else 0 }
+pub fn best_stars(title: Str) -> Stars { @ledger.value.best.get(title) else 0 }
 
 pub fn record(night: Night, stars: Stars) {
   title = night.title
@@ -19,5 +19,5 @@ pub fn record(night: Night, stars: Stars) {
 
 // Someone who comes back goes on from the first night that has no stars.
 pub fn next_night() -> Night {
-  nights.season.first_where(night => best_stars(night) == 0) else nights.season[0]
+  nights.season.first_where(night => best_stars(night.title) == 0) else nights.season[0]
 }

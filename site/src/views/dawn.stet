@@ -35,6 +35,10 @@ pub view Dawn() {
         </button>
         if nights.after(game.play.night) is some(next) {
           <button class.primary={@stars > 0} on.click={game.switch_to(next)}>"Next night"</button>
+        } else {
+          <button class.primary={@stars > 0} on.click={game.switch_to(game.new_potluck())}>
+            "New potluck"
+          </button>
         }
       </div>
     </header>

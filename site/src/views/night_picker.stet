@@ -2,6 +2,7 @@
 import widgets/dialog
 import ../game
 import ../rules/nights { Night }
+import ../rules/potluck
 import ../saved
 import ./star_row { StarRow }
 
@@ -15,24 +16,33 @@ pub view NightPicker(on.close) {
     <h2>"Choose a night"</h2>
     <ol class="nights">
       for night in nights.season key night.title {
-        <li>
-          <button
-            class="plain"
-            aria-label={night.title}
-            aria-current={night.title == game.play.night.title}
-            on.click={pick(night)}
-          >
-            <span>
-              <strong>{night.title}</strong>
-              <small>
-                "{night.load.pots.size} pots, {night.supply.pine + night.supply.oak} sticks"
-              </small>
-            </span>
-            <StarRow count={saved.best_stars(night)}/>
-          </button>
-        </li>
+        sticks = night.supply.pine + night.supply.oak
+        <Choice
+          title={night.title}
+          detail="{night.load.pots.size} pots, {sticks} sticks"
+          on.pick={pick(night)}
+        />
       }
+      <Choice
+        title={potluck.title}
+        detail="A new load every time"
+        on.pick={pick(game.new_potluck())}
+      />
     </ol>
     <footer><button on.click={on.close()}>"Close"</button></footer>
   </dialog.Dialog>
+}
+
+view Choice(title: Str, detail: Str, on.pick) {
+  <li>
+    <button
+      class="plain"
+      aria-label={title}
+      aria-current={title == game.play.night.title}
+      on.click={on.pick()}
+    >
+      <span><strong>{title}</strong><small>{detail}</small></span>
+      <StarRow count={saved.best_stars(title)}/>
+    </button>
+  </li>
 }

@@ -52,3 +52,14 @@ test "a saved ledger that makes no sense is ignored" {
   tab.reload()
   expect title(tab) == "First Fire" and stars_earned(tab) == [0, 0, 0]
 }
+
+test "each potluck is a new load, and starting it again keeps that load" {
+  tab = open_game()
+  pick_night(tab, "Potluck")
+  first = tab.texts(css(".order .heading"))
+  tab.click("Start this night again")
+  expect title(tab) == "Potluck" and tab.texts(css(".order .heading")) == first
+  give_up(tab)
+  tab.click("New potluck")
+  expect tab.texts(css(".order .heading")) != first
+}
