@@ -36,6 +36,8 @@ body { background: var(--night); }
 
 .top h1 { margin: 0 auto 0 0; font-size: 1.35rem; font-weight: 500; }
 
+.top [aria-pressed="true"] { color: var(--ember); }
+
 .scene { position: relative; }
 
 #kiln {
@@ -46,6 +48,8 @@ body { background: var(--night); }
   touch-action: none;
   user-select: none;
 }
+
+#kiln:focus-visible { outline: 1px solid #ff9a3c55; outline-offset: -1px; }
 
 /* These two lie over the empty sky and the empty hillside. */
 .tonight, .yard { position: absolute; pointer-events: none; }

@@ -1,6 +1,7 @@
 import widgets/dialog
 import widgets/tooltips
 import ./game
+import ./keys
 import ./rules/market
 import ./views/dawn { Dawn }
 import ./views/news { News }
@@ -10,7 +11,7 @@ import ./views/top_bar { TopBar }
 import ./views/woodpile { Woodpile }
 
 view Page() {
-  <main class="dark game">
+  <main class="dark game" on.keydown={keys.press(event)} on.keyup={keys.release(event)}>
     <TopBar/>
     if game.play.is_kiln_open() { <Dawn/> } else { <Stoking/> }
     <dialog.ConfirmDialog/>

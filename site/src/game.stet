@@ -15,7 +15,7 @@ pub live forecast = @play.forecast()
 pub fn advance(seconds: F64) { @play.advance(seconds) }
 pub fn choose(wood: Wood) { @play.choose(wood) }
 pub fn aim_at(point: Point) { @play.aim_at(point) }
-pub fn grab(grip: Grip) { @play.grab(grip) }
+pub fn grab(grip: Grip) { @play.grab(grip, is_steady: saved.is_steady) }
 pub fn let_go(grip: Grip) { @play.let_go(grip) }
 pub fn put_down() { @play.put_down() }
 

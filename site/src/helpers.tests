@@ -31,6 +31,11 @@ pub fn swing(tab: BrowserTab, x: F64, y: F64, time: Duration) {
   wait(1200ms)
 }
 
+// With a steady hand, throws a stick at each of these places.
+pub fn throw_at(tab: BrowserTab, spots: [(Int, Int)]) {
+  for (x, y) in spots { swing(tab, F64(x), F64(y), 0s) }
+}
+
 // Stops stoking with orders still unfilled, and waits until the pots are out.
 pub fn give_up(tab: BrowserTab) {
   tab.click("Wait for dawn")

@@ -9,6 +9,11 @@ data Ledger { best: Map<Text, Stars> = Map() }
 Ledger is Json
 
 live ledger = storage.slot("ledger", Ledger {})
+live steady_hand = storage.slot("steady hand", false)
+
+pub live is_steady = @steady_hand.value
+
+pub fn set_steady(is_on: Bool) { @steady_hand.set(is_on) }
 
 pub fn best_stars(title: Str) -> Stars { @ledger.value.best.get(title) else 0 }
 

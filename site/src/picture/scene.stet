@@ -47,7 +47,7 @@ fn draw_floor(pen: Pen, sheet: Pen, camera: Camera, play: Play, next_flight: Fli
   for shelf in load.shelves { masonry.draw_shelf(pen, camera, shelf) }
   if next_flight is some(flight) {
     guide.draw_reach(pen, camera, play)
-    plume.draw(pen, sheet, camera, flight.landing.stick, load.pots, 0.5)
+    plume.draw(pen, sheet, camera, flight.landing.stick, load.pots, 0.68)
   }
 
   for throw in play.throws {

@@ -10,6 +10,10 @@ pub table Wood | label: Str | heat: Int | ash: Int {
   oak          | "Oak"      | 26        | 26
 }
 
+pub fn Wood.other(self) -> Wood {
+  if self == :pine { :oak } else { :pine }
+}
+
 pub data Stick { wood: Wood, spot: Spot }
 pub data Dose { heat: Int = 0, ash: Int = 0 }
 

@@ -16,7 +16,9 @@ const opening = 5.2
 
 // What's holding the stick back. Only the same thing can let it go.
 pub type Grip = pointer(id: Int) | key
-pub data Hold { grip: Grip, seconds: F64 = 0.0 }
+
+// With a steady hand there's no swing, and the stick is thrown right at the mark.
+pub data Hold { grip: Grip, is_steady: Bool = false, seconds: F64 = 0.0 }
 
 // A throw that has been made, and the time when it was.
 pub data Throw { flight: Flight, at: F64 }
@@ -60,7 +62,7 @@ pub fn Play.port_x(self) -> F64 { F64(kiln.ports[aim.port_for(@mark)]) }
 // The flight that letting go would start, or else the one that would stop right on the mark.
 pub fn Play.next_flight(self) -> Flight? {
   if not @has_stick() or @firing.in_air is not none { return none }
-  toss = if @hold is some(hold) {
+  toss = if @hold is some(hold) and not hold.is_steady {
     aim.swung_at(@mark, hold.seconds)
   } else {
     aim.straight_at(@mark)
@@ -79,8 +81,8 @@ pub fn Play.forecast(self) -> List<Record> {
   }
 }
 
-pub fn Play.grab(edit self, grip: Grip) {
-  if @hold is none and @has_stick() { @hold = Hold { grip } }
+pub fn Play.grab(edit self, grip: Grip, is_steady: Bool = false) {
+  if @hold is none and @has_stick() { @hold = Hold { grip, is_steady } }
 }
 
 pub fn Play.put_down(edit self) { @hold = none }
@@ -88,14 +90,12 @@ pub fn Play.put_down(edit self) { @hold = none }
 pub fn Play.let_go(edit self, grip: Grip) {
   hold = @hold else return
   if hold.grip != grip { return }
-  if hold.seconds < shortest_hold {
+  if hold.seconds < shortest_hold and not hold.is_steady {
     @news = :let_go_too_soon
   } else if @next_flight() is some(flight) and @firing.throw(flight.landing) {
     @throws.push(Throw { flight, at: @clock })
     @news = :nothing
-    if not @has_stick() {
-      @choose(if @wood == :pine { :oak } else { :pine })
-    }
+    if not @has_stick() { @choose(@wood.other()) }
   }
 
   @hold = none

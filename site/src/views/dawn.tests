@@ -1,5 +1,8 @@
 import test_tabs { css, role }
-import ../helpers { give_up, news, open_game, sleep_until_dawn, sticks_left, swing }
+import ../helpers {
+  give_up, news, open_game, pick_night, sleep_until_dawn, sticks_left, swing, throw_at,
+}
+import ../rules/nights
 
 with test_tabs
 
@@ -43,4 +46,32 @@ test "someone who thinks better of stopping can go on stoking" {
   sleep_until_dawn(tab)
   swing(tab, 80.0, 150.0, 750ms)
   expect sticks_left(tab) == ["Pine 10"]
+}
+
+test "a perfect firing earns three stars, and needn't use all the wood" {
+  set_time_limit(2m)
+  tab = open_game()
+  tab.set_frame_rate(4)
+  tab.click("Steady hand")
+  throw_at(tab, nights.solutions[0].pine)
+  expect news(tab).ends_with("No order needs more wood, so wait for dawn.")
+  tab.click("Wait for dawn")
+  sleep_until_dawn(tab)
+  expect tab.texts(css(".takings")) == ["5 of 5 pots came out as ordered. You made 50 of 50 coins."]
+  expect tab.is_visible(role(:img, "3 of 3 stars"))
+}
+
+test "a pot that's hit stays chipped until dawn, and fetches half" {
+  set_time_limit(2m)
+  tab = open_game()
+  tab.set_frame_rate(4)
+  tab.click("Steady hand")
+  pick_night(tab, "Tight Pack")
+  throw_at(tab, [(280, 290)])
+  expect news(tab).ends_with("It chipped pot 2.")
+  throw_at(tab, [(250, 180), (250, 180), (250, 180)])
+  expect tab.count(css(".chip-note")) == 1
+  expect tab.texts(css(".progress"))[1].ends_with(", chipped")
+  give_up(tab)
+  expect tab.texts(css(".sale"))[1] == "Not Green glass, chipped · 2 coins"
 }

@@ -3,6 +3,7 @@ import ../game
 import ../rules/firing { Record }
 import ../rules/market
 import ../rules/play { Play }
+import ../saved
 
 pub view News() {
   <p class="news" role="status">{describe(game.play)} {outlook(game.play)}</p>
@@ -11,6 +12,8 @@ pub view News() {
 fn describe(play: Play) -> Text {
   if play.ended_at is not none and play.news is not :landed(_, _) { return "" }
   match play.news {
+    :nothing if play.throws.is_empty() and saved.is_steady =>
+      "Point between the shelves, and click or tap to throw."
     :nothing if play.throws.is_empty() =>
       "Point between the shelves, press and hold, and let go as the ring crosses your mark."
     :nothing => ""

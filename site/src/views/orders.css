@@ -25,10 +25,10 @@
 .order.lost { border-color: #8a3640; }
 
 .heading { display: flex; align-items: center; gap: 0.1rem; white-space: nowrap; }
-.heading :global(canvas) { width: 2.4rem; margin-left: -0.35rem; }
+.heading :global(canvas) { width: 2.2rem; margin-left: -0.35rem; }
 .heading small { display: block; color: var(--faded); font-size: inherit; }
 .heading b { color: var(--paper); }
-.heading strong { font-size: 0.78rem; }
+.heading strong { font-size: 0.76rem; }
 
 .gauge { display: grid; grid-template-columns: 1fr auto; gap: 2px 0; color: var(--faded); white-space: nowrap; }
 .gauge.heat { --fill: #ff8a34; }

@@ -44,8 +44,11 @@ fn release(event: PointerEvent) {
 pub view Stage() {
   <canvas
     id="kiln"
-    role="img"
-    aria-label="The kiln"
+    role="application"
+    aria-label="The kiln. Aim with the arrow keys, and hold Space to throw."
+    tabindex="0"
+    autofocus
+    on.blur={game.put_down()}
     on.mount={await animate(element)}
     on.pointermove={follow(event)}
     on.pointerdown={press(event)}

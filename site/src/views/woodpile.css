@@ -2,6 +2,7 @@
 
 .wood {
   display: grid;
+  grid-template-columns: 1fr;
   gap: 0.25rem;
   min-width: 9.5rem;
   padding: 0.5rem 0.7rem;

@@ -23,7 +23,10 @@ view Stack(wood: Wood) {
     aria-label="{wood.label}, {@left} left"
     aria-pressed={game.play.wood == wood}
     disabled={@left == 0}
-    on.click={game.choose(wood)}
+    on.click={
+      game.choose(wood)
+      Window.focus("kiln")
+    }
   >
     <strong>"{wood.label} " <span class="left">"{@left}"</span></strong>
     <span class="sticks">

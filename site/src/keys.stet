@@ -1,0 +1,51 @@
+// Playing by keyboard.
+import page
+import widgets/shortcuts { Command }
+import ./game
+import ./rules/aim
+import ./rules/flight { Point, point_at }
+import ./rules/kiln
+
+const fine_step = 10.0
+const port_step = F64(kiln.ports[1] - kiln.ports[0])
+
+pub type Move = nudge(Point) | swing | change_wood | put_down
+
+pub const commands: List<Command<Move>> = [
+  Command { id: :nudge(Point { x: -fine_step }), label: "Aim downhill", keys: "left" },
+  Command { id: :nudge(Point { x: fine_step }), label: "Aim uphill", keys: "right" },
+  Command { id: :nudge(Point { y: fine_step }), label: "Aim further in", keys: "up" },
+  Command { id: :nudge(Point { y: -fine_step }), label: "Aim nearer", keys: "down" },
+  Command { id: :nudge(Point { x: -port_step }), label: "The port below", keys: "a" },
+  Command { id: :nudge(Point { x: port_step }), label: "The port above", keys: "d" },
+  Command { id: :swing, label: "Hold to swing, let go to throw", keys: "space" },
+  Command { id: :put_down, label: "Stop the swing", keys: "escape" },
+  Command { id: :change_wood, label: "Change wood", keys: "w" },
+]
+
+var listener = shortcuts.Listener()
+
+pub fn press(event: KeyEvent) {
+  if game.play.ended_at is not none { return }
+
+  // A button that has the focus keeps the space bar for itself.
+  if event.key == " " and page.exists("button:focus") { return }
+  move = @listener.press(event, commands) else return
+  Window.focus("kiln")
+  match move {
+    :nudge(step) => nudge(step)
+    :swing => if not event.repeat { game.grab(:key) }
+    :put_down => game.put_down()
+    :change_wood => game.choose(game.play.wood.other())
+  }
+}
+
+// A step that would leave the kiln isn't taken, so the mark keeps its place in its lane.
+fn nudge(step: Point) {
+  wanted = point_at(game.play.mark) + step
+  if aim.mark_near(wanted) == wanted.spot() { game.aim_at(wanted) }
+}
+
+pub fn release(event: KeyEvent) {
+  if event.key == " " { game.let_go(:key) }
+}

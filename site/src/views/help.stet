@@ -1,0 +1,56 @@
+// How to play, and what each finish takes.
+import widgets/dialog
+import widgets/shortcuts
+import ../keys
+import ../picture/glaze
+import ../rules/finish { Finish }
+import ../rules/market
+import ./orders { range_of }
+import ./pot_picture { PotPicture }
+
+pub view Help(on.close) {
+  <dialog.Dialog class="help" aria-label="How to play" on.close={on.close()}>
+    <h2 tabindex="-1" autofocus>"How to play"</h2>
+    <p>
+      "Each pot has been ordered in a certain finish. Bring its heat and its ash into the frames on "
+      "its gauges before the wood runs out. Neither ever goes down."
+    </p>
+    <ul class="chart" aria-label="Finishes">
+      for finish in Finish.all {
+        <li>
+          <PotPicture form={:vase} record={glaze.sample(finish)} pixels={180}/>
+          <strong>{finish.label}</strong>
+          <small>"Heat {range_of(finish.heat)}"</small>
+          <small>
+            if finish.is_spoiled() { "Any ash" } else { "Ash {range_of(finish.ash)}" }
+          </small>
+        </li>
+      }
+    </ul>
+    <div class="sections">
+      <div>
+        <h3>"Throwing"</h3>
+        <p>
+          "Point between the shelves, press and hold, and let go as the ring crosses your mark. A red "
+          "ring means that the stick would chip a pot or fall outside. To back out, let go outside "
+          "the picture. Steady hand takes away the timing."
+        </p>
+        <h3>"The draft"</h3>
+        <p>
+          "A stick burns where it stops. Its heat is strongest just uphill, and its ash falls a shelf "
+          "or two further on. Behind a big jar or a tall urn there's half the heat and no ash."
+        </p>
+        <h3>"At dawn"</h3>
+        <p>
+          "A pot fetches {market.ordered_price} coins as ordered, {market.other_price} in another "
+          "finish, and nothing if it's raw or slumped. A chip halves its price."
+        </p>
+      </div>
+      <div class="wide-only">
+        <h3>"Keys"</h3>
+        <shortcuts.Sheet commands={keys.commands}/>
+      </div>
+    </div>
+    <footer><button class="primary" on.click={on.close()}>"Back to the kiln"</button></footer>
+  </dialog.Dialog>
+}

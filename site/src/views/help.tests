@@ -1,0 +1,25 @@
+import test_tabs { css, wait }
+import ../helpers { open_game, sticks_left }
+
+with test_tabs
+
+test "the help says what each finish takes, and keys don't throw while it's open" {
+  tab = open_game()
+  tab.click("How to play")
+  expect tab.texts(css(".chart li")) == [
+    "Raw clay Heat 0–39 Any ash",
+    "Peach blush Heat 40–69 Ash 0–19",
+    "Sesame Heat 40–69 Ash 20–49",
+    "Ash frost Heat 40–69 Ash 50+",
+    "Fire red Heat 70–99 Ash 0–19",
+    "Amber Heat 70–99 Ash 20–49",
+    "Green glass Heat 70–99 Ash 50+",
+    "Slumped Heat 100+ Any ash",
+  ]
+
+  tab.key_down("space")
+  wait(750ms)
+  tab.key_up("space")
+  tab.click("Back to the kiln")
+  expect sticks_left(tab) == ["Pine 11"]
+}
