@@ -18,9 +18,7 @@
 body { background: var(--night); }
 
 .game {
-  /* The kiln is as large as it can be while the orders still show below it. */
-  max-width: max(56rem, (100dvh - 12.5rem) * 1280 / 600);
-  margin: 0 auto;
+  max-width: none;
   padding: 0;
   background: none;
   color: var(--paper);
@@ -38,7 +36,8 @@ body { background: var(--night); }
 
 .top [aria-pressed="true"] { color: var(--ember); }
 
-.scene { position: relative; }
+/* The kiln is as large as it can be while the orders still show below it. */
+.scene { position: relative; max-width: max(46rem, (100dvh - 11.5rem) * 1280 / 600); margin: 0 auto; }
 
 #kiln {
   display: block;
@@ -62,3 +61,29 @@ body { background: var(--night); }
 .choices { display: flex; align-items: end; gap: 0.5rem; }
 .yard button { pointer-events: auto; }
 .news { max-width: 23rem; margin: 0; text-align: end; text-shadow: 0 1px 4px black; }
+
+@media (width < 68rem) or (height < 44rem) {
+  .tonight p { font-size: 0.8rem; }
+  .tonight h2 { font-size: 1.4rem; }
+  .news { max-width: 19rem; font-size: 0.8rem; }
+}
+
+/* On a small picture there's no room for the woodpile, so it goes below. */
+@media (width < 60rem) or (height < 38rem) {
+  .yard { position: static; display: flex; align-items: center; justify-content: space-between; padding: 0.4rem 0.5rem 0; }
+  .news { text-align: start; }
+}
+
+@media (width < 44rem) and (orientation: portrait) {
+  .top { gap: 0; padding: 0 0.25rem 0 0.75rem; }
+  .top h1 { font-size: 1.15rem; }
+  .top button { padding-inline: 0.6rem; }
+
+  .tonight { position: static; max-width: none; padding: 0 0.75rem 0.4rem; }
+  .tonight h2 { display: inline; margin-right: 0.4rem; font-size: 1.05rem; }
+  .tonight p { display: inline; }
+  #kiln { width: min(100%, max(19rem, (100svh - 12.5rem) * 420 / 600)); aspect-ratio: 420 / 600; margin: auto; }
+  .yard { flex-direction: column-reverse; align-items: stretch; gap: 0.3rem; }
+  .choices { flex-direction: row-reverse; align-items: stretch; }
+  .news { max-width: none; min-height: 2lh; padding: 0 0.25rem; font-size: 0.8rem; }
+}

@@ -12,6 +12,9 @@ pub data Camera {
   across: Pixel,
   up: F64,
   scale: F64,
+  // How far down the picture the hill meets the sky, at its left edge and at its right.
+  skyline: (F64, F64),
+  moon: Pixel,
 }
 
 // The kiln from the yard, climbing to the right.
@@ -23,6 +26,26 @@ pub const side_on = Camera {
   across: Pixel { x: 0.36, y: -0.68 },
   up: 0.9,
   scale: 1.2,
+  skyline: (290.0, 76.0),
+  moon: Pixel { x: 600.0, y: 52.0 },
+}
+
+// The kiln from its foot, climbing up the screen, which suits a phone.
+pub const end_on = Camera {
+  width: 420.0,
+  height: 600.0,
+  origin: Pixel { x: 268.0, y: 556.0 },
+  along: Pixel { x: 0.05, y: -0.41 },
+  across: Pixel { x: -0.83, y: -0.03 },
+  up: 0.3,
+  scale: 0.74,
+  skyline: (112.0, 104.0),
+  moon: Pixel { x: 36.0, y: 34.0 },
+}
+
+// The style sheet gives the canvas one of these two shapes.
+pub fn fitting(width: F64, height: F64) -> Camera {
+  if height > width { end_on } else { side_on }
 }
 
 pub fn Camera.at(self, x: F64, y: F64, z: F64 = 0.0) -> Pixel {

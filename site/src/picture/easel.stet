@@ -1,7 +1,7 @@
 // Keeps a canvas as sharp as the screen, and paints each frame on it.
 import browser
 import ../rules/play { Play }
-import ./camera { Camera }
+import ./camera { Camera, fitting, side_on }
 import ./ink { Pen }
 import ./plume
 import ./scene
@@ -10,7 +10,8 @@ pub type Easel {
   pen: Pen,
   backdrop: Pen,
   sheet: Pen,
-  // The canvas's width and the daylight when the backdrop was painted.
+  // What the backdrop was last painted for.
+  camera: Camera = side_on,
   width: Int = 0,
   daylight: F64 = 0.0,
   // The stoker takes a moment to run from one port to the next.
@@ -24,18 +25,20 @@ pub fn Easel.on(canvas: HTMLCanvasElement) -> Easel? {
 }
 
 // `seconds` is the time since the last frame.
-pub fn Easel.paint(edit self, camera: Camera, play: Play, seconds: F64) {
+pub fn Easel.paint(edit self, play: Play, seconds: F64) {
+  shown_width = F64(@pen.canvas.client_width)
+  camera = fitting(shown_width, F64(@pen.canvas.client_height))
   density = min(window.device_pixel_ratio, 2.0)
-  width = (F64(@pen.canvas.client_width) * density).to_int_clamped(1, 4000)
-  if width != @width or play.daylight() != @daylight {
-    (@width, @daylight) = (width, play.daylight())
-    for pen in [@pen, @backdrop] { resize(pen, camera, width) }
-    scene.draw_backdrop(@backdrop, camera, @daylight)
+  width = (shown_width * density).to_int_clamped(1, 4000)
+  if width != @width or camera != @camera or play.daylight() != @daylight {
+    (@width, @camera, @daylight) = (width, camera, play.daylight())
+    for pen in [@pen, @backdrop] { resize(pen, @camera, width) }
+    scene.draw_backdrop(@backdrop, @camera, @daylight)
   }
 
-  @pen.draw_image(@backdrop.canvas, 0, 0, camera.width, camera.height)
+  @pen.draw_image(@backdrop.canvas, 0, 0, @camera.width, @camera.height)
   @stoker_x += (play.port_x() - @stoker_x) * min(seconds * 14.0, 1.0)
-  scene.draw(@pen, @sheet, camera, play, @stoker_x)
+  scene.draw(@pen, @sheet, @camera, play, @stoker_x)
 }
 
 // After this, the pen draws in the camera's units, however many pixels there are.

@@ -1,5 +1,6 @@
 // The sky, the mountains and the hill. `daylight` goes from 0 at night to 1 at dawn.
 import browser
+import ../rules/kiln
 import ./camera { Camera }
 import ./ink { Color, Pen, Pixel, disc, glow, line, noise, oval, polygon, rgb }
 
@@ -12,7 +13,7 @@ pub fn draw(pen: Pen, camera: Camera, daylight: F64) {
 }
 
 fn draw_sky(pen: Pen, camera: Camera, daylight: F64) {
-  horizon = camera.height * 0.55
+  horizon = camera.skyline.0 + 40.0
   sky = pen.create_linear_gradient(0, 0, 0, horizon)
   sky.add_color_stop(0, rgb(0x0c1024).mix(rgb(0x6f86b4), daylight).css())
   sky.add_color_stop(1, rgb(0x333a66).mix(rgb(0xffc88e), daylight).css())
@@ -24,10 +25,9 @@ fn draw_sky(pen: Pen, camera: Camera, daylight: F64) {
     disc(pen, star, 0.4 + noise(i, salt: 3) * 0.8, rgb(0xe8ecff).css(0.6 * (1.0 - daylight)))
   }
 
-  moon = Pixel { x: camera.width * 0.47, y: 52.0 }
-  glow(pen, moon, 110.0, rgb(0xaab8f0), 0.3 * (1.0 - daylight))
-  disc(pen, moon, 19.0, rgb(0xf4efd8).css(1.0 - daylight))
-  glow(pen, Pixel { x: 60.0, y: 230.0 }, 380.0, rgb(0xffe2a0), 0.9 * daylight)
+  glow(pen, camera.moon, 110.0, rgb(0xaab8f0), 0.3 * (1.0 - daylight))
+  disc(pen, camera.moon, 19.0, rgb(0xf4efd8).css(1.0 - daylight))
+  glow(pen, Pixel { x: 60.0, y: horizon - 100.0 }, 380.0, rgb(0xffe2a0), 0.9 * daylight)
 }
 
 fn draw_ridge(pen: Pen, camera: Camera, nearness: Int, color: Color) {
@@ -35,22 +35,22 @@ fn draw_ridge(pen: Pen, camera: Camera, nearness: Int, color: Color) {
   var outline = List.filled_by(65, i => {
     x = camera.width * F64(i) / 64.0
     swell = (x / 130.0 + shift * 2.4).sin() * 24.0 + (x / 47.0 + shift).sin() * 8.0
-    Pixel { x, y: 190.0 + shift * 48.0 + swell - x * 0.07 }
+    Pixel { x, y: camera.skyline.0 * (0.65 + shift * 0.17) + swell - x * 0.07 }
   })
 
   outline.extend([Pixel { x: camera.width, y: camera.height }, Pixel { y: camera.height }])
   polygon(pen, outline, color.css())
 }
 
-// The hill's skyline runs a little way behind the kiln.
 fn skyline(camera: Camera, x: F64) -> Pixel {
-  camera.at(x, 385.0) + Pixel { y: (x / 90.0).sin() * 5.0 }
+  (left, right) = camera.skyline
+  Pixel { x, y: left + (right - left) * x / camera.width + (x / 90.0).sin() * 5.0 }
 }
 
 fn draw_cedars(pen: Pen, camera: Camera, color: Color) {
-  for i in 0..46 {
-    foot = skyline(camera, F64(i) * 34.0 - 240.0 + noise(i, salt: 4) * 26.0) + Pixel { y: 8.0 }
-    height = 30.0 + noise(i, salt: 5).powi(2) * 62.0
+  for i in 0..42 {
+    foot = skyline(camera, F64(i) * 31.0 - 10.0 + noise(i, salt: 4) * 24.0) + Pixel { y: 8.0 }
+    height = (25.0 + noise(i, salt: 5).powi(2) * 52.0) * camera.scale
     for tier in 0..4 {
       base = foot.y - height * F64(tier) * 0.2
       reach = height * (0.24 - F64(tier) * 0.045)
@@ -65,18 +65,35 @@ fn draw_cedars(pen: Pen, camera: Camera, color: Color) {
 }
 
 fn draw_hill(pen: Pen, camera: Camera, daylight: F64) {
-  var outline = List.filled_by(60, i => skyline(camera, F64(i) * 30.0 - 300.0))
+  var outline = List.filled_by(41, i => skyline(camera, camera.width * F64(i) / 40.0))
   outline.extend([Pixel { x: camera.width, y: camera.height }, Pixel { y: camera.height }])
   polygon(pen, outline, rgb(0x141a1e).mix(rgb(0x5d6a46), daylight).css())
 
   // The stokers have worn a path along the ports.
   earth = rgb(0x33261f).mix(rgb(0x9a7c58), daylight)
-  for width in [150.0, 125.0, 100.0] {
-    line(pen, [camera.at(-40.0, -45.0), camera.at(1090.0, -45.0)], earth.css(0.35), width)
+  for width in [125.0, 104.0, 83.0] {
+    line(
+      pen,
+      [camera.at(-40.0, -45.0), camera.at(1000.0, -45.0)],
+      earth.css(0.35),
+      width * camera.scale,
+    )
+  }
+
+  // Firelight spills from each port.
+  for middle in kiln.ports {
+    glow(
+      pen,
+      camera.at(F64(middle), -24.0),
+      62.0 * camera.scale,
+      rgb(0xff8a34),
+      0.4 * (1.0 - daylight),
+    )
   }
 
   for i in 0..170 {
     at = camera.at(noise(i, salt: 6) * 1600.0 - 200.0, -30.0 - noise(i, salt: 7) * 460.0)
+    if at.y < skyline(camera, at.x).y + 10.0 { continue }
     if noise(i, salt: 7) < 0.25 {
       oval(pen, at, 2.0 + noise(i) * 3.0, 1.6, (earth * 1.35).css())
     } else {

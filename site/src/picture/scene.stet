@@ -79,9 +79,14 @@ fn draw_pots(pen: Pen, camera: Camera, pots: [Pot], records: [Record], daylight:
 fn draw_tags(pen: Pen, camera: Camera, play: Play) {
   forecast = play.forecast()
   for i, pot in play.firing.load.pots {
-    placed(pen, foot_of(camera, pot) + Pixel { y: 7.0 }, 1.0, () => {
-      tags.draw(pen, i + 1, pot.order, play.firing.records[i], forecast[i])
-    })
+    placed(
+      pen,
+      foot_of(camera, pot) + Pixel { y: 6.0 * camera.scale },
+      min(camera.scale * 1.15, 1.0),
+      () => {
+        tags.draw(pen, i + 1, pot.order, play.firing.records[i], forecast[i])
+      },
+    )
   }
 }
 

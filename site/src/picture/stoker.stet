@@ -15,7 +15,7 @@ pub table bark(wood: Wood) -> Color {
 }
 
 pub fn draw_stick(pen: Pen, middle: Pixel, angle: F64, color: Color) {
-  half = Pixel { x: angle.cos(), y: angle.sin() } * 15.0
+  half = Pixel { x: angle.cos(), y: angle.sin() } * 13.0
   line(pen, [middle - half, middle + half], (color * 0.35).css(), 7.0)
   line(pen, [middle - half, middle + half], color.css(), 4.4)
 }
@@ -34,7 +34,10 @@ pub fn draw_flying(pen: Pen, camera: Camera, throw: Throw, clock: F64) {
 // She's seen from behind. `x` is how far along the kiln she has got, on her way to the port.
 pub fn draw(pen: Pen, camera: Camera, play: Play, x: F64) {
   stride = if (x - play.port_x()).abs() > 3.0 { (play.clock * 26.0).sin() * 7.0 } else { 0.0 }
-  placed(pen, camera.at(x, F64(flight.stoker_y)) - Pixel { x: 20.0 }, camera.scale * 0.85, () => {
+  facing = camera.across.x.sign()
+  feet = camera.at(x, F64(flight.stoker_y)) - Pixel { x: facing * 17.0 * camera.scale }
+  placed(pen, feet, camera.scale * 0.85, () => {
+    pen.scale(facing, 1)
     oval(pen, Pixel {}, 22.0, 6.0, "rgb(0 0 0 / 0.4)")
     for side in [-1.0, 1.0] {
       foot = Pixel { x: side * (8.0 - stride), y: -2.0 - side * 2.0 }

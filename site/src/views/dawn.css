@@ -13,7 +13,7 @@
   animation: appear 0.7s;
 }
 
-header { display: flex; flex-wrap: wrap; gap: 1rem; align-items: center; justify-content: space-between; }
+header { width: 100%; max-width: 80rem; margin: 0 auto; display: flex; flex-wrap: wrap; gap: 1rem; align-items: center; justify-content: space-between; }
 p, h2, h3 { margin: 0; }
 h2, h3 { font-family: var(--font-heading); font-weight: 500; }
 h2 { font-size: clamp(1.5rem, 4vw, 2.3rem); outline: none; }
@@ -25,13 +25,15 @@ h2 { font-size: clamp(1.5rem, 4vw, 2.3rem); outline: none; }
   flex-wrap: wrap;
   justify-content: center;
   gap: 0.75rem 0;
-  margin: auto 0;
+  margin: auto;
   padding: 1rem 0;
+  max-width: 80rem;
+  width: 100%;
   list-style: none;
 }
 
 /* Each pot brings its own piece of the plank that they all stand on. */
-.table li { display: grid; flex: 0 0 max(20%, 10.5rem); align-content: start; justify-items: center; margin: 0; }
+.table li { display: grid; flex: 0 0 max(20%, min(50%, 11.5rem)); align-content: start; justify-items: center; margin: 0; }
 .table :global(canvas) { z-index: 1; width: min(100%, 12.5rem); animation: lift-out 0.7s backwards; animation-delay: inherit; }
 
 .label {

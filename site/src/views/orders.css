@@ -24,8 +24,8 @@
 .order.ready { border-color: var(--good); }
 .order.lost { border-color: #8a3640; }
 
-.heading { display: flex; align-items: center; gap: 0.1rem; white-space: nowrap; }
-.heading :global(canvas) { width: 2.2rem; margin-left: -0.35rem; }
+.heading { display: flex; align-items: center; gap: 0.1rem; }
+.heading :global(canvas) { flex: none; width: 2rem; margin-left: -0.35rem; }
 .heading small { display: block; color: var(--faded); font-size: inherit; }
 .heading b { color: var(--paper); }
 .heading strong { font-size: 0.76rem; }

@@ -1,7 +1,7 @@
 // The canvas that the kiln is drawn on, and the pointer's way of throwing.
 import browser
 import ../game
-import ../picture/camera
+import ../picture/camera { fitting }
 import ../picture/easel { Easel }
 import ../picture/ink { Pixel }
 
@@ -15,15 +15,16 @@ fn animate(canvas: HTMLCanvasElement) {
     seconds = min(now - last_frame, 250.0) / 1000.0
     last_frame = now
     game.advance(seconds)
-    easel.paint(camera.side_on, game.play, seconds)
+    easel.paint(game.play, seconds)
   }
 }
 
 // During a swing, only the pointer that began it can move the mark.
 fn follow(event: PointerEvent) {
   if game.play.hold is some(hold) and hold.grip != :pointer(event.id) { return }
-  pixel = Pixel { x: event.x, y: event.y } * (camera.side_on.width / event.width)
-  game.aim_at(camera.side_on.floor_under(pixel))
+  camera = fitting(event.width, event.height)
+  pixel = Pixel { x: event.x, y: event.y } * (camera.width / event.width)
+  game.aim_at(camera.floor_under(pixel))
 }
 
 fn press(event: PointerEvent) {

@@ -23,3 +23,15 @@
 .sticks { display: flex; gap: 3px; }
 .sticks i { width: 5px; height: 1.25rem; border-radius: 2px; background: var(--bark); rotate: 10deg; }
 .sticks i.spent { opacity: 0.15; }
+
+@media (width < 68rem) or (height < 44rem) {
+  .wood { padding: 0.3rem 0.6rem; }
+  .wood small { display: none; }
+  .sticks i { height: 0.9rem; }
+}
+
+@media (width < 44rem) {
+  .woodpile, .wood { flex: 1; min-width: 0; }
+  .sticks { gap: 2px; }
+  .sticks i { flex: 0 1 5px; }
+}
