@@ -1,5 +1,5 @@
 import test_tabs { css, wait }
-import ./helpers { kiln, news, open_game, pixel, point, redness, sticks_left, swing }
+import ./helpers { kiln, news, open_game, pick_night, pixel, point, redness, sticks_left, swing }
 
 with test_tabs
 
@@ -86,4 +86,13 @@ test "a stick flares once where it lands, and the pot above it goes on glowing" 
   expect redness(tab, 905.0, 160.0) < 120
   jar = tab.color_at(kiln(), 1042.0, 228.0)
   expect jar.r > jar.g + 60
+}
+
+test "the floor behind a big jar stays dark, while the floor beside it is lit" {
+  tab = open_game()
+  pick_night(tab, "In the Lee")
+  tab.click("Oak, 7 left")
+  point(tab, 280.0, 200.0)
+  wait(100ms)
+  expect redness(tab, 480.0, 205.0) < 70 and redness(tab, 480.0, 272.0) > 75
 }

@@ -52,6 +52,9 @@ pub fn Camera.at(self, x: F64, y: F64, z: F64 = 0.0) -> Pixel {
   @origin + @along * x + @across * y - Pixel { y: z * @up }
 }
 
+// Whether this sees the sides of things that face downhill. If not, it sees those that face uphill.
+pub fn Camera.looks_uphill(self) -> Bool { @across.x < 0.0 }
+
 pub fn Camera.see(self, point: Point) -> Pixel { @at(point.x, point.y, z: point.z) }
 
 // The point on the floor that shows at this pixel.

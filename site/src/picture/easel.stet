@@ -14,8 +14,6 @@ pub type Easel {
   camera: Camera = side_on,
   width: Int = 0,
   daylight: F64 = 0.0,
-  // The stoker takes a moment to run from one port to the next.
-  stoker_x: F64 = 0.0,
 }
 
 pub fn Easel.on(canvas: HTMLCanvasElement) -> Easel? {
@@ -24,21 +22,20 @@ pub fn Easel.on(canvas: HTMLCanvasElement) -> Easel? {
   Easel { pen, backdrop, sheet: try plume.new_sheet() }
 }
 
-// `seconds` is the time since the last frame.
-pub fn Easel.paint(edit self, play: Play, seconds: F64) {
+// Paints the backdrop again if the canvas has changed its size or shape, or the light has changed.
+pub fn Easel.prepare(edit self, daylight: F64) {
   shown_width = F64(@pen.canvas.client_width)
   camera = fitting(shown_width, F64(@pen.canvas.client_height))
-  density = min(window.device_pixel_ratio, 2.0)
-  width = (shown_width * density).to_int_clamped(1, 4000)
-  if width != @width or camera != @camera or play.daylight() != @daylight {
-    (@width, @camera, @daylight) = (width, camera, play.daylight())
-    for pen in [@pen, @backdrop] { resize(pen, @camera, width) }
-    scene.draw_backdrop(@backdrop, @camera, @daylight)
-  }
+  width = (shown_width * min(window.device_pixel_ratio, 2.0)).to_int_clamped(1, 4000)
+  if (width, camera, daylight) == (@width, @camera, @daylight) { return }
+  (@width, @camera, @daylight) = (width, camera, daylight)
+  for pen in [@pen, @backdrop] { resize(pen, camera, width) }
+  scene.draw_backdrop(@backdrop, camera, daylight)
+}
 
+pub fn Easel.paint(self, play: Play) {
   @pen.draw_image(@backdrop.canvas, 0, 0, @camera.width, @camera.height)
-  @stoker_x += (play.port_x() - @stoker_x) * min(seconds * 14.0, 1.0)
-  scene.draw(@pen, @sheet, @camera, play, @stoker_x)
+  scene.draw(@pen, @sheet, @camera, play)
 }
 
 // After this, the pen draws in the camera's units, however many pixels there are.

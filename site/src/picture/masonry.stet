@@ -20,15 +20,43 @@ pub fn draw_back(pen: Pen, camera: Camera) {
 
 // The near wall and its ports, which are in front of the pots.
 pub fn draw_front(pen: Pen, camera: Camera) {
-  var end = length
-  for _, middle in reverse kiln.ports {
+  var pieces = near_wall()
+  if camera.looks_uphill() { pieces.reverse() }
+  for piece in pieces { draw_wall(pen, camera, piece) }
+  for middle in kiln.ports {
+    reach = F64(kiln.port_half_width) + 14.0
+    low = Point { x: F64(middle) - reach, y: -thickness, z: port_height }
+    draw_block(
+      pen,
+      camera,
+      low,
+      Point { x: F64(middle) + reach, z: port_height + 8.0 },
+      rgb(0x96705a),
+    )
+  }
+}
+
+data Piece { left: F64, right: F64, top: F64 }
+
+// What's left of the near wall, going uphill. It steps up to a pier on each side of a port.
+fn near_wall() -> List<Piece> {
+  var pieces = List<Piece>(), start = 0.0
+  for middle in kiln.ports {
     (left, right) = (F64(middle - kiln.port_half_width), F64(middle + kiln.port_half_width))
-    draw_wall(pen, camera, right, end, 0.0, cut_height)
-    draw_port(pen, camera, left, right)
-    end = left
+    pieces.extend([
+      Piece { left: start, right: left - 26.0, top: cut_height },
+      Piece { left: left - 26.0, right: left - 11.0, top: 40.0 },
+      Piece { left: left - 11.0, right: left, top: port_height },
+      Piece { left, right, top: F64(kiln.sill_height) },
+      Piece { left: right, right: right + 11.0, top: port_height },
+      Piece { left: right + 11.0, right: right + 26.0, top: 40.0 },
+    ])
+
+    start = right + 26.0
   }
 
-  draw_wall(pen, camera, 0.0, end, 0.0, cut_height)
+  pieces.push(Piece { left: start, right: length, top: cut_height })
+  pieces
 }
 
 pub fn draw_shelf(pen: Pen, camera: Camera, shelf: Shelf) {
@@ -37,10 +65,11 @@ pub fn draw_shelf(pen: Pen, camera: Camera, shelf: Shelf) {
   draw_block(pen, camera, low, high, rgb(0x4a3a35))
 }
 
-// Only a block's top, its near side and its downhill side can be seen.
+// Only a block's top, its near side and one of its ends can be seen.
 pub fn draw_block(pen: Pen, camera: Camera, low: Point, high: Point, color: Color) {
+  end = if camera.looks_uphill() { low.x } else { high.x }
   side = [(low.y, low.z), (high.y, low.z), (high.y, high.z), (low.y, high.z)]
-  polygon(pen, side.map(((y, z)) => camera.at(low.x, y, z: z)), (color * 0.8).css())
+  polygon(pen, side.map(((y, z)) => camera.at(end, y, z: z)), (color * 0.8).css())
   polygon(pen, upright(camera, low, high), (color * 0.6).css())
   polygon(pen, camera.lid(low, high), color.css())
 }
@@ -69,20 +98,10 @@ pub fn draw_bricks(pen: Pen, camera: Camera, low: Point, high: Point, color: Col
   }
 }
 
-fn draw_wall(pen: Pen, camera: Camera, left: F64, right: F64, bottom: F64, top: F64) {
-  (low, high) = (Point { x: left, y: -thickness, z: bottom }, Point { x: right, z: top })
+fn draw_wall(pen: Pen, camera: Camera, piece: Piece) {
+  (low, high) = (Point { x: piece.left, y: -thickness }, Point { x: piece.right, z: piece.top })
   draw_block(pen, camera, low, high, brick)
   draw_bricks(pen, camera, low, high, brick * 0.8)
-}
-
-fn draw_port(pen: Pen, camera: Camera, left: F64, right: F64) {
-  draw_wall(pen, camera, right, right + 26.0, cut_height, 40.0)
-  draw_wall(pen, camera, right, right + 11.0, cut_height, port_height)
-  draw_wall(pen, camera, left, right, 0.0, F64(kiln.sill_height))
-  draw_wall(pen, camera, left - 11.0, left, cut_height, port_height)
-  draw_wall(pen, camera, left - 26.0, left - 11.0, cut_height, 40.0)
-  lintel = Point { x: left - 14.0, y: -thickness, z: port_height }
-  draw_block(pen, camera, lintel, Point { x: right + 14.0, z: port_height + 8.0 }, rgb(0x96705a))
 }
 
 fn draw_far_wall(pen: Pen, camera: Camera) {

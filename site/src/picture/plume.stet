@@ -7,6 +7,7 @@ import ./camera { Camera }
 import ./ink { Pen, rgb }
 
 const cell = 6
+const blend = 0.3
 const columns = draft.ash_range.ceil_div(cell)
 const rows = kiln.width / cell
 pub const heat_color = rgb(0xff7a22)
@@ -37,26 +38,19 @@ fn pixels(stick: Stick, pots: [Pot]) -> List<u8> {
   large_pots = pots.filter(pot => pot.form.is_large)
   var bytes = List<u8>()
   for row in 0..rows {
+    // Each cell blends into the one below it, which smooths the edges of a sheltered patch.
+    var heat = 0.0, ash = 0.0
     for column in 0..columns {
-      spot = Spot { x: stick.spot.x + column * cell + cell / 2, y: row * cell + cell / 2 }
-      push_color(
-        edit bytes,
-        if spot.is_in_kiln() { dose(stick, spot, large_pots) } else { Dose {} },
-        column,
-      )
+      spot = Spot { x: stick.spot.x + (column + 1) * cell, y: row * cell + cell / 2 }
+      reached = if spot.is_in_kiln() { dose(stick, spot, large_pots) } else { Dose {} }
+      heat += (F64(reached.heat) - heat) * blend
+      ash += (F64(reached.ash) - ash) * blend
+      color = heat_color.mix(ash_color, ash / max(heat + ash, 1.0))
+      for part in [color.red, color.green, color.blue, (heat + ash) * 6.0] {
+        bytes.push(u8(part.to_int_clamped(0, 255)))
+      }
     }
   }
 
   bytes
-}
-
-fn push_color(edit bytes: List<u8>, reached: Dose, column: Int) {
-  (heat, ash) = (F64(reached.heat), F64(reached.ash))
-  color = heat_color.mix(ash_color, ash / max(heat + ash, 1.0))
-
-  // The first few columns fade in, so that the plume seems to grow out of the stick.
-  opacity = (heat + ash) * 6.0 * min(F64(column + 1) / 5.0, 1.0)
-  for part in [color.red, color.green, color.blue, opacity] {
-    bytes.push(u8(part.to_int_clamped(0, 255)))
-  }
 }

@@ -21,22 +21,22 @@ import ./vault
 pub fn draw_backdrop(pen: Pen, camera: Camera, daylight: F64) {
   landscape.draw(pen, camera, daylight)
   masonry.draw_back(pen, camera)
-  vault.draw_head(pen, camera)
-  vault.draw_firebox(pen, camera)
+  vault.draw_far_end(pen, camera)
 }
 
-pub fn draw(pen: Pen, sheet: Pen, camera: Camera, play: Play, stoker_x: F64) {
+pub fn draw(pen: Pen, sheet: Pen, camera: Camera, play: Play) {
   next_flight = play.next_flight()
   draw_floor(pen, sheet, camera, play, next_flight)
   draw_pots(pen, camera, play.firing.load.pots, play.firing.records, play.daylight())
   masonry.draw_front(pen, camera)
+  vault.draw_near_end(pen, camera)
   pen.global_alpha = 1.0 - play.daylight()
   draw_fires(pen, camera, play)
   draw_tags(pen, camera, play)
   pen.global_alpha = 1
   if next_flight is some(flight) { guide.draw(pen, camera, play, flight) }
   if play.throws.last() is some(throw) { stoker.draw_flying(pen, camera, throw, play.clock) }
-  stoker.draw(pen, camera, play, stoker_x)
+  stoker.draw(pen, camera, play)
   if play.daylight() > 0.0 {
     glow(pen, Pixel { y: 240.0 }, 2000.0, rgb(0xffd9a8), play.daylight() * 0.25)
   }

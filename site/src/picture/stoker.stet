@@ -31,8 +31,9 @@ pub fn draw_flying(pen: Pen, camera: Camera, throw: Throw, clock: F64) {
   draw_stick(pen, camera.see(point), angle, bark(throw.flight.landing.stick.wood))
 }
 
-// She's seen from behind. `x` is how far along the kiln she has got, on her way to the port.
-pub fn draw(pen: Pen, camera: Camera, play: Play, x: F64) {
+// She's seen from behind.
+pub fn draw(pen: Pen, camera: Camera, play: Play) {
+  x = play.stoker_x
   stride = if (x - play.port_x()).abs() > 3.0 { (play.clock * 26.0).sin() * 7.0 } else { 0.0 }
   facing = camera.across.x.sign()
   feet = camera.at(x, F64(flight.stoker_y)) - Pixel { x: facing * 17.0 * camera.scale }

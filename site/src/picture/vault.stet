@@ -26,12 +26,53 @@ fn Arch.outline(self, camera: Camera) -> List<Pixel> {
   List.filled_by(courses + 1, i => camera.see(@at(F64(i) / F64(courses))))
 }
 
-// Lays bricks from each arch to the next. The arches are listed going downhill.
+// Each end of the kiln is a dome. Its arches are listed from the cut outward.
+const firebox = [
+  Arch { x: 0.0, height: 72.0 },
+  Arch { x: -24.0, half_width: 160.0, height: 72.0 },
+  Arch { x: -48.0, half_width: 144.0, height: 66.0 },
+  Arch { x: -70.0, half_width: 118.0, height: 56.0 },
+  Arch { x: -88.0, half_width: 84.0, height: 44.0 },
+]
+
+const head = [
+  Arch { x: length },
+  Arch { x: length + 25.0 },
+  Arch { x: length + 50.0, half_width: 156.0, height: 104.0 },
+  Arch { x: length + 72.0, half_width: 134.0, height: 84.0 },
+  Arch { x: length + 88.0, half_width: 100.0, height: 56.0 },
+]
+
+// The end of the kiln that's behind the pots, which is seen from inside.
+pub fn draw_far_end(pen: Pen, camera: Camera) {
+  if camera.looks_uphill() {
+    draw_roof(pen, camera, head.reversed())
+    draw_chimney(pen, camera)
+    draw_wall(pen, camera, head[0], [70.0, 150.0, 230.0], is_lit: false)
+  } else {
+    draw_roof(pen, camera, firebox.reversed())
+    draw_wall(pen, camera, firebox[0], [70.0, 150.0, 230.0], is_lit: true)
+  }
+}
+
+// The end that's in front of the pots, which is seen from outside.
+pub fn draw_near_end(pen: Pen, camera: Camera) {
+  if camera.looks_uphill() {
+    draw_roof(pen, camera, firebox)
+    draw_wall(pen, camera, firebox[4], [middle], is_lit: true)
+  } else {
+    draw_roof(pen, camera, head)
+    draw_wall(pen, camera, head[4], [], is_lit: false)
+    draw_chimney(pen, camera)
+  }
+}
+
+// Lays bricks from each arch to the next. The arches are listed from far to near.
 fn draw_roof(pen: Pen, camera: Camera, arches: [Arch]) {
   for i in 1..arches.size {
-    (upper, lower) = (arches[i - 1].outline(camera), arches[i].outline(camera))
+    (far, near) = (arches[i - 1].outline(camera), arches[i].outline(camera))
     for course in reverse 0..courses {
-      corners = [lower[course], upper[course], upper[course + 1], lower[course + 1]]
+      corners = [near[course], far[course], far[course + 1], near[course + 1]]
       light = 0.55 + 0.4 * (F64(course) / F64(courses) * pi).sin()
       polygon(pen, corners, (brick * (light + 0.2 * noise(course, salt: i))).css())
       line(pen, corners, "#2c1811", 0.8)
@@ -39,56 +80,29 @@ fn draw_roof(pen: Pen, camera: Camera, arches: [Arch]) {
   }
 }
 
-// The top of the kiln, where the flues lead to the chimney.
-pub fn draw_head(pen: Pen, camera: Camera) {
-  wall = Arch { x: length }
-  shoulders = [
-    Arch { x: length + 84.0, half_width: 70.0, height: 0.0 },
-    Arch { x: length + 74.0, half_width: 120.0, height: 70.0 },
-    Arch { x: length + 50.0, half_width: 152.0, height: 104.0 },
-    Arch { x: length + 25.0 },
-    wall,
-  ]
-
-  polygon(
-    pen,
-    camera.lid(Point { x: length }, Point { x: length + 50.0, y: 2.0 * middle }),
-    "#4a2a1e",
-  )
-  draw_roof(pen, camera, shoulders)
-  draw_chimney(pen, camera)
-  polygon(pen, wall.outline(camera), "#341b14")
-  line(pen, wall.outline(camera), brick.css(), 6.0)
-  for y in [70.0, 150.0, 230.0] { polygon(pen, doorway(camera, length, y, 22.0), "#120907") }
+// Walls up an arch, leaving flues at these distances across the kiln. The fire that shows through
+// lit ones keeps the draft moving, but is too low to mark a pot.
+fn draw_wall(pen: Pen, camera: Camera, arch: Arch, flues: [F64], is_lit: Bool) {
+  polygon(pen, arch.outline(camera), "#3a1f16")
+  line(pen, arch.outline(camera), brick.css(), 5.0 * camera.scale)
+  for y in flues {
+    flue = Arch { x: arch.x, half_width: 26.0, height: 38.0 }.outline(camera)
+    polygon(
+      pen,
+      flue.map(it => it + camera.across * (y - middle)),
+      if is_lit { "#ffc061" } else { "#120907" },
+    )
+    if is_lit {
+      glow(pen, camera.at(arch.x, y, z: 12.0), 60.0, rgb(0xff7a26), 0.5)
+    }
+  }
 }
 
 fn draw_chimney(pen: Pen, camera: Camera) {
-  low = Point { x: chimney_top.x - 20.0, y: middle - 20.0, z: 108.0 }
+  low = Point { x: chimney_top.x - 20.0, y: middle - 20.0, z: 100.0 }
   high = chimney_top + Point { x: 20.0, y: 20.0 }
   masonry.draw_block(pen, camera, low, high, brick)
   masonry.draw_bricks(pen, camera, low, high, brick * 0.8)
   rim = Point { x: 6.0, y: 6.0 }
-  polygon(pen, camera.lid(low + rim, high - rim), "#ff9a3c")
-}
-
-// The fire at the kiln's foot keeps the draft moving, but is too low to mark a pot.
-pub fn draw_firebox(pen: Pen, camera: Camera) {
-  face = Arch { x: -88.0, half_width: 84.0, height: 46.0 }
-  shoulders = [
-    Arch { x: 0.0, height: 52.0 },
-    Arch { x: -24.0, half_width: 160.0, height: 56.0 },
-    Arch { x: -48.0, half_width: 144.0, height: 56.0 },
-    Arch { x: -70.0, half_width: 118.0, height: 52.0 },
-    face,
-  ]
-
-  polygon(pen, shoulders[0].outline(camera), "#8a3a12")
-  draw_roof(pen, camera, shoulders)
-  polygon(pen, face.outline(camera), "#4a2a1e")
-  polygon(pen, doorway(camera, face.x, middle, 40.0), "#ffc061")
-  glow(pen, camera.at(face.x, middle, z: 12.0), 90.0, rgb(0xff7a26), 0.55)
-}
-
-fn doorway(camera: Camera, x: F64, y: F64, half_width: F64) -> List<Pixel> {
-  Arch { x, half_width, height: 34.0 }.outline(camera).map(it => it + camera.across * (y - middle))
+  polygon(pen, camera.lid(low + rim, high - rim), "#d8601e")
 }

@@ -40,6 +40,8 @@ pub type Play {
   pub readonly hold: Hold? = none,
   pub readonly throws: List<Throw> = [],
   pub readonly news: News = :nothing,
+  // How far up the kiln the stoker is. She takes a moment to run from one port to the next.
+  pub readonly stoker_x: F64 = F64(kiln.ports[0]),
   // The seconds since the night began.
   pub readonly clock: F64 = 0.0,
   // The time when the last stick landed, or when the player chose to stop.
@@ -103,6 +105,7 @@ pub fn Play.let_go(edit self, grip: Grip) {
 
 pub fn Play.advance(edit self, seconds: F64) {
   @clock += seconds
+  @stoker_x += (@port_x() - @stoker_x) * min(seconds * 14.0, 1.0)
 
   // A swing waits for the stick before it to land.
   if @firing.in_air is none {

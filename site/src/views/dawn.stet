@@ -60,7 +60,7 @@ view Piece(number: Int, pot: Pot, record: Record) {
     <h3>{record.finish().label}</h3>
     <p class="facts">"{number} {pot.form.label} · heat {record.heat} · ash {record.ash}"</p>
     <p class="sale" class.filled={@is_as_ordered}>
-      if @is_as_ordered { "As ordered" } else { "Not {pot.order.label}" }
+      if @is_as_ordered { "As ordered" } else { "Wanted {pot.order.label}" }
       if record.is_chipped { ", chipped" }
       " · " <b>{market.price(record, pot.order).with_noun("coin", "coins")}</b>
     </p>

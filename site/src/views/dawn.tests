@@ -14,7 +14,7 @@ test "at dawn each pot has the finish that its heat and ash call for, and is pri
   expect tab.texts(css(".facts"))[..3]
     == ["1 Teapot · heat 93 · ash 12", "2 Bottle · heat 42 · ash 24", "3 Tea bowl · heat 0 · ash 6"]
   expect tab.texts(css(".sale"))[..3]
-    == ["As ordered · 10 coins", "Not Amber · 4 coins", "Not Sesame · 0 coins"]
+    == ["As ordered · 10 coins", "Wanted Amber · 4 coins", "Wanted Sesame · 0 coins"]
   expect tab.texts(css(".takings")) == ["1 of 5 pots came out as ordered. You made 14 of 50 coins."]
   expect tab.is_visible(role(:img, "0 of 3 stars"))
 
@@ -73,5 +73,5 @@ test "a pot that's hit stays chipped until dawn, and fetches half" {
   expect tab.count(css(".chip-note")) == 1
   expect tab.texts(css(".progress"))[1].ends_with(", chipped")
   give_up(tab)
-  expect tab.texts(css(".sale"))[1] == "Not Green glass, chipped · 2 coins"
+  expect tab.texts(css(".sale"))[1] == "Wanted Green glass, chipped · 2 coins"
 }

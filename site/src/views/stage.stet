@@ -12,10 +12,10 @@ fn animate(canvas: HTMLCanvasElement) {
     now = await Window.next_frame()
 
     // A hidden tab gets no frames, so a long gap counts as a short one.
-    seconds = min(now - last_frame, 250.0) / 1000.0
+    game.advance((now - last_frame).clamp(0.0, 250.0) / 1000.0)
     last_frame = now
-    game.advance(seconds)
-    easel.paint(game.play, seconds)
+    easel.prepare(game.play.daylight())
+    easel.paint(game.play)
   }
 }
 
