@@ -7,6 +7,8 @@ import ./rules/nights { Night }
 import ./rules/play { Grip, Play }
 import ./rules/potluck
 import ./saved
+import ./sound/cues
+import ./sound/speaker
 
 pub var play = Play(saved.next_night())
 pub live firing = @play.firing
@@ -16,8 +18,13 @@ pub fn advance(seconds: F64) { @play.advance(seconds) }
 pub fn choose(wood: Wood) { @play.choose(wood) }
 pub fn aim_at(point: Point) { @play.aim_at(point) }
 pub fn grab(grip: Grip) { @play.grab(grip, is_steady: saved.is_steady) }
-pub fn let_go(grip: Grip) { @play.let_go(grip) }
 pub fn put_down() { @play.put_down() }
+
+pub fn let_go(grip: Grip) {
+  thrown = @play.throws.size
+  @play.let_go(grip)
+  if @play.throws.get(thrown) is some(throw) { speaker.play(cues.of_throw(throw.flight)) }
+}
 
 // Asks first, if that would throw away a firing that has begun.
 pub action switch_to(night: Night) {
@@ -43,6 +50,12 @@ task keep_score {
   run while @play.is_over()
 
   saved.record(@play.night, market.stars(@play.firing))
+}
+
+task ring_in_the_dawn {
+  run while @play.is_kiln_open()
+
+  speaker.play(cues.of_dawn(market.stars(@play.firing)))
 }
 
 // Asks first, if there are orders that the rest of the wood might still fill.

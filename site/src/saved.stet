@@ -10,10 +10,13 @@ Ledger is Json
 
 live ledger = storage.slot("ledger", Ledger {})
 live steady_hand = storage.slot("steady hand", false)
+live sound = storage.slot("sound", true)
 
 pub live is_steady = @steady_hand.value
+pub live has_sound = @sound.value
 
 pub fn set_steady(is_on: Bool) { @steady_hand.set(is_on) }
+pub fn set_sound(is_on: Bool) { @sound.set(is_on) }
 
 pub fn best_stars(title: Str) -> Stars { @ledger.value.best.get(title) else 0 }
 

@@ -28,6 +28,15 @@ pub view TopBar() {
     </button>
     <button
       class="ghost icon"
+      aria-label="Mute"
+      aria-pressed={not saved.has_sound}
+      data-tip="Mute"
+      on.click={saved.set_sound(not saved.has_sound)}
+    >
+      <Icon name={if saved.has_sound { icons.volume_2 } else { icons.volume_x }}/>
+    </button>
+    <button
+      class="ghost icon"
       aria-label="Start this night again"
       data-tip="Start this night again"
       on.click={game.switch_to(game.play.night)}
