@@ -5,8 +5,8 @@
   padding: 1.5rem clamp(0.75rem, 3vw, 2.5rem);
   /* Two far hills, the sun, and the morning sky. */
   background:
-    radial-gradient(max(60%, 30rem) 7rem at 85% 100%, #dcc7a8 99%, transparent),
-    radial-gradient(max(70%, 30rem) 5rem at 15% 100%, #e6d3b8 99%, transparent),
+    radial-gradient(max(60vw, 30rem) 3rem at 85% 100%, #dcc7a8 99%, transparent),
+    radial-gradient(max(70vw, 30rem) 2.25rem at 15% 100%, #e6d3b8 99%, transparent),
     radial-gradient(60rem 26rem at 0 0, #ffd79a, transparent),
     linear-gradient(#f6d9c4, #faf0df 45%, #f1e3cb);
   color: #33231a;

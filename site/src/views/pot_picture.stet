@@ -10,7 +10,7 @@ fn paint(canvas: HTMLCanvasElement, form: Form, record: Record) {
   side = F64(canvas.width)
 
   // Small pots are enlarged more than large ones, but still look smaller.
-  scale = side / (F64(max(form.height, form.radius * 2)) * 0.87 + 22.0)
+  scale = side / (F64(max(form.height, form.radius * 2)) * 0.9 + 22.0)
   placed(pen, Pixel { x: side / 2.0, y: side * 0.9 }, scale, () => glaze.draw(pen, form, record))
 }
 
