@@ -28,9 +28,9 @@ const first_fire = Night {
     pots: [
       pot(:teapot, 180, 150, :scarlet),
       pot(:bottle, 380, 150, :amber),
-      pot(:bowl, 580, 230, :sesame),
-      pot(:vase, 780, 90, :blush),
-      pot(:jar, 980, 150, :blush),
+      pot(:bowl, 580, 230, :blush),
+      pot(:vase, 780, 90, :scarlet),
+      pot(:jar, 980, 150, :sesame),
     ],
   },
 }

@@ -7,8 +7,8 @@ import ./market
 pub const solutions: List<Solution> = [
   Solution {
     pine: [
-      (80, 200), (110, 200), (110, 160), (260, 210), (290, 210), (510, 240), (670, 40), (710, 70),
-      (910, 150),
+      (80, 150), (80, 150), (80, 150), (280, 150), (480, 230), (680, 90), (680, 90), (680, 90),
+      (880, 150),
     ],
     oak: [],
   },
@@ -74,4 +74,16 @@ pub fn expect_sound_stacking(load: Load) {
 
 test "every pot stands on a shelf, clear of the others" {
   for night in season { expect_sound_stacking(night.load) }
+}
+
+test "a beginner who works up the hill, throwing in line with each pot, fills the first night" {
+  night = season[0]
+  var firing = Firing(night.load, night.supply)
+  for i, pot in night.load.pots {
+    while not pot.order.heat.has(firing.records[i].heat) {
+      throw_all(edit firing, :pine, [(pot.spot.x - 100, pot.spot.y)])
+    }
+  }
+
+  expect market.stars(firing) == 3
 }

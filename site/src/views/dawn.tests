@@ -14,7 +14,7 @@ test "at dawn each pot has the finish that its heat and ash call for, and is pri
   expect tab.texts(css(".facts"))[..3]
     == ["1 Teapot · heat 93 · ash 12", "2 Bottle · heat 42 · ash 24", "3 Tea bowl · heat 0 · ash 6"]
   expect tab.texts(css(".sale"))[..3]
-    == ["As ordered · 10 coins", "Wanted Amber · 4 coins", "Wanted Sesame · 0 coins"]
+    == ["As ordered · 10 coins", "Wanted Amber · 4 coins", "Wanted Peach blush · 0 coins"]
   expect tab.texts(css(".takings")) == ["1 of 5 pots came out as ordered. You made 14 of 50 coins."]
   expect tab.is_visible(role(:img, "0 of 3 stars"))
 

@@ -11,7 +11,7 @@ test "each card says what was ordered, and the heat and ash that it calls for" {
   expect tab.texts(css(".order small"))
     == ["1 Teapot", "2 Bottle", "3 Tea bowl", "4 Vase", "5 Big jar"]
   expect tab.texts(css(".order strong"))
-    == ["Fire red", "Amber", "Sesame", "Peach blush", "Peach blush"]
+    == ["Fire red", "Amber", "Peach blush", "Fire red", "Sesame"]
   expect tab.texts(css(".order .wanted"))[..4]
     == ["wants 70–99", "wants 0–19", "wants 70–99", "wants 20–49"]
 }
