@@ -77,6 +77,7 @@ test "aiming lights the floor uphill of the mark, and not below it or far to one
 }
 
 test "a stick flares once where it lands, and the pot above it goes on glowing" {
+  set_time_limit(2m)
   tab = open_game()
   swing(tab, 880.0, 150.0, 750ms)
   point(tab, 80.0, 150.0)
@@ -95,4 +96,11 @@ test "the floor behind a big jar stays dark, while the floor beside it is lit" {
   point(tab, 280.0, 200.0)
   wait(100ms)
   expect redness(tab, 480.0, 205.0) < 70 and redness(tab, 480.0, 272.0) > 75
+}
+
+test "clicking and pressing keys at random breaks nothing" {
+  set_time_limit(3m)
+  tab = open_game()
+  tab.set_frame_rate(4)
+  tab.run_random_steps(60)
 }

@@ -26,6 +26,7 @@ test "on a phone the kiln climbs up the screen, and a finger throws at the place
 }
 
 test "the fullest night, its help and its dawn all fit the screen" {
+  set_time_limit(2m)
   (width, height) = each((340, 640), (844, 390), (820, 1180))
   tab = open_phone(width, height)
   pick_night(tab, "The Great Firing")

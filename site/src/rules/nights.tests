@@ -1,3 +1,4 @@
+import ./aim
 import ./draft { Wood }
 import ./firing { Firing }
 import ./flight { Toss, fly }
@@ -86,4 +87,21 @@ test "a beginner who works up the hill, throwing in line with each pot, fills th
   }
 
   expect market.stars(firing) == 3
+}
+
+type NightNumber = Int where 0 <= it < season.size
+type UpToThousand = Int where 0 <= it <= 1000
+
+test "on any night, any swing at any mark leaves the stick at rest, and never inside a wall" (
+  number: NightNumber,
+  x: UpToThousand,
+  y: u8,
+  hundredths: UpToThousand,
+) {
+  load = season[number].load
+  mark = aim.mark_near(flight.Point { x: F64(x), y: F64(y) * 1.2 })
+  thrown = fly(:oak, aim.swung_at(mark, F64(hundredths) / 100.0), load)
+  floor = flight.ground(thrown.landing.stick.spot, load)
+  expect floor <= 12.0 and thrown.path.last()?.z == some(floor)
+  expect F64(thrown.path.size) / flight.steps_per_second < 3.0
 }

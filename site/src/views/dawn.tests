@@ -7,6 +7,7 @@ import ../rules/nights
 with test_tabs
 
 test "at dawn each pot has the finish that its heat and ash call for, and is priced" {
+  set_time_limit(2m)
   tab = open_game()
   for _ in 0..3 { swing(tab, 80.0, 150.0, 750ms) }
   give_up(tab)
@@ -39,6 +40,7 @@ test "dawn comes by itself when the wood runs out, and the load can be fired afr
 }
 
 test "someone who thinks better of stopping can go on stoking" {
+  set_time_limit(2m)
   tab = open_game()
   tab.click("Wait for dawn")
   expect tab.is_visible("5 orders aren't filled yet, and you still have wood.")

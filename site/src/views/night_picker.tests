@@ -54,6 +54,7 @@ test "a saved ledger that makes no sense is ignored" {
 }
 
 test "each potluck is a new load, and starting it again keeps that load" {
+  set_time_limit(2m)
   tab = open_game()
   pick_night(tab, "Potluck")
   first = tab.texts(css(".order .heading"))

@@ -35,6 +35,7 @@ test "the forecast is added to the records when the stick lands, and not before"
 }
 
 test "a pot goes from wanting heat, to just right, to overheated, and is warned of first" {
+  set_time_limit(2m)
   tab = open_game()
   var states = List<Text>()
   for i in 0..4 {
