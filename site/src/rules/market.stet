@@ -19,9 +19,25 @@ pub fn price(record: Record, order: Order) -> Int {
 }
 
 pub fn takings(firing: Firing) -> Int {
+  claim 0 <= result <= full_takings(firing)
+  claim (result == full_takings(firing)) == is_perfect(firing, firing.load.pots.size)
+
   var total = 0
-  for i, pot in firing.load.pots { total += price(firing.records[i], pot.order) }
+  for i, pot in firing.load.pots {
+    invariant 0 <= total <= i * ordered_price
+    invariant (total == i * ordered_price) == is_perfect(firing, i)
+
+    total += price(firing.records[i], pot.order)
+  }
+
   total
+}
+
+// Whether the first `count` pots all have the finish that was ordered, and no chip.
+spec fn is_perfect(firing: Firing, count: Int) -> Bool {
+  every i in 0..count {
+    firing.records[i].finish() == firing.load.pots[i].order and not firing.records[i].is_chipped
+  }
 }
 
 pub fn orders_filled(firing: Firing) -> Int { count_pots(firing, it => it == :ready) }
@@ -44,6 +60,8 @@ pub fn full_takings(firing: Firing) -> Int { firing.load.pots.size * ordered_pri
 
 // A night earns a star for 40% of what it might have made, two for 70%, and three for all of it.
 pub fn stars(firing: Firing) -> Stars {
+  claim (result == 3) == is_perfect(firing, firing.load.pots.size)
+
   (made, possible) = (takings(firing), full_takings(firing))
   if made == possible { return 3 }
   if made * 100 >= possible * 70 { return 2 }
