@@ -54,6 +54,17 @@ test "a swing that's dragged off the picture, or interrupted, throws nothing" {
   expect sticks_left(tab) == ["Pine 11"]
 }
 
+test "a swing is dropped when the player goes to another tab" {
+  tab = open_game()
+  point(tab, 80.0, 150.0)
+  tab.pointer_down()
+  wait(750ms)
+  tab.hide()
+  tab.show()
+  tab.pointer_up()
+  expect sticks_left(tab) == ["Pine 11"]
+}
+
 test "a second finger doesn't move the aim, or throw" {
   tab = open_game()
   (x, y) = pixel(880.0, 150.0)

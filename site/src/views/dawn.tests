@@ -1,6 +1,6 @@
-import test_tabs { css, role }
+import test_tabs { css, role, wait }
 import ../helpers {
-  give_up, news, open_game, pick_night, sleep_until_dawn, sticks_left, swing, throw_at,
+  give_up, kiln, news, open_game, pick_night, sleep_until_dawn, sticks_left, swing, throw_at,
 }
 import ../rules/nights
 
@@ -23,6 +23,18 @@ test "at dawn each pot has the finish that its heat and ash call for, and is pri
   teapot = tab.color_at(css(".dawn li:nth-child(1) canvas"), 100.0, 140.0)
   vase = tab.color_at(css(".dawn li:nth-child(4) canvas"), 100.0, 110.0)
   expect teapot.r > teapot.g + 70 and vase.a == 255 and vase.r < vase.b + 35
+}
+
+test "at first light, the finishes show on the pots while they're still in the kiln" {
+  set_time_limit(2m)
+  tab = open_game()
+  tab.set_frame_rate(4)
+  for _ in 0..3 { swing(tab, 80.0, 150.0, 750ms) }
+  tab.click("Wait for dawn")
+  tab.click("Stop")
+  wait(4500ms)
+  teapot = tab.color_at(kiln(), 315.0, 364.0)
+  expect teapot.r > teapot.g + 60
 }
 
 test "dawn comes by itself when the wood runs out, and the load can be fired afresh" {
@@ -76,4 +88,8 @@ test "a pot that's hit stays chipped until dawn, and fetches half" {
   expect tab.texts(css(".progress"))[1].ends_with(", chipped")
   give_up(tab)
   expect tab.texts(css(".sale"))[1] == "Wanted Green glass, chipped · 2 coins"
+
+  // A flake is missing from the vase's rim.
+  flake = tab.color_at(css(".dawn li:nth-child(2) canvas"), 89.5, 48.0)
+  expect (flake.r, flake.g, flake.b) == (255, 246, 230)
 }

@@ -34,6 +34,18 @@ test "the forecast is added to the records when the stick lands, and not before"
   expect tab.color_at(kiln(), 307.0, 388.0).r > 240 and tab.color_at(kiln(), 314.0, 388.0).r < 70
 }
 
+test "a gauge's bars and frame are as long as its numbers say" {
+  tab = open_game()
+  swing(tab, 80.0, 150.0, 750ms)
+  track = tab.bounding_box(css(".order:first-child .heat .track"))
+  ends = tab.bounding_boxes(css(".order:first-child .heat i")).map(bar => {
+    [bar.x, bar.x + bar.width].map(x => ((x - track.x) / track.width * 110.0).round())
+  })
+
+  // These are the forecast, the heat so far, and the order.
+  expect ends == [[0.0, 62.0], [0.0, 31.0], [70.0, 100.0]]
+}
+
 test "a pot goes from wanting heat, to just right, to overheated, and is warned of first" {
   set_time_limit(2m)
   tab = open_game()
