@@ -25,6 +25,8 @@ pub fn takings(firing: Firing) -> Int {
   var total = 0
   for i, pot in firing.load.pots {
     invariant 0 <= total <= i * ordered_price
+
+    // No pot fetches more than the full price, so a later one never makes up for a shortfall.
     invariant (total == i * ordered_price) == is_perfect(firing, i)
 
     total += price(firing.records[i], pot.order)
