@@ -39,8 +39,37 @@ pub data Toss { port: Port, toward: Spot }
 // The step at which a stick hit something, and the pot that it chipped, if it did.
 pub data Knock { step: Size, chipped: Int? = none }
 
-// `path` has the stick's place at each step.
-pub data Flight { path: List<Point>, knocks: List<Knock>, landing: Landing }
+// `path` has the stick's place at each step. The page draws that, and makes a noise for each knock.
+pub type Flight {
+  pub readonly path: List<Point>,
+  pub readonly knocks: List<Knock>,
+  pub readonly landing: Landing,
+}
+  // The stick burns where its path ends.
+  claim @path.size > 0 and @landing.stick.spot == @path[@path.size - 1].spot()
+  // The knocks tell of the same chips as the landing does.
+  claim every pot: Int {
+    @landing.chipped.has(pot) == @knocks.any(it => it.chipped == some(pot))
+  }
+
+// Whether a stick that takes this path flies into the pot that has this position in the load.
+pub spec fn hits(path: [Point], pot: Int, load: Load) -> Bool {
+  any step in 0..path.size - 1 { hits_at(path[step], pot, load) }
+}
+
+// Pots are never stacked so close that a stick touches two at once, but the first would take it.
+spec fn hits_at(point: Point, pot: Int, load: Load) -> Bool {
+  0 <= pot < load.pots.size
+    and point.z > ground(point.spot(), load)
+    and is_against(point, load.pots[pot])
+    and every earlier in 0..pot { not is_against(point, load.pots[earlier]) }
+}
+
+// A pot is an upright cylinder on its shelf, and a stick reaches 2 centimeters to each side.
+spec fn is_against(point: Point, pot: Pot) -> Bool {
+  point.z <= F64(kiln.shelf_height + pot.form.height)
+    and (point.x - F64(pot.spot.x)).hypot(point.y - F64(pot.spot.y)) <= F64(pot.form.radius + 2)
+}
 
 pub fn hand(port: Port) -> Point {
   point_at(Spot { x: kiln.ports[port], y: stoker_y }, z: hand_height)
@@ -48,9 +77,20 @@ pub fn hand(port: Port) -> Point {
 
 pub fn fly(wood: Wood, toss: Toss, load: Load) -> Flight {
   claim result.landing.stick.wood == wood
+  claim identical(result.path[0], hand(toss.port))
+
+  // It chips every pot that it flies into, and none that it misses or only slides into.
+  claim every pot: Int {
+    result.landing.chipped.has(pot) == hits(result.path, pot, load)
+  }
 
   var body = launch(toss), path = [hand(toss.port)].list(), knocks = List<Knock>()
   while not body.is_still(load) and path.size < longest_flight {
+    invariant path.size > 0 and identical(body.at, path[path.size - 1])
+    invariant every pot: Int {
+      knocks.any(it => it.chipped == some(pot)) == hits(path, pot, load)
+    }
+
     if body.glance_off_pots(load) is some(pot) and body.is_airborne(load) {
       knocks.push(Knock { step: path.size, chipped: pot })
     }
@@ -67,6 +107,10 @@ pub fn fly(wood: Wood, toss: Toss, load: Load) -> Flight {
 
 // A stick may touch a pot for several steps, which is one knock.
 fn without_repeats(knocks: [Knock]) -> List<Knock> {
+  claim every pot: Int {
+    result.any(it => it.chipped == some(pot)) == knocks.any(it => it.chipped == some(pot))
+  }
+
   var kept = List<Knock>()
   for knock in knocks {
     if knock.chipped is none or not kept.any(it => it.chipped == knock.chipped) { kept.push(knock) }

@@ -66,3 +66,26 @@ test "any throw comes to rest on the ground, outside walls and pots" (
   expect flight.path.last()?.z == some(ground(rest, load)) and ground(rest, load) <= 12.0
   expect F64(rest.x - 80).hypot(F64(rest.y - 150)) >= F64(form.radius)
 }
+
+test "the pot that's hit is the one chipped, wherever it comes in the load" {
+  position = each(0..12)
+  lane = blocked_by(:jar, 150)
+  var pots = List.filled_by(11, i => {
+    Pot { form: :cup, spot: Spot { x: 300 + i * 60, y: 150 }, order: :amber }
+  })
+
+  pots.insert(position, lane.pots[0])
+  expect toss(80, 280, Load { ..lane, pots }).landing.chipped == [position]
+}
+
+test "a stick that glances off one pot into another chips both, and knocks once on each" {
+  pots = [Spot { x: 100, y: 60 }, Spot { x: 30, y: 25 }].map(spot => Pot {
+    form: :urn,
+    spot,
+    order: :amber,
+  })
+
+  flight = toss(80, 280, Load { shelves: [], pots })
+  expect flight.landing.chipped == [0, 1]
+  expect flight.knocks.map(it => it.chipped) == [some(0), some(1)]
+}

@@ -89,6 +89,13 @@ test "a beginner who works up the hill, throwing in line with each pot, fills th
   expect market.stars(firing) == 3
 }
 
+test "a throw to the far end of a blocked lane chips the pot that stands there, and no other" {
+  (night, x, pot) =
+    each((tight_pack, 280, 1), (tight_pack, 480, 3), (tight_pack, 880, 7), (great_firing, 680, 5))
+
+  expect fly(:pine, aim.straight_at(Spot { x, y: 290 }), night.load).landing.chipped == [pot]
+}
+
 type NightNumber = Int where 0 <= it < season.size
 type UpToThousand = Int where 0 <= it <= 1000
 
