@@ -55,7 +55,7 @@ spec fn airborne(in_air: Landing?, wood: Wood) -> Int {
 }
 
 // A burnt stick stays burnt where it lay, and a chipped or overheated pot stays that way.
-spec fn keeps_the_past(before: Firing, after: Firing) -> Bool {
+pub spec fn keeps_the_past(before: Firing, after: Firing) -> Bool {
   after.load == before.load
     and after.supply == before.supply
     and after.burnt.size >= before.burnt.size

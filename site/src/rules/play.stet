@@ -1,8 +1,8 @@
 // A night as it's played: the aim, the swing and the stick in the air, as time passes.
 import ./aim
 import ./draft { Wood }
-import ./firing { Firing, Record }
-import ./flight { Flight, Point, Toss, fly }
+import ./firing { Firing, Record, keeps_the_past }
+import ./flight { Flight, Point, Toss, fly, hits }
 import ./kiln { Spot }
 import ./nights { Night }
 
@@ -47,8 +47,50 @@ pub type Play {
   // The time when the last stick landed, or when the player chose to stop.
   pub readonly ended_at: F64? = none,
 }
+  claim @firing.load == @night.load and @firing.supply == @night.supply
+  // The page draws `throws`. Each of them is burnt once, in turn, and no other stick is.
+  claim @throws.size == @firing.burnt.size + (if @firing.in_air is none { 0 } else { 1 })
+  claim every i, stick in @firing.burnt { stick == @throws[i].flight.landing.stick }
+  claim if @firing.in_air is some(landing) { landing == @throws[@throws.size - 1].flight.landing }
+  // A pot is chipped just if a stick that has landed was seen to fly into it.
+  claim every throw in @throws {
+    every pot: Int {
+      throw.flight.landing.chipped.has(pot) == hits(throw.flight.path, pot, @night.load)
+    }
+  }
+  claim every pot, record in @firing.records {
+    record.is_chipped
+      == any i in 0..@firing.burnt.size { hits(@throws[i].flight.path, pot, @night.load) }
+  }
+  claim every method { keeps_the_past(old @firing, @firing) }
+  claim every method { keeps_its_throws(old self, self) }
+  claim every method { stays_ended(old self, self) }
+  // Only letting go throws a stick, and only the passing of time lands one.
+  claim every method except [let_go] { @throws.size == old @throws.size }
+  claim every method except [advance, land] { @firing.burnt == old @firing.burnt }
 
-pub fn Play.new(night: Night) -> Play { Play { night, firing: Firing(night.load, night.supply) } }
+// A throw that has been made is never changed or taken back, and nor is the night changed.
+spec fn keeps_its_throws(before: Play, after: Play) -> Bool {
+  after.night == before.night
+    and after.throws.size >= before.throws.size
+    and every i, throw in before.throws { identical(after.throws[i], throw) }
+}
+
+// Once the stoking has stopped nothing more is thrown, and once the last stick has burnt, nothing
+// changes.
+spec fn stays_ended(before: Play, after: Play) -> Bool {
+  if before.ended_at is not none {
+    identical(after.ended_at, before.ended_at)
+      and after.throws.size == before.throws.size
+      and (if before.firing.in_air is none { after.firing == before.firing })
+  }
+}
+
+pub fn Play.new(night: Night) -> Play {
+  claim result.night == night and result.throws.is_empty() and result.ended_at is none
+
+  Play { night, firing: Firing(night.load, night.supply) }
+}
 
 pub fn Play.has_stick(self) -> Bool { @ended_at is none and @firing.pile.count(@wood) > 0 }
 
@@ -90,6 +132,19 @@ pub fn Play.grab(edit self, grip: Grip, is_steady: Bool = false) {
 pub fn Play.put_down(edit self) { @hold = none }
 
 pub fn Play.let_go(edit self, grip: Grip) {
+  // A stick that has been held for long enough is thrown, if there's one to throw.
+  spec was_held =
+    old @hold is some(held) and held.grip == grip and (held.is_steady or not (held.seconds < 0.2))
+  spec is_thrown = was_held and old @ended_at is none and old @firing.can_throw(@wood)
+  claim @throws.size == old @throws.size + (if is_thrown { 1 } else { 0 })
+
+  // It's of the chosen wood, and sets off now on the flight that the player was shown.
+  claim if is_thrown and @throws.last() is some(throw) {
+    throw.flight.landing.stick.wood == old @wood
+      and identical(throw.at, @clock)
+      and identical(some(throw.flight), (old self).next_flight())
+  }
+
   hold = @hold else return
   if hold.grip != grip { return }
   if hold.seconds < shortest_hold and not hold.is_steady {
@@ -104,6 +159,17 @@ pub fn Play.let_go(edit self, grip: Grip) {
 }
 
 pub fn Play.advance(edit self, seconds: F64) {
+  // A stick burns as soon as its flight is over, and not before.
+  claim identical(@clock, old @clock + seconds)
+  claim if old @firing.in_air is not none {
+    (@firing.in_air is none) == every throw in @throws { throw.lands_at() <= @clock }
+  }
+
+  // The night ends by itself when the last of the wood has burnt.
+  claim if old @ended_at is none {
+    (@ended_at is not none) == (old @firing.in_air is not none and @firing.is_burnt_out())
+  }
+
   @clock += seconds
   @stoker_x += (@port_x() - @stoker_x) * min(seconds * 14.0, 1.0)
 
@@ -124,6 +190,8 @@ fn Play.land(edit self) {
 
 // Stops the stoking. A stick that's already in the air still lands and burns.
 pub fn Play.end(edit self) {
+  claim @ended_at is not none and @firing == old @firing
+
   @hold = none
   if @ended_at is none { @ended_at = @clock }
 }
@@ -135,7 +203,11 @@ pub fn Play.daylight(self) -> F64 {
 }
 
 // Whether the records are final.
-pub fn Play.is_over(self) -> Bool { @ended_at is not none and @firing.in_air is none }
+pub fn Play.is_over(self) -> Bool {
+  claim result == (@ended_at is not none and @firing.burnt.size == @throws.size)
+
+  @ended_at is not none and @firing.in_air is none
+}
 
 pub fn Play.is_kiln_open(self) -> Bool {
   // The pots never come out while a stick has yet to burn.
