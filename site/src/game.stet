@@ -49,7 +49,7 @@ pub fn new_potluck() -> Night { potluck.night(Random.below(1_000_000_000)) }
 task keep_score {
   run while @play.is_over()
 
-  saved.record(@play.night, market.stars(@play.firing))
+  if @play.score() is some(score) { saved.record(score) }
 }
 
 task ring_in_the_dawn {

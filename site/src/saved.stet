@@ -3,10 +3,21 @@ import json { Json }
 import storage
 import ./rules/market { Stars }
 import ./rules/nights { Night }
+import ./rules/play { Score }
 
 // The most stars that each night has earned, by its title.
 data Ledger { best: Map<Text, Stars> = Map() }
 Ledger is Json
+
+fn Ledger.stars(self, title: Str) -> Stars { @best.get(title) else 0 }
+
+fn Ledger.enter(edit self, score: Score) {
+  // A night keeps the better of its scores, and no other night's stars change.
+  claim @best.get(score.title) == some(max(score.stars, old @best.get(score.title) else 0))
+  claim every title: Text { title == score.title or @best.get(title) == old @best.get(title) }
+
+  @best[score.title] = max(score.stars, @stars(score.title))
+}
 
 live ledger = storage.slot("ledger", Ledger {})
 live steady_hand = storage.slot("steady hand", false)
@@ -18,12 +29,9 @@ pub live has_sound = @sound.value
 pub fn set_steady(is_on: Bool) { @steady_hand.set(is_on) }
 pub fn set_sound(is_on: Bool) { @sound.set(is_on) }
 
-pub fn best_stars(title: Str) -> Stars { @ledger.value.best.get(title) else 0 }
+pub fn best_stars(title: Str) -> Stars { @ledger.value.stars(title) }
 
-pub fn record(night: Night, stars: Stars) {
-  title = night.title
-  @ledger.change(it => it.best[title] = max(stars, it.best.get(title) else 0))
-}
+pub fn record(score: Score) { @ledger.change(it => it.enter(score)) }
 
 // Someone who comes back goes on from the first night that has no stars.
 pub fn next_night() -> Night {

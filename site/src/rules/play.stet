@@ -4,6 +4,7 @@ import ./draft { Wood }
 import ./firing { Firing, Record, keeps_the_past }
 import ./flight { Flight, Point, Toss, fly, hits }
 import ./kiln { Spot }
+import ./market { Stars }
 import ./nights { Night }
 
 // A press that's shorter than this is taken for a slip, and costs no stick.
@@ -207,6 +208,18 @@ pub fn Play.is_over(self) -> Bool {
   claim result == (@ended_at is not none and @firing.burnt.size == @throws.size)
 
   @ended_at is not none and @firing.in_air is none
+}
+
+// What a night has earned. Other files can't make one, so `Play.score` is the only way to get one.
+pub type Score { pub readonly title: Text, pub readonly stars: Stars }
+
+pub fn Play.score(self) -> Score? {
+  // There's no score until the stoking has stopped, and every stick that was thrown has burnt.
+  claim (result is not none) == (@ended_at is not none and @firing.burnt.size == @throws.size)
+  claim if result is some(score) { score.title == @night.title and score.stars == market.stars(@firing) }
+
+  if not @is_over() { return none }
+  Score { title: @night.title, stars: market.stars(@firing) }
 }
 
 pub fn Play.is_kiln_open(self) -> Bool {

@@ -1,5 +1,8 @@
-import test_tabs { BrowserTab, css }
-import ../helpers { give_up, open_game, pick_night, sticks_left, swing, title }
+import test_tabs { BrowserTab, css, wait }
+import ../helpers {
+  give_up, open_game, pick_night, point, sleep_until_dawn, sticks_left, swing, throw_at, title,
+}
+import ../rules/nights
 
 with test_tabs
 
@@ -8,6 +11,14 @@ fn stars_earned(tab: BrowserTab) -> List<Int> {
   stars = [1, 2, 3].map(row => tab.count(css(".nights li:nth-child({row}) .earned")))
   tab.click("Close")
   stars
+}
+
+fn stop_with_stick_flying(tab: BrowserTab, x: F64, y: F64) {
+  point(tab, x, y)
+  tab.pointer_down()
+  tab.pointer_up()
+  tab.click("Wait for dawn")
+  tab.click("Stop")
 }
 
 test "each night has its own pots and woodpile" {
@@ -44,6 +55,58 @@ test "a night's best stars outlast a worse firing and a reload, which opens the 
   expect title(tab) == "Falling Ash"
   tab.reload()
   expect title(tab) == "Falling Ash" and stars_earned(tab) == [1, 0, 0]
+}
+
+test "the stick that's in the air when the player stops counts toward the saved stars" {
+  set_time_limit(2m)
+  tab = open_game()
+  tab.set_frame_rate(4)
+  tab.click("Steady hand")
+  throw_at(tab, nights.solutions[0].pine[..8])
+  stop_with_stick_flying(tab, 880.0, 150.0)
+  expect stars_earned(tab) == [0, 0, 0]
+  sleep_until_dawn(tab)
+  expect tab.texts(css(".takings b")) == ["50 of 50 coins"]
+  tab.reload()
+  expect stars_earned(tab) == [3, 0, 0]
+}
+
+test "a last stick that spoils a pot costs its star, though the player stopped while it flew" {
+  set_time_limit(2m)
+  tab = open_game()
+  tab.set_frame_rate(4)
+  tab.click("Steady hand")
+
+  // Two pots are as ordered, until one more stick overheats the first.
+  throw_at(tab, [(80, 150), (80, 150), (80, 150), (280, 150)])
+  stop_with_stick_flying(tab, 80.0, 150.0)
+  sleep_until_dawn(tab)
+  expect tab.texts(css(".takings b")) == ["10 of 50 coins"] and stars_earned(tab) == [0, 0, 0]
+}
+
+test "a firing that's abandoned earns nothing" {
+  set_time_limit(2m)
+  tab = open_game()
+  tab.set_frame_rate(4)
+  tab.click("Steady hand")
+  throw_at(tab, nights.solutions[0].pine[..4])
+  pick_night(tab, "Falling Ash")
+  tab.click("Abandon")
+  expect stars_earned(tab) == [0, 0, 0]
+}
+
+test "two tabs that play at once each keep the other's stars" {
+  set_time_limit(2m)
+  tabs = [open_game(), open_game()]
+  pick_night(tabs[1], "Falling Ash")
+  for tab in tabs { tab.set_frame_rate(4) }
+  tabs[0].click("Steady hand")
+  throw_at(tabs[0], nights.solutions[0].pine[..4])
+  for tab in tabs { tab.click("Wait for dawn") }
+  for tab in tabs { tab.click("Stop") }
+  wait(1s)
+  for tab in tabs { expect stars_earned(tab) == [1, 0, 0] }
+  expect tabs[1].stored(:local, "ledger") == some(`{"best":{"First Fire":1,"Falling Ash":0}}`)
 }
 
 test "a saved ledger that makes no sense is ignored" {
