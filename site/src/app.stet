@@ -3,12 +3,21 @@ import widgets/tooltips
 import ./game
 import ./keys
 import ./rules/market
+import ./rules/play { Play }
 import ./views/dawn { Dawn }
 import ./views/news { News }
 import ./views/orders { Orders }
 import ./views/stage { Stage }
 import ./views/top_bar { TopBar }
 import ./views/woodpile { Woodpile }
+
+// A fresh firing would mend every pot, so one that's under way is only replaced if the player
+// agrees.
+claim before game.start(_) {
+  Play.is_under_way returned false or dialog.confirm returned true
+}
+
+claim never uses Play.new except [game.start, game.first_play]
 
 view Page() {
   <main class="dark game" on.keydown={keys.press(event)} on.keyup={keys.release(event)}>

@@ -1,5 +1,7 @@
-import test_tabs { css, wait }
-import ./helpers { kiln, news, open_game, pick_night, pixel, point, redness, sticks_left, swing }
+import test_tabs { BrowserTab, css, wait }
+import ./helpers {
+  kiln, news, open_game, pick_night, pixel, point, redness, sticks_left, swing, throw_at,
+}
 
 with test_tabs
 
@@ -107,6 +109,42 @@ test "the floor behind a big jar stays dark, while the floor beside it is lit" {
   point(tab, 280.0, 200.0)
   wait(100ms)
   expect redness(tab, 480.0, 205.0) < 70 and redness(tab, 480.0, 272.0) > 75
+}
+
+// Each pot's progress, each gauge's reading and the woodpile, a frame from now.
+fn standing(tab: BrowserTab) -> List<Text> {
+  wait(250ms)
+  tab.texts(css(".progress")) + tab.texts(css(".reading b")) + sticks_left(tab)
+}
+
+test "no control mends a pot or gives back a stick, short of abandoning the firing" {
+  set_time_limit(2m)
+  tab = open_game()
+  tab.set_frame_rate(4)
+  tab.click("Steady hand")
+  pick_night(tab, "Tight Pack")
+  throw_at(tab, [(880, 290)])
+  expect news(tab).ends_with("It chipped pot 8.")
+  throw_at(tab, [(100, 120), (100, 120), (100, 120), (100, 120)])
+  before = standing(tab)
+  expect before[0] == "Overheated" and before[7].ends_with(", chipped") and before.has("Pine 5")
+  for control in [
+    "Steady hand", "Mute", "Oak, 8 left", "How to play", "Back to the kiln", "Nights", "Close",
+    "Start this night again", "Keep stoking", "Wait for dawn", "Keep stoking",
+  ] {
+    tab.click(control)
+    expect standing(tab) == before
+  }
+
+  for key in ["w", "escape", "backspace", "ctrl+z"] {
+    tab.press_in(kiln(), key)
+    expect standing(tab) == before
+  }
+
+  tab.hide()
+  tab.show()
+  tab.resize(390, 800)
+  expect standing(tab) == before
 }
 
 test "clicking and pressing keys at random breaks nothing" {

@@ -10,9 +10,11 @@ import ./saved
 import ./sound/cues
 import ./sound/speaker
 
-pub var play = Play(saved.next_night())
+pub var play = first_play()
 pub live firing = @play.firing
 pub live forecast = @play.forecast()
+
+fn first_play() -> Play { Play(saved.next_night()) }
 
 pub fn advance(seconds: F64) { @play.advance(seconds) }
 pub fn choose(wood: Wood) { @play.choose(wood) }
@@ -31,8 +33,7 @@ pub action switch_to(night: Night) {
   skip if running
 
   put_down()
-  is_under_way = not @play.throws.is_empty() and not @play.is_over()
-  if is_under_way
+  if @play.is_under_way()
       and not await dialog.confirm(
         "Abandon this firing?",
         accept: "Abandon",
@@ -41,8 +42,10 @@ pub action switch_to(night: Night) {
     return
   }
 
-  @play = Play(night)
+  start(night)
 }
+
+fn start(night: Night) { @play = Play(night) }
 
 pub fn new_potluck() -> Night { potluck.night(Random.below(1_000_000_000)) }
 

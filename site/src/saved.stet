@@ -14,7 +14,9 @@ fn Ledger.stars(self, title: Str) -> Stars { @best.get(title) else 0 }
 fn Ledger.enter(edit self, score: Score) {
   // A night keeps the better of its scores, and no other night's stars change.
   claim @best.get(score.title) == some(max(score.stars, old @best.get(score.title) else 0))
-  claim every title: Text { title == score.title or @best.get(title) == old @best.get(title) }
+  claim every title: Text {
+    title == score.title or @best.get(title) == old @best.get(title)
+  }
 
   @best[score.title] = max(score.stars, @stars(score.title))
 }

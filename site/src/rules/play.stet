@@ -210,13 +210,22 @@ pub fn Play.is_over(self) -> Bool {
   @ended_at is not none and @firing.in_air is none
 }
 
+// Whether leaving now would throw away sticks that have been thrown.
+pub fn Play.is_under_way(self) -> Bool {
+  claim result == (@firing.pile != @night.supply and @score() is none)
+
+  not @throws.is_empty() and not @is_over()
+}
+
 // What a night has earned. Other files can't make one, so `Play.score` is the only way to get one.
 pub type Score { pub readonly title: Text, pub readonly stars: Stars }
 
 pub fn Play.score(self) -> Score? {
   // There's no score until the stoking has stopped, and every stick that was thrown has burnt.
   claim (result is not none) == (@ended_at is not none and @firing.burnt.size == @throws.size)
-  claim if result is some(score) { score.title == @night.title and score.stars == market.stars(@firing) }
+  claim if result is some(score) {
+    score.title == @night.title and score.stars == market.stars(@firing)
+  }
 
   if not @is_over() { return none }
   Score { title: @night.title, stars: market.stars(@firing) }
