@@ -1,7 +1,7 @@
 // A pot as it looks once it's cold. Its surface is painted from its own heat and ash alone, so two
 // pots with the same record come out alike, down to the specks.
 import browser
-import ../rules/finish { Finish }
+import ../rules/finish { Finish, finish_for }
 import ../rules/firing { Record }
 import ../rules/kiln { Form }
 import ./ink { Color, Pen, Pixel, disc, glow, line, noise, oval, rgb }
@@ -28,55 +28,73 @@ pub fn sample(finish: Finish) -> Record {
   Record { heat: finish.heat.least + 15, ash: finish.ash.least + 12 }
 }
 
-pub fn draw(pen: Pen, form: Form, record: Record) {
-  shape = Shape(form, record)
-  finish = record.finish()
+// All that's painted on a pot. `ash` and `seed` set how many specks it has, and where they fall.
+data Coat { finish: Finish, clay: Color, face: Color, lip: Color, ash: Int, seed: Int }
+
+// This isn't told a pot's form or whether it's chipped, so neither can change its colors.
+fn coat_for(heat: Int, ash: Int) -> Coat {
+  require heat >= 0 and ash >= 0
+  claim result.finish.heat.has(heat) and result.finish.ash.has(ash)
+  claim identical(result.face, colors(result.finish).face)
+  claim any toasting in 0..=30 {
+    identical(result.clay, colors(result.finish).body * (1.08 - F64(toasting) / 190.0))
+  }
+
+  claim identical(result.lip, result.face) or identical(result.lip, result.clay)
+
+  finish = finish_for(heat, ash)
   Colors { body, face } = colors(finish)
 
   // Within a finish, more heat toasts the clay a little darker.
-  clay = body * (1.08 - F64(min(record.heat - finish.heat.least, 30)) / 190.0)
-  surface = Surface {
-    radius: shape.radius(),
-    height: shape.height(),
-    ash: min(record.ash, 90),
-    seed: record.heat * 101 + record.ash,
-  }
-
+  clay = body * (1.08 - F64(min(heat - finish.heat.least, 30)) / 190.0)
   lip = if finish is :amber | :jade | :frost { face } else { clay }
-  shape.draw(pen, clay, lip, () => {
-    glow(
-      pen,
-      surface.at(-0.55, 0.6),
-      surface.radius + surface.height * 0.45,
-      face,
-      if finish is :amber | :jade { 0.3 } else { 1.0 },
-    )
-    surface.draw_throwing_rings(pen)
-    surface.decorate(pen, finish, face)
-  })
+  Coat { finish, clay, face, lip, ash: min(ash, 90), seed: heat *% 101 +% ash }
 }
 
-type Surface { radius: F64, height: F64, ash: Int, seed: Int }
+pub fn draw(pen: Pen, form: Form, record: Record) {
+  // The pot is drawn once, in the coat that its own heat and ash call for.
+  spec due = coat_for(record.heat, record.ash)
+  claim Shape.draw.calls.size == 1
+  claim before Shape.draw(_, _, clay, lip, _) {
+    identical(clay, due.clay) and identical(lip, due.lip)
+  }
+
+  claim before Surface.paint(surface, _) { identical(surface.coat, due) }
+
+  shape = Shape(form, record)
+  coat = coat_for(record.heat, record.ash)
+  surface = Surface { radius: shape.radius(), height: shape.height(), coat }
+  shape.draw(pen, coat.clay, coat.lip, () => surface.paint(pen))
+}
+
+type Surface { radius: F64, height: F64, coat: Coat }
+
+fn Surface.paint(self, pen: Pen) {
+  strength = if @coat.finish is :amber | :jade { 0.3 } else { 1.0 }
+  glow(pen, @at(-0.55, 0.6), @radius + @height * 0.45, @coat.face, strength)
+  @draw_throwing_rings(pen)
+  @decorate(pen)
+}
 
 // `across` goes from -1 to 1, and `up` from 0 to 1.
 fn Surface.at(self, across: F64, up: F64) -> Pixel {
   Pixel { x: across * @radius, y: -up * @height }
 }
 
-fn Surface.chance(self, i: Int, salt: Int) -> F64 { noise(i * 7 + salt, salt: @seed) }
+fn Surface.chance(self, i: Int, salt: Int) -> F64 { noise(i * 7 + salt, salt: @coat.seed) }
 
-fn Surface.decorate(self, pen: Pen, finish: Finish, face: Color) {
-  match finish {
-    :raw => @speckle(pen, @ash * 2, 0.012, rgb(0x777068))
-    :blush => @speckle(pen, 14 + @ash * 2, 0.012, rgb(0x9a5434))
-    :sesame => @speckle(pen, @ash * 8, 0.02, rgb(0xf2d47c))
-    :frost => @speckle(pen, @ash * 7, 0.026, rgb(0xeef5f8))
+fn Surface.decorate(self, pen: Pen) {
+  match @coat.finish {
+    :raw => @speckle(pen, @coat.ash * 2, 0.012, rgb(0x777068))
+    :blush => @speckle(pen, 14 + @coat.ash * 2, 0.012, rgb(0x9a5434))
+    :sesame => @speckle(pen, @coat.ash * 8, 0.02, rgb(0xf2d47c))
+    :frost => @speckle(pen, @coat.ash * 7, 0.026, rgb(0xeef5f8))
     :scarlet => @draw_flame_marks(pen)
-    :amber | :jade => @draw_melted_ash(pen, face)
+    :amber | :jade => @draw_melted_ash(pen, @coat.face)
     :slumped => @draw_blisters(pen)
   }
 
-  if finish is :scarlet | :amber | :jade { @draw_shine(pen) }
+  if @coat.finish is :scarlet | :amber | :jade { @draw_shine(pen) }
 }
 
 fn Surface.draw_throwing_rings(self, pen: Pen) {
@@ -112,8 +130,8 @@ fn Surface.draw_flame_marks(self, pen: Pen) {
 
 // The ash has melted into a glass, which coats the shoulder and runs down in beads.
 fn Surface.draw_melted_ash(self, pen: Pen, glass: Color) {
-  hem = 0.78 - F64(@ash) / 190.0
-  drips = 5 + @ash / 14
+  hem = 0.78 - F64(@coat.ash) / 190.0
+  drips = 5 + @coat.ash / 14
   for i in 0..drips {
     across = (F64(i) + @chance(i, 0) * 0.7) / F64(drips) * 2.0 - 1.0
     bead = @at(across * 0.85, max(hem - 0.1 - @chance(i, 1) * 0.34 + across * 0.1, 0.07))
@@ -129,7 +147,7 @@ fn Surface.draw_melted_ash(self, pen: Pen, glass: Color) {
   }
 
   glow(pen, @at(-0.4, 0.8), @radius, glass.mix(rgb(0xffffe0), 0.5), 0.6)
-  @speckle(pen, @ash, 0.01, glass * 0.55)
+  @speckle(pen, @coat.ash, 0.01, glass * 0.55)
 }
 
 fn Surface.draw_blisters(self, pen: Pen) {
