@@ -1,5 +1,6 @@
 // What the page tests share.
-import test_tabs { BrowserTab, css, open_blank_tab, wait }
+import test_tabs { BrowserTab, TestColor, css, open_blank_tab, wait }
+import ./rules/kiln { Form }
 
 pub fn kiln() -> Text { css("#kiln") }
 
@@ -62,4 +63,11 @@ pub fn sticks_left(tab: BrowserTab) -> List<Text> { tab.texts(css(".wood strong"
 pub fn redness(tab: BrowserTab, x: F64, y: F64) -> Int {
   (left, top) = pixel(x, y)
   tab.color_at(kiln(), left, top).r
+}
+
+// The color in a PotPicture, this many centimeters to the right of the pot's foot and above it.
+pub fn color_on_pot(tab: BrowserTab, picture: Str, form: Form, right: F64, up: F64) -> TestColor {
+  side = tab.bounding_box(picture).width
+  scale = side / (F64(max(form.height, form.radius * 2)) * 0.9 + 22.0)
+  tab.color_at(picture, side / 2.0 + right * scale, side * 0.9 - up * scale)
 }

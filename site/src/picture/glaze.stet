@@ -61,6 +61,9 @@ pub fn draw(pen: Pen, form: Form, record: Record) {
 
   claim before Surface.paint(surface, _) { identical(surface.coat, due) }
 
+  // Its damage shows in its shape.
+  claim before Shape.draw(drawn, _, _, _, _) { drawn.shows(form, record) }
+
   shape = Shape(form, record)
   coat = coat_for(record.heat, record.ash)
   surface = Surface { radius: shape.radius(), height: shape.height(), coat }

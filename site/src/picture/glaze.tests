@@ -1,16 +1,13 @@
 import test_tabs { BrowserTab, css }
-import ../helpers { open_game, pick_night, sleep_until_dawn, throw_at }
+import ../helpers { color_on_pot, open_game, pick_night, sleep_until_dawn, throw_at }
 import ../rules/nights
 
 // The average color of the pot in a PotPicture.
 fn tint(tab: BrowserTab, picture: Str, form: Form) -> Color {
-  side = tab.bounding_box(picture).width
-  scale = side / (F64(max(form.height, form.radius * 2)) * 0.9 + 22.0)
   var total = rgb(0)
   for across in [-0.35, 0.0, 0.35] {
     for up in [0.25, 0.4, 0.55] {
-      x = side / 2.0 + across * F64(form.radius) * scale
-      seen = tab.color_at(picture, x, side * 0.9 - up * F64(form.height) * scale)
+      seen = color_on_pot(tab, picture, form, across * F64(form.radius), up * F64(form.height))
       total += Color { red: F64(seen.r), green: F64(seen.g), blue: F64(seen.b) }
     }
   }

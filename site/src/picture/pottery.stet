@@ -17,8 +17,23 @@ table profile(form: Form) -> List<(F64, F64)> {
 
 // A pot's outline, on its right side. An overheated pot has sagged.
 pub type Shape { pub readonly form: Form, side: List<Pixel>, lean: F64, is_chipped: Bool }
+  claim @side.size > 0
+
+// Whether this is the shape of a pot of this form, with just the damage that's in its record.
+pub spec fn Shape.shows(self, form: Form, record: Record) -> Bool {
+  lip_height = -@side[@side.size - 1].y
+  @form == form
+    and @is_chipped == record.is_chipped
+    and if record.heat >= 100 {
+      @lean >= 0.2 and lip_height <= F64(form.height) * 0.75
+    } else {
+      @lean == 0.0 and lip_height >= F64(form.height) * 0.8
+    }
+}
 
 pub fn Shape.new(form: Form, record: Record) -> Shape {
+  claim result.shows(form, record)
+
   (sag, lean) = if record.is_overheated() { (0.72, 0.3) } else { (1.0, 0.0) }
   side = profile(form).map(((out, up)) => {
     Pixel { x: out * F64(form.radius) * (1.0 + lean * (0.6 - up)), y: -up * F64(form.height) * sag }
@@ -33,6 +48,9 @@ fn Shape.lip(self) -> Pixel { @side[@side.size - 1] }
 
 // Draws the pot, and has `decorate` paint its surface. Nothing painted there spills over its edge.
 pub fn Shape.draw(self, pen: Pen, clay: Color, lip: Color, decorate: fn()) {
+  claim (Shape.draw_chip called) == @is_chipped
+  claim before Shape.trace(traced, _) { identical(traced, self) }
+
   oval(pen, Pixel { x: 2.5 }, @radius() * 0.85, @radius() * 0.16, "rgb(20 8 0 / 0.3)")
   pen.save()
   pen.transform(1, 0, -@lean, 1, 0, 0)
@@ -113,6 +131,9 @@ fn Shape.draw_chip(self, pen: Pen) {
 
 // A pot as it looks during the firing. It glows with its heat, and the ash lies pale on it.
 pub fn draw_glowing(pen: Pen, form: Form, record: Record) {
+  claim Shape.draw.calls.size == 1
+  claim before Shape.draw(drawn, _, _, _, _) { drawn.shows(form, record) }
+
   shape = Shape(form, record)
   heat = F64(record.heat) / 100.0
   middle = Pixel { y: -shape.height() / 2.0 }

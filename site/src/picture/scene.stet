@@ -12,7 +12,7 @@ import ./ink { Pen, Pixel, glow, placed, rgb }
 import ./landscape
 import ./masonry
 import ./plume
-import ./pottery
+import ./pottery { Shape }
 import ./stoker
 import ./tags
 import ./vault
@@ -25,6 +25,15 @@ pub fn draw_backdrop(pen: Pen, camera: Camera, daylight: F64) {
 }
 
 pub fn draw(pen: Pen, sheet: Pen, camera: Camera, play: Play) {
+  // Every pot is drawn as its own record stands now, and not as it was or is forecast to be.
+  spec pots = play.firing.load.pots
+  claim every i, pot in pots { draw_pot(pot: pot, record: play.firing.records[i]) called }
+  claim before draw_pot(_, _, pot, record, _) {
+    any i in 0..pots.size { pot == pots[i] and record == play.firing.records[i] }
+  }
+
+  claim never uses Shape.draw except [draw_pot]
+
   next_flight = play.next_flight()
   draw_floor(pen, sheet, camera, play, next_flight)
   draw_pots(pen, camera, play.firing.load.pots, play.firing.records, play.daylight())
@@ -65,15 +74,32 @@ fn foot_of(camera: Camera, pot: Pot) -> Pixel {
 }
 
 fn draw_pots(pen: Pen, camera: Camera, pots: [Pot], records: [Record], daylight: F64) {
+  require records.size == pots.size
+  claim every i, pot in pots { draw_pot(pot: pot, record: records[i]) called }
+
   feet = pots.map(pot => foot_of(camera, pot))
-  for i in List.filled_by(feet.size, i => i).sorted_by(i => feet[i].y.to_int_clamped()) {
-    placed(pen, feet[i], camera.scale, () => {
-      // At dawn the glow fades, and the finish shows through it.
-      if daylight > 0.0 { glaze.draw(pen, pots[i].form, records[i]) }
-      pen.global_alpha = 1.0 - daylight
-      pottery.draw_glowing(pen, pots[i].form, records[i])
-    })
+  back_to_front = List.filled_by(feet.size, i => i).sorted_by(i => feet[i].y.to_int_clamped())
+  prove every i in 0..pots.size { back_to_front.has(i) }
+  for at, i in back_to_front {
+    invariant every done in back_to_front[..at] {
+      draw_pot(pot: pots[done], record: records[done]) called
+    }
+
+    draw_pot(pen, camera, pots[i], records[i], daylight)
   }
+}
+
+fn draw_pot(pen: Pen, camera: Camera, pot: Pot, record: Record, daylight: F64) {
+  claim pottery.draw_glowing called and (glaze.draw called) == (daylight > 0.0)
+  claim before pottery.draw_glowing(_, form, shown) { form == pot.form and shown == record }
+  claim before glaze.draw(_, form, shown) { form == pot.form and shown == record }
+
+  placed(pen, foot_of(camera, pot), camera.scale, () => {
+    // At dawn the glow fades, and the finish shows through it.
+    if daylight > 0.0 { glaze.draw(pen, pot.form, record) }
+    pen.global_alpha = 1.0 - daylight
+    pottery.draw_glowing(pen, pot.form, record)
+  })
 }
 
 fn draw_tags(pen: Pen, camera: Camera, play: Play) {

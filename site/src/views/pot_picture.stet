@@ -6,6 +6,8 @@ import ../rules/firing { Record }
 import ../rules/kiln { Form }
 
 fn paint(canvas: HTMLCanvasElement, form: Form, record: Record) {
+  claim before glaze.draw(_, drawn_form, shown) { drawn_form == form and shown == record }
+
   pen = canvas.get_context("2d") else return
   side = F64(canvas.width)
 
