@@ -11,6 +11,7 @@ pub fn price(record: Record, order: Order) -> Int {
   claim 0 <= result <= ordered_price
   claim (result == 0) == record.finish().is_spoiled()
   claim (result == ordered_price) == (record.finish() == order and not record.is_chipped)
+  claim result == worth(record, order)
 
   finish = record.finish()
   if finish.is_spoiled() { return 0 }
@@ -18,7 +19,20 @@ pub fn price(record: Record, order: Order) -> Int {
   if record.is_chipped { whole / 2 } else { whole }
 }
 
+// The prices as How to play gives them.
+spec fn worth(record: Record, order: Order) -> Int {
+  if record.heat < 40 or record.heat >= 100 { return 0 }
+  match (record.finish() == order, record.is_chipped) {
+    (true, false) => 10
+    (true, true) => 5
+    (false, false) => 4
+    (false, true) => 2
+  }
+}
+
 pub fn takings(firing: Firing) -> Int {
+  claim result == range_list(0, firing.load.pots.size)
+    .sum(i => worth(firing.records[i], firing.load.pots[i].order))
   claim 0 <= result <= full_takings(firing)
   claim (result == full_takings(firing)) == is_perfect(firing, firing.load.pots.size)
 
@@ -63,6 +77,8 @@ pub fn full_takings(firing: Firing) -> Int { firing.load.pots.size * ordered_pri
 // A night earns a star for 40% of what it might have made, two for 70%, and three for all of it.
 pub fn stars(firing: Firing) -> Stars {
   claim (result == 3) == is_perfect(firing, firing.load.pots.size)
+  claim (result >= 2) == (takings(firing) >= 7 * firing.load.pots.size)
+  claim (result >= 1) == (takings(firing) >= 4 * firing.load.pots.size)
 
   (made, possible) = (takings(firing), full_takings(firing))
   if made == possible { return 3 }
