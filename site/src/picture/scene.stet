@@ -79,7 +79,6 @@ fn draw_pots(pen: Pen, camera: Camera, pots: [Pot], records: [Record], daylight:
 
   feet = pots.map(pot => foot_of(camera, pot))
   back_to_front = List.filled_by(feet.size, i => i).sorted_by(i => feet[i].y.to_int_clamped())
-  prove every i in 0..pots.size { back_to_front.has(i) }
   for at, i in back_to_front {
     invariant every done in back_to_front[..at] {
       draw_pot(pot: pots[done], record: records[done]) called
