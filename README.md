@@ -35,6 +35,8 @@ Where the brief is silent, these were decided:
 - A stick chips a pot that it hits in flight, and not one that it slides into. A chip halves the
   pot's price, and doesn't change its finish.
 - A heat of 100 overheats a pot, which slumps and is worth nothing.
+- A night is scored once the stoking has stopped and the last stick has burnt. One that's abandoned
+  earns nothing.
 - The browser keeps each night's best stars, and the settings. A reload loses a firing in progress.
 
 ## What's proved
@@ -44,30 +46,60 @@ These hold for any load, any woodpile and any run of throws.
 - **The finish.** Two pots with the same heat and ash get the same finish, which is the one whose
   ranges they're in on the chart in How to play. A pot's heat and ash are the sum of what each burnt
   stick sent to it, counted once, and nothing else.
-- **The sticks.** Each is on the pile, in the air or burnt, and none is lost or gained. A throw is
-  refused only if that wood has run out, or another stick is in the air. A stick that lands is burnt
-  there, and stays burnt. The kiln is never opened with a stick in the air.
-- **The damage.** Nothing that can be done to a firing mends a chipped or overheated pot, and a stick
-  chips just the pots that its flight says it hit.
+- **The sticks.** Each is on the pile, in the air or burnt, and none is lost or gained. Letting go of
+  a stick that has been held long enough throws it, unless that wood has run out, another stick is in
+  the air or the stoking has stopped. The sticks that burn are just those that were thrown, each where
+  its path ends, and as soon as its time of flight is up. A burnt stick stays burnt, and the kiln is
+  never opened with a stick in the air.
+- **The damage.** A pot is chipped just if a stick that has landed touched it while in the air. No
+  move in the game mends a chipped or overheated pot. The page asks before it starts a fresh firing in
+  place of one that's under way.
 - **The draft.** Nothing travels downhill or comes in from the yard, and a place that's found to be
   sheltered gets half the heat and no ash.
-- **The score.** A night earns three stars just when every pot is as ordered and none is chipped. An
-  order that counts as lost can't be filled by more heat or ash.
+- **The score.** Each pot fetches the price that How to play gives, and the takings are their sum. A
+  night earns a star for 40% of the full takings, two for 70%, and three just when every pot is as
+  ordered and none is chipped. An order that counts as lost can't be filled by more heat or ash.
+- **The saved stars.** There's no score to save until the stoking has stopped and the last stick has
+  burnt, and after that the firing doesn't change. Entering a score keeps the better of it and that
+  night's best, and leaves the other nights alone.
+- **The pots in the picture.** Each pot in the kiln is drawn from its own record as it stands. Glowing
+  or cold, it's given a shape that sags just if it's overheated, and a chip just if it's chipped. The
+  colors that a cold pot is given come from its heat and ash alone, and are those of its finish.
+
+### Where the proofs stop
+
+- A stick is checked against the pots at each step of its path, 120 times a second, with each pot
+  taken as a cylinder. If it touched two at once, only the first in the load would be chipped, but
+  the tests find no two pots that close. The proof takes the height of the floor from the game's own
+  `ground`, which is only tested.
+- "No move in the game" means no method of `Play` or `Firing`, including any that's added later. No
+  claim stops game.stet from putting back an old copy of a `Play`, as an undo would, or from calling
+  `first_play` again. A test works the page's controls, and finds the damage still there.
+- The proofs of the picture end at the shape and the colors that are handed to the drawing code. They
+  don't say what that code puts on the canvas, or what's painted over it.
+- The claims about the page and its drawing assume that Stet's vars and views behave as its
+  experimental model says.
 
 ## What's only tested
 
-- A stick's flight, which decides where it stops and which pots it hits, and that it lands on time.
+- The path that a stick takes, and how long that takes.
 - How much heat and ash a stick sends to each place, and which places are sheltered.
-- The prices short of a perfect pot, and the first two stars.
 - That every order can be filled. This is tried for each of the five nights, and for twelve random loads.
-- All that the page shows and handles: the figures, the drawings, the pointer, the keys and what's saved.
+- That the page saves the score when a night ends, and that the kiln then opens. The tests stop with a
+  stick in the air, both one that wins a star and one that loses it, and play in two tabs at once.
+- The pixels. The tests read back each finish's colors on the chart, on every night's orders, and at
+  dawn on whole and chipped pots. They follow a chip and a sag from the night to the sale, and a
+  stick from the air to its ember.
+- The rest of what the page shows and handles: the figures, the pointer, the keys and the settings.
   The tests check which sounds a throw calls for, but nobody has listened to them.
+
+None of the rules is left to a check at run time.
 
 ## The code
 
 It's all in site/src. `rules/` has the game itself, with no vars or views, and firing.stet there
-keeps the three rules. `picture/` draws on the canvas, `sound/` makes the noises, `views/` has the
-rest of the page, and game.stet holds the state.
+keeps the three rules, which play.stet carries over to a night as it's played. `picture/` draws on the
+canvas, `sound/` makes the noises, `views/` has the rest of the page, and game.stet holds the state.
 
 Of Stet's own parts, it uses the starter's look, icons, and the dialog, shortcuts and tooltips
 widgets. Three that might have fitted were left:
