@@ -43,3 +43,13 @@ test "the sheltered patch swings round as the fire moves" {
   expect not is_sheltered(Spot { x: 340, y: 150 }, aside, pots)
   expect is_sheltered(Spot { x: 340, y: 220 }, aside, pots)
 }
+
+test "an urn doesn't shelter the floor in front of it from a stick that lies beside it" {
+  pots = [pot_at(:urn, 880, 215)]
+  stick = Stick { wood: :pine, spot: Spot { x: 870, y: 150 } }
+
+  // The first is on the stick's other side, and the second is between the stick and the urn.
+  for spot in [Spot { x: 882, y: 95 }, Spot { x: 882, y: 180 }] {
+    expect dose(stick, spot, pots) == dose(stick, spot, [])
+  }
+}
