@@ -53,3 +53,37 @@ test "an urn doesn't shelter the floor in front of it from a stick that lies bes
     expect dose(stick, spot, pots) == dose(stick, spot, [])
   }
 }
+
+// How near someone would come to the middle of a pot, walking straight from the fire to the spot.
+fn nearest_approach(fire: Spot, spot: Spot, middle: Spot) -> F64 {
+  var nearest = F64.infinity()
+  for step in 0..=400 {
+    share = F64(step) / 400.0
+    x = F64(fire.x - middle.x) + share * F64(spot.x - fire.x)
+    y = F64(fire.y - middle.y) + share * F64(spot.y - fire.y)
+    nearest = min(nearest, x.hypot(y))
+  }
+
+  nearest
+}
+
+type Gap = Int where 1 <= it <= 120
+type Across = Int where 0 <= it <= kiln.width
+
+test "a place above a large pot is sheltered just if the way from the fire runs into that pot" (
+  below: Gap,
+  above: Gap,
+  fire_y: Across,
+) {
+  pot = pot_at(each(Form.jar, Form.urn), 300, 150)
+  (fire, radius) = (Spot { x: 300 - below, y: fire_y }, F64(pot.form.radius))
+  for y in 0..=kiln.width by 5 {
+    spot = Spot { x: 300 + above, y }
+
+    // Nothing burns or stands inside a pot, and a graze is too close for the walk to call.
+    if [fire, spot].any(end => nearest_approach(end, end, pot.spot) <= radius) { continue }
+    nearest = nearest_approach(fire, spot, pot.spot)
+    if (nearest - radius).abs() < 0.1 { continue }
+    expect is_sheltered(spot, fire, [pot]) == (nearest < radius)
+  }
+}
