@@ -87,8 +87,11 @@ pub fn is_sheltered(spot: Spot, fire: Spot, pots: [Pot]) -> Bool {
 fn stands_between(pot: Pot, fire: Spot, spot: Spot) -> Bool {
   if not (fire.x < pot.spot.x < spot.x) { return false }
   (run, rise) = (spot.x - fire.x, spot.y - fire.y)
+  (pot_run, pot_rise) = (pot.spot.x - fire.x, pot.spot.y - fire.y)
+  length_squared = run * run + rise * rise
 
-  // The cross product is the pot's distance from the line, times the line's length.
-  cross = run * (pot.spot.y - fire.y) - rise * (pot.spot.x - fire.x)
-  cross * cross <= pot.form.radius * pot.form.radius * (run * run + rise * rise)
+  // How far the pot is along the line, and how far to one side, each times the line's length.
+  along = run * pot_run + rise * pot_rise
+  aside = run * pot_rise - rise * pot_run
+  0 < along < length_squared and aside * aside <= pot.form.radius * pot.form.radius * length_squared
 }
