@@ -1,6 +1,6 @@
 import test_tabs { BrowserTab, css, wait }
 import ./helpers {
-  kiln, news, open_game, pick_night, pixel, point, redness, sticks_left, swing, throw_at,
+  give_up, kiln, news, open_game, pick_night, pixel, point, redness, sticks_left, swing, throw_at,
 }
 
 with test_tabs
@@ -152,4 +152,20 @@ test "clicking and pressing keys at random breaks nothing" {
   tab = open_game()
   tab.set_frame_rate(4)
   tab.run_random_steps(60)
+}
+
+test "the browser asks before a reload loses a firing, and not when there's nothing to lose" {
+  set_time_limit(2m)
+  tab = open_game()
+  tab.set_frame_rate(4)
+  tab.click("Steady hand")
+  tab.reload()
+  expect tab.browser_messages() == []
+  throw_at(tab, [(80, 150)])
+  tab.reload()
+  expect tab.browser_messages() == ["Leave site?"]
+  throw_at(tab, [(80, 150)])
+  give_up(tab)
+  tab.reload()
+  expect tab.browser_messages() == ["Leave site?"]
 }
