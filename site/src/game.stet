@@ -1,4 +1,5 @@
 // The page's state, and all the ways in which it changes.
+import router
 import widgets/dialog
 import ./rules/draft { Wood }
 import ./rules/flight { Point }
@@ -46,6 +47,13 @@ pub action switch_to(night: Night) {
 }
 
 fn start(night: Night) { @play = Play(night) }
+
+// A firing isn't saved, so a reload or a closed tab would abandon it too.
+task ask_before_leaving {
+  run while @play.is_under_way()
+
+  await router.ask_before_leaving("Abandon this firing?")
+}
 
 pub fn new_potluck() -> Night { potluck.night(Random.below(1_000_000_000)) }
 
