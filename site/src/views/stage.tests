@@ -1,5 +1,5 @@
-import test_tabs { wait }
-import ../helpers { open_game, sticks_left }
+import test_tabs { BrowserTab, css, wait }
+import ../helpers { give_up, kiln, open_game, sticks_left }
 
 with test_tabs
 
@@ -10,4 +10,45 @@ test "a double click on a night's name doesn't throw a stick at what was behind 
   tab.double_click("Tight Pack")
   wait(1s)
   expect sticks_left(tab) == ["Pine 10", "Oak 8"]
+}
+
+// Presses and lets go at this place in the window, which has to be on the target.
+fn press_at(tab: BrowserTab, target: Str, x: F64, y: F64, is_finger: Bool) {
+  box = tab.bounding_box(target)
+  if is_finger {
+    tab.finger_down(target, x - box.x, y - box.y)
+    tab.finger_up()
+  } else {
+    tab.point_at(target, x - box.x, y - box.y)
+    tab.pointer_down()
+    tab.pointer_up()
+  }
+}
+
+fn sticks_thrown(tab: BrowserTab) -> Int { tab.count(css(".sticks .spent")) }
+
+test "where a button gives way to the kiln, a second press throws only if it's made after a pause" {
+  set_time_limit(3m)
+  (opener, button) = each(
+    (some("Nights"), "Tight Pack"),
+    (some("Nights"), "Close"),
+    (some("Wait for dawn"), "Keep stoking"),
+    (none, "Fire this load again"),
+  )
+
+  is_finger = each(false, true)
+  tab = open_game()
+  tab.click("Steady hand")
+  if opener is some(name) { tab.click(name) } else { give_up(tab) }
+  box = tab.bounding_box(button)
+  (x, y) = (box.x + box.width / 2.0, box.y + box.height / 2.0)
+  press_at(tab, button, x, y, is_finger)
+  wait(200ms)
+
+  // Nobody presses just the same pixel twice.
+  press_at(tab, kiln(), x + 3.0, y - 2.0, is_finger)
+  expect sticks_thrown(tab) == 0
+  wait(500ms)
+  press_at(tab, kiln(), x, y, is_finger)
+  expect sticks_thrown(tab) == 1
 }
