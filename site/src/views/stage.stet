@@ -27,8 +27,33 @@ fn follow(event: PointerEvent) {
   game.aim_at(camera.floor_under(pixel))
 }
 
+// Two presses that are this close, in time and in pixels, are a double click or tap.
+const double_click_time = 500ms
+const double_click_distance = 24.0
+
+data Click { x: F64, y: F64, time: MonotonicTime }
+
+var last_click_elsewhere: Click? = none
+
+// A dialog keeps its clicks from the page around it, so they're heard on their way in.
+task hear_clicks {
+  document.on_pointerup(event => note_click(event), capture: true)
+}
+
+fn note_click(event: browser.PointerEvent) {
+  if event.target?.as<Element>()?.id == "kiln" { return }
+  @last_click_elsewhere = Click { x: event.client_x, y: event.client_y, time: Clock.monotonic() }
+}
+
+// The first half of a double click may close a dialog, so that the second lands on the kiln.
+fn is_second_half(event: PointerEvent) -> Bool {
+  first = @last_click_elsewhere else return false
+  distance = (event.client_x - first.x).hypot(event.client_y - first.y)
+  Clock.monotonic() - first.time < double_click_time and distance < double_click_distance
+}
+
 fn press(event: PointerEvent) {
-  if event.button != 0 { return }
+  if event.button != 0 or is_second_half(event) { return }
   follow(event)
   game.grab(:pointer(event.id))
 }
