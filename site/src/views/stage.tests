@@ -1,5 +1,5 @@
 import test_tabs { BrowserTab, css, wait }
-import ../helpers { give_up, kiln, open_game, sticks_left }
+import ../helpers { give_up, kiln, open_game, pixel, sticks_left }
 
 with test_tabs
 
@@ -51,4 +51,22 @@ test "where a button gives way to the kiln, a second press throws only if it's m
   wait(500ms)
   press_at(tab, kiln(), x, y, is_finger)
   expect sticks_thrown(tab) == 1
+}
+
+// Puts a second finger down near the picture's edge, and slides it off.
+fn slide_finger_off(tab: BrowserTab) {
+  tab.finger_down(kiln(), 220.0, 590.0, finger: 2)
+  tab.finger_move(kiln(), 220.0, 640.0, finger: 2)
+  tab.finger_up(finger: 2)
+}
+
+test "a second finger that slides off the picture doesn't stop the first one's swing" {
+  tab = open_game()
+  (x, y) = pixel(880.0, 150.0)
+  tab.finger_down(kiln(), x, y)
+  wait(400ms)
+  slide_finger_off(tab)
+  wait(350ms)
+  tab.finger_up()
+  expect sticks_left(tab) == ["Pine 10"]
 }
