@@ -1,5 +1,5 @@
 import test_tabs { BrowserTab, css, wait }
-import ../helpers { give_up, kiln, open_game, pixel, sticks_left }
+import ../helpers { give_up, kiln, open_game, pixel, point, sticks_left }
 
 with test_tabs
 
@@ -69,4 +69,29 @@ test "a second finger that slides off the picture doesn't stop the first one's s
   wait(350ms)
   tab.finger_up()
   expect sticks_left(tab) == ["Pine 10"]
+}
+
+type Holder = mouse | space_bar
+type Stray = taps | slides_off | is_canceled
+
+test "whatever a stray finger does during a swing, the stick is thrown as it would have been" {
+  set_time_limit(2m)
+  (holder, stray) = (each(Holder.all), each(Stray.all))
+  tab = open_game()
+  point(tab, 880.0, 150.0)
+  if holder == :mouse { tab.pointer_down() } else { tab.key_down("space") }
+  wait(400ms)
+  match stray {
+    :taps => press_at(tab, kiln(), 220.0, 450.0, true)
+    :slides_off => slide_finger_off(tab)
+    :is_canceled => {
+      tab.finger_down(kiln(), 220.0, 400.0)
+      tab.cancel_touch()
+    }
+  }
+
+  wait(350ms)
+  if holder == :mouse { tab.pointer_up() } else { tab.key_up("space") }
+  wait(1200ms)
+  expect tab.texts(css(".heat .reading b")) == ["0", "0", "0", "0", "31"]
 }
