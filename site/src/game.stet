@@ -22,6 +22,7 @@ pub fn choose(wood: Wood) { @play.choose(wood) }
 pub fn aim_at(point: Point) { @play.aim_at(point) }
 pub fn grab(grip: Grip) { @play.grab(grip, is_steady: saved.is_steady) }
 pub fn put_down() { @play.put_down() }
+pub fn back_out(grip: Grip) { @play.back_out(grip) }
 
 pub fn let_go(grip: Grip) {
   thrown = @play.throws.size

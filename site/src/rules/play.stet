@@ -132,6 +132,11 @@ pub fn Play.grab(edit self, grip: Grip, is_steady: Bool = false) {
 
 pub fn Play.put_down(edit self) { @hold = none }
 
+// Puts the stick down, if this is what's holding it.
+pub fn Play.back_out(edit self, grip: Grip) {
+  if @hold?.grip == grip { @put_down() }
+}
+
 pub fn Play.let_go(edit self, grip: Grip) {
   // A stick that has been held for long enough is thrown, if there's one to throw.
   spec was_held =

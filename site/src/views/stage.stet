@@ -63,7 +63,7 @@ fn release(event: PointerEvent) {
   if 0.0 <= event.x <= event.width and 0.0 <= event.y <= event.height {
     game.let_go(:pointer(event.id))
   } else {
-    game.put_down()
+    game.back_out(:pointer(event.id))
   }
 }
 
@@ -79,7 +79,7 @@ pub view Stage() {
     on.pointermove={follow(event)}
     on.pointerdown={press(event)}
     on.pointerup={release(event)}
-    on.pointercancel={game.put_down()}
+    on.pointercancel={game.back_out(:pointer(event.id))}
     on.contextmenu.prevent={}
   ></canvas>
 }
