@@ -93,3 +93,27 @@ test "a pot that's hit stays chipped until dawn, and fetches half" {
   flake = tab.color_at(css(".dawn li:nth-child(2) canvas"), 89.5, 48.0)
   expect (flake.r, flake.g, flake.b) == (255, 246, 230)
 }
+
+test "the player isn't told to stop while a raw pot could still earn a star" {
+  set_time_limit(3m)
+  tab = open_game()
+  tab.set_frame_rate(4)
+  tab.click("Steady hand")
+  pick_night(tab, "Falling Ash")
+  throw_at(tab, [(80, 100), (80, 150), (280, 200), (480, 150), (480, 250)])
+  throw_at(tab, [(680, 50), (680, 100), (880, 150), (880, 250)])
+  tab.click("Oak, 4 left")
+  throw_at(tab, [(280, 100), (280, 200), (480, 100), (480, 250)])
+
+  // Every order is filled or lost, and the pots would fetch 48 coins, which is one star.
+  expect not tab.texts(css(".progress")).any(it => it.starts_with("Needs"))
+  expect not news(tab).contains("wait for dawn")
+  tab.click("Wait for dawn")
+  tab.click("Keep stoking")
+  throw_at(tab, [(480, 200)])
+  expect news(tab).ends_with("so wait for dawn.")
+  tab.click("Wait for dawn")
+  sleep_until_dawn(tab)
+  expect tab.texts(css(".takings b")) == ["52 of 70 coins"]
+  expect tab.is_visible(role(:img, "2 of 3 stars"))
+}
