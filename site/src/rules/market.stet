@@ -60,7 +60,20 @@ pub fn orders_filled(firing: Firing) -> Int { count_pots(firing, it => it == :re
 
 // The orders that aren't filled yet, and still could be.
 pub fn orders_open(firing: Firing) -> Int {
+  // The page says to stop when this is 0, so that has to be just when there's nothing to gain.
+  claim (result == 0)
+    == every i, pot in firing.load.pots { is_at_its_best(firing.records[i], pot.order) }
+
   count_pots(firing, it => it != :ready and not it.is_lost())
+}
+
+// Whether no more heat or ash could raise this pot's price.
+spec fn is_at_its_best(now: Record, order: Order) -> Bool {
+  every later: Record {
+    if later.heat >= now.heat and later.ash >= now.ash and later.is_chipped == now.is_chipped {
+      worth(later, order) <= worth(now, order)
+    }
+  }
 }
 
 fn count_pots(firing: Firing, counts: fn(Progress) -> Bool) -> Int {
