@@ -39,7 +39,7 @@ view Stoking() {
       <News/>
       <div class="choices">
         <button
-          class.primary={market.orders_open(game.firing) == 0}
+          class.primary={market.pots_to_improve(game.firing) == 0}
           disabled={game.play.ended_at is not none}
           on.click={game.wait_for_dawn()}
         >

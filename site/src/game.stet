@@ -70,16 +70,16 @@ task ring_in_the_dawn {
   speaker.play(cues.of_dawn(market.stars(@play.firing)))
 }
 
-// Asks first, if there are orders that the rest of the wood might still fill.
+// Asks first, if the rest of the wood might still raise a pot's price.
 pub action wait_for_dawn() {
   skip if running
 
   put_down()
-  open = market.orders_open(@play.firing)
-  if open == 0
+  pots = market.pots_to_improve(@play.firing)
+  if pots == 0
       or await dialog.confirm(
         "Stop stoking?",
-        detail: "{open.with_noun("order isn't", "orders aren't")} filled yet, and you still have wood.",
+        detail: "{pots.with_noun("pot", "pots")} might yet fetch more, and you still have wood.",
         accept: "Stop",
         decline: "Keep stoking",
       ) {

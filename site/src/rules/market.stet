@@ -56,15 +56,33 @@ spec fn is_perfect(firing: Firing, count: Int) -> Bool {
   }
 }
 
-pub fn orders_filled(firing: Firing) -> Int { count_pots(firing, it => it == :ready) }
+pub fn orders_filled(firing: Firing) -> Int {
+  count_pots(firing, (record, order) => record.finish() == order)
+}
 
-// The orders that aren't filled yet, and still could be.
-pub fn orders_open(firing: Firing) -> Int {
+// How many pots more heat or ash might raise the price of.
+pub fn pots_to_improve(firing: Firing) -> Int {
   // The page says to stop when this is 0, so that has to be just when there's nothing to gain.
   claim (result == 0)
     == every i, pot in firing.load.pots { is_at_its_best(firing.records[i], pot.order) }
 
-  count_pots(firing, it => it != :ready and not it.is_lost())
+  count_pots(firing, can_improve)
+}
+
+// A raw pot is worth firing even once its order is lost.
+fn can_improve(record: Record, order: Order) -> Bool {
+  claim result == not is_at_its_best(record, order)
+
+  // If anything raises its price, then the least heat and ash that the order calls for will.
+  spec better = Record {
+    ..record,
+    heat: max(record.heat, order.heat.least),
+    ash: max(record.ash, order.ash.least),
+  }
+
+  prove if is_at_its_best(record, order) { worth(better, order) <= worth(record, order) }
+
+  record.finish() == :raw or progress(record, order) is :wants_heat | :wants_ash | :wants_both
 }
 
 // Whether no more heat or ash could raise this pot's price.
@@ -76,10 +94,10 @@ spec fn is_at_its_best(now: Record, order: Order) -> Bool {
   }
 }
 
-fn count_pots(firing: Firing, counts: fn(Progress) -> Bool) -> Int {
+fn count_pots(firing: Firing, counts: fn(Record, Order) -> Bool) -> Int {
   var count = 0
   for i, pot in firing.load.pots {
-    if counts(progress(firing.records[i], pot.order)) { count += 1 }
+    if counts(firing.records[i], pot.order) { count += 1 }
   }
 
   count

@@ -55,7 +55,7 @@ test "someone who thinks better of stopping can go on stoking" {
   set_time_limit(2m)
   tab = open_game()
   tab.click("Wait for dawn")
-  expect tab.is_visible("5 orders aren't filled yet, and you still have wood.")
+  expect tab.is_visible("5 pots might yet fetch more, and you still have wood.")
   tab.click("Keep stoking")
   sleep_until_dawn(tab)
   swing(tab, 80.0, 150.0, 750ms)

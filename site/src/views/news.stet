@@ -26,7 +26,7 @@ fn describe(play: Play) -> Text {
 
 fn outlook(play: Play) -> Str {
   if play.ended_at is not none { return " The fire dies down, and the kiln cools." }
-  if market.orders_open(play.firing) == 0 {
+  if market.pots_to_improve(play.firing) == 0 {
     " No order needs more wood, so wait for dawn."
   } else {
     ""
