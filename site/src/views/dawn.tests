@@ -1,6 +1,6 @@
 import test_tabs { css, role, wait }
 import ../helpers {
-  give_up, kiln, news, open_game, pick_night, sleep_until_dawn, sticks_left, swing, throw_at,
+  give_up, kiln, news, open_game, pick_night, point, sleep_until_dawn, sticks_left, swing, throw_at,
 }
 import ../rules/nights
 
@@ -116,4 +116,19 @@ test "the player isn't told to stop while a raw pot could still earn a star" {
   sleep_until_dawn(tab)
   expect tab.texts(css(".takings b")) == ["52 of 70 coins"]
   expect tab.is_visible(role(:img, "2 of 3 stars"))
+}
+
+test "with the last stick in the air, waiting for dawn asks nothing, and that stick still burns" {
+  set_time_limit(2m)
+  tab = open_game()
+  tab.set_frame_rate(4)
+  tab.click("Steady hand")
+  throw_at(tab, List.filled(10, (80, 150)))
+  point(tab, 880.0, 150.0)
+  tab.pointer_down()
+  tab.pointer_up()
+  tab.click("Wait for dawn")
+  expect tab.count(css("dialog")) == 0
+  sleep_until_dawn(tab)
+  expect tab.texts(css(".facts"))[4] == "5 Big jar · heat 31 · ash 4"
 }
