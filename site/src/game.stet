@@ -2,6 +2,7 @@
 import router
 import widgets/dialog
 import ./rules/draft { Wood }
+import ./rules/firing { Firing }
 import ./rules/flight { Point }
 import ./rules/market
 import ./rules/nights { Night }
@@ -75,16 +76,21 @@ pub action wait_for_dawn() {
   skip if running
 
   put_down()
-  pots = market.pots_to_improve(@play.firing)
-  if pots == 0
-      or await dialog.confirm(
-        "Stop stoking?",
-        detail: "{pots.with_noun("pot", "pots")} might yet fetch more, and you still have wood.",
-        accept: "Stop",
-        decline: "Keep stoking",
-      ) {
-    @play.end()
-  }
+  so_far = @play.firing
+  if market.pots_to_improve(so_far) == 0 or await agrees_to_stop(so_far) { @play.end() }
+}
+
+fn agrees_to_stop(so_far: Firing) -> Bool {
+  // What it tells the player has to be true.
+  proved require market.pots_to_improve(so_far) != 0 and not so_far.pile.is_empty()
+
+  pots = market.pots_to_improve(so_far)
+  await dialog.confirm(
+    "Stop stoking?",
+    detail: "{pots.with_noun("pot", "pots")} might yet fetch more, and you still have wood.",
+    accept: "Stop",
+    decline: "Keep stoking",
+  )
 }
 
 // A key or a button that's let go in another window is never reported.
