@@ -77,7 +77,8 @@ pub action wait_for_dawn() {
 
   put_down()
   so_far = @play.firing
-  if market.pots_to_improve(so_far) == 0 or await agrees_to_stop(so_far) { @play.end() }
+  is_done = so_far.pile.is_empty() or market.pots_to_improve(so_far) == 0
+  if is_done or await agrees_to_stop(so_far) { @play.end() }
 }
 
 fn agrees_to_stop(so_far: Firing) -> Bool {
