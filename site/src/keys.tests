@@ -52,3 +52,13 @@ test "Space presses a button that has the focus, and W changes the wood" {
   hold_space(tab, 750ms)
   expect sticks_left(tab) == ["Pine 10", "Oak 3"]
 }
+
+test "A goes to the port below, even from the foot of the second port's reach" {
+  tab = open_game()
+
+  // The first shelf is halfway between two ports, and past its middle the stoker uses the second.
+  for _ in 0..11 { tab.press("right") }
+  tab.press("a")
+  for _ in 0..7 { tab.press("right") }
+  expect tab.texts(css(".heat .gain")) == ["+31", "+14"]
+}
