@@ -4,20 +4,18 @@ import widgets/shortcuts { Command }
 import ./game
 import ./rules/aim
 import ./rules/flight { Point, point_at }
-import ./rules/kiln
 
 const fine_step = 10.0
-const port_step = F64(kiln.ports[1] - kiln.ports[0])
 
-pub type Move = nudge(Point) | swing | change_wood | put_down
+pub type Move = nudge(Point) | change_port(is_uphill: Bool) | swing | change_wood | put_down
 
 pub const commands: List<Command<Move>> = [
   Command { id: :nudge(Point { x: -fine_step }), label: "Aim downhill", keys: "left" },
   Command { id: :nudge(Point { x: fine_step }), label: "Aim uphill", keys: "right" },
   Command { id: :nudge(Point { y: fine_step }), label: "Aim further in", keys: "up" },
   Command { id: :nudge(Point { y: -fine_step }), label: "Aim nearer", keys: "down" },
-  Command { id: :nudge(Point { x: -port_step }), label: "The port below", keys: "a" },
-  Command { id: :nudge(Point { x: port_step }), label: "The port above", keys: "d" },
+  Command { id: :change_port(false), label: "The port below", keys: "a" },
+  Command { id: :change_port(true), label: "The port above", keys: "d" },
   Command { id: :swing, label: "Hold to swing, let go to throw", keys: "space" },
   Command { id: :put_down, label: "Stop the swing", keys: "escape" },
   Command { id: :change_wood, label: "Change wood", keys: "w" },
@@ -34,6 +32,7 @@ pub fn press(event: KeyEvent) {
   Window.focus("kiln")
   match move {
     :nudge(step) => nudge(step)
+    :change_port(is_uphill) => game.aim_at(point_at(aim.in_next_lane(game.play.mark, is_uphill)))
     :swing => if not event.repeat { game.grab(:key) }
     :put_down => game.put_down()
     :change_wood => game.choose(game.play.wood.other())

@@ -8,9 +8,13 @@ const strongest_y = 340.0
 const seconds_per_swing = 1.5
 const widest_sway = 26.0
 
+// How far down and up the kiln the mark can go.
+const lowest_x = 10
+const highest_x = 990
+
 // The nearest place to this point that can be aimed at.
 pub fn mark_near(point: Point) -> Spot {
-  Point { x: point.x.clamp(10.0, 990.0), y: point.y.clamp(20.0, 290.0) }.spot()
+  Point { x: point.x.clamp(F64(lowest_x), F64(highest_x)), y: point.y.clamp(20.0, 290.0) }.spot()
 }
 
 pub fn port_for(mark: Spot) -> Port {
@@ -19,6 +23,17 @@ pub fn port_for(mark: Spot) -> Port {
   }
 
   ((mark.x - kiln.ports[0] + 100) / 200).clamp(0, kiln.ports.size - 1)
+}
+
+// Moves the mark to the same place in the lane above or below, or as near to that as it can go.
+pub fn in_next_lane(mark: Spot, is_uphill: Bool) -> Spot {
+  // The stoker changes ports whenever there's another one that way.
+  spec wanted = port_for(mark) + (if is_uphill { 1 } else { -1 })
+  claim if 0 <= wanted < kiln.ports.size { port_for(result) == wanted } else { result == mark }
+  claim result.y == mark.y
+
+  x = mark.x + (kiln.ports[1] - kiln.ports[0]) * (if is_uphill { 1 } else { -1 })
+  if lowest_x <= x <= highest_x { Spot { ..mark, x } } else { mark }
 }
 
 pub fn straight_at(mark: Spot) -> Toss { Toss { port: port_for(mark), toward: mark } }
