@@ -32,8 +32,10 @@ pub fn in_next_lane(mark: Spot, is_uphill: Bool) -> Spot {
   claim if 0 <= wanted < kiln.ports.size { port_for(result) == wanted } else { result == mark }
   claim result.y == mark.y
 
-  x = mark.x + (kiln.ports[1] - kiln.ports[0]) * (if is_uphill { 1 } else { -1 })
-  if lowest_x <= x <= highest_x { Spot { ..mark, x } } else { mark }
+  port = port_for(mark)
+  middle = kiln.ports.get(if is_uphill { port + 1 } else { port - 1 }) else return mark
+  offset = (mark.x - kiln.ports[port]).clamp(-100, 99)
+  Spot { ..mark, x: (middle + offset).clamp(lowest_x, highest_x) }
 }
 
 pub fn straight_at(mark: Spot) -> Toss { Toss { port: port_for(mark), toward: mark } }

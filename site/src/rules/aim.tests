@@ -14,3 +14,8 @@ test "a tired arm sways, but only so far" {
 test "pointing outside the kiln aims at the nearest place in it" {
   expect mark_near(Point { x: -500.0, y: 9000.0 }) == Spot { x: 10, y: 290 }
 }
+
+test "changing the port keeps the mark's place in its lane, as far as the next lane reaches" {
+  expect in_next_lane(Spot { x: 305, y: 70 }, true) == Spot { x: 505, y: 70 }
+  expect [305, 190, 990].map(x => in_next_lane(Spot { x, y: 70 }, false).x) == [105, 10, 779]
+}
