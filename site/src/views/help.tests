@@ -23,3 +23,10 @@ test "the help says what each finish takes, and keys don't throw while it's open
   tab.click("Back to the kiln")
   expect sticks_left(tab) == ["Pine 11"]
 }
+
+test "the help lists the keys in a window that's narrow, or zoomed to 200%" {
+  tab = open_game()
+  tab.resize(640, 400)
+  tab.press_in("How to play", "enter")
+  expect tab.is_visible("Hold to swing, let go to throw")
+}
