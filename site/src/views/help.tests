@@ -24,9 +24,11 @@ test "the help says what each finish takes, and keys don't throw while it's open
   expect sticks_left(tab) == ["Pine 11"]
 }
 
-test "the help lists the keys in a window that's narrow, or zoomed to 200%" {
+test "the help lists every key, however narrow the window or large the zoom" {
+  set_time_limit(2m)
+  (width, height) = each((1280, 800), (640, 400), (320, 200), (390, 800))
   tab = open_game()
-  tab.resize(640, 400)
+  tab.resize(width, height)
   tab.press_in("How to play", "enter")
-  expect tab.is_visible("Hold to swing, let go to throw")
+  expect tab.texts(css(".shortcuts dt")) == keys.commands.map(it => it.label)
 }
