@@ -46,7 +46,7 @@ pub view Help(on.close) {
           "finish, and nothing if it's raw or slumped. A chip halves its price."
         </p>
       </div>
-      <div class="wide-only">
+      <div>
         <h3>"Keys"</h3>
         <shortcuts.Sheet commands={keys.commands}/>
       </div>
