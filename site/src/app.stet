@@ -14,7 +14,7 @@ import ./views/woodpile { Woodpile }
 // A fresh firing would mend every pot, so one that's under way is only replaced if the player
 // agrees.
 claim before game.start(_) {
-  Play.is_under_way returned false or dialog.confirm returned true
+  Play.is_under_way returned false or dialog.confirm(title: "Abandon this firing?") returned true
 }
 
 claim never uses Play.new except [game.start, game.first_play]

@@ -240,5 +240,8 @@ pub fn Play.is_kiln_open(self) -> Bool {
   // The pots never come out while a stick has yet to burn.
   claim if result { @firing.in_air is none }
 
+  // They do come out, just when the night has its score and the kiln has had time to cool.
+  claim result == (@score() is not none and @ended_at is some(end) and @clock >= end + 5.2)
+
   @is_over() and @ended_at is some(ended_at) and @clock >= ended_at + opening
 }
