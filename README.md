@@ -13,6 +13,19 @@ testing it needs Node 22.15 or later, and most of the page tests need Chromium.
     stet prove      # proves the claims
     stet release    # writes the site to site/dist
 
+## Questions for the owner
+
+The brief doesn't settle these. Each says what the game does today.
+
+- **Should a firing outlast a reload?** It isn't saved. The browser asks before a reload or a closed
+  tab loses it, but a phone may drop the page without asking. Saving each throw would bring it back.
+- **Should the page ask before a night is left while the kiln cools?** For those five seconds the
+  stars are already saved, so it doesn't, and someone who starts again never sees the pots come out.
+- **Should the arrows turn with the picture?** They follow the kiln, so in a narrow, upright window
+  the right arrow moves the mark up the screen, and the up arrow moves it left.
+- **Should choosing a night put the focus on the kiln?** It goes back to the Nights button, so Space
+  opens the list again until an aiming key has been pressed.
+
 ## How to play
 
 Point between the shelves, press and hold, and let go as the ring crosses your mark. The gauges show
@@ -37,7 +50,10 @@ Where the brief is silent, these were decided:
 - A heat of 100 overheats a pot, which slumps and is worth nothing.
 - A night is scored once the stoking has stopped and the last stick has burnt. One that's abandoned
   earns nothing.
-- The browser keeps each night's best stars, and the settings. A reload loses a firing in progress.
+- The page says to wait for dawn once no pot's price can rise. A raw pot's still can, even if its
+  order is lost. Until then it asks before it stops, unless the pile is empty.
+- The second half of a double click on a button throws nothing, even if it lands on the kiln.
+- The browser keeps each night's best stars, and the settings, but not a firing in progress.
 
 ## What's proved
 
@@ -49,16 +65,19 @@ These hold for any load, any woodpile and any run of throws.
 - **The sticks.** Each is on the pile, in the air or burnt, and none is lost or gained. Letting go of
   a stick that has been held long enough throws it, unless that wood has run out, another stick is in
   the air or the stoking has stopped. The sticks that burn are just those that were thrown, each where
-  its path ends, and as soon as its time of flight is up. A burnt stick stays burnt, and the kiln is
-  never opened with a stick in the air.
+  its path ends, and as soon as its time of flight is up. A burnt stick stays burnt. The kiln opens
+  a fixed time after the stoking stops, and never with a stick in the air.
 - **The damage.** A pot is chipped just if a stick that has landed touched it while in the air. No
-  move in the game mends a chipped or overheated pot. The page asks before it starts a fresh firing in
-  place of one that's under way.
+  move in the game mends a chipped or overheated pot. The page's own controls ask before they start a
+  fresh firing in place of one that has had a stick thrown and has no score yet.
 - **The draft.** Nothing travels downhill or comes in from the yard, and a place that's found to be
   sheltered gets half the heat and no ash.
 - **The score.** Each pot fetches the price that How to play gives, and the takings are their sum. A
   night earns a star for 40% of the full takings, two for 70%, and three just when every pot is as
   ordered and none is chipped. An order that counts as lost can't be filled by more heat or ash.
+- **When to stop.** The count of pots that might fetch more is 0 just when no more heat or ash could
+  raise any pot's price. The page only asks "Stop stoking?" if there's such a pot, and wood on the pile.
+- **The ports.** A step to the next lane changes the port, whenever there's another one that way.
 - **The saved stars.** There's no score to save until the stoking has stopped and the last stick has
   burnt, and after that the firing doesn't change. Entering a score keeps the better of it and that
   night's best, and leaves the other nights alone.
@@ -74,7 +93,7 @@ These hold for any load, any woodpile and any run of throws.
   `ground`, which is only tested.
 - "No move in the game" means no method of `Play` or `Firing`, including any that's added later. No
   claim stops game.stet from putting back an old copy of a `Play`, as an undo would, or from calling
-  `first_play` again. A test works the page's controls, and finds the damage still there.
+  `first_play` again. A test works the controls that there are today, and finds the damage still there.
 - The proofs of the picture end at the shape and the colors that are handed to the drawing code. They
   don't say what that code puts on the canvas, or what's painted over it.
 - The claims about the page and its drawing assume that Stet's vars and views behave as its
@@ -83,10 +102,14 @@ These hold for any load, any woodpile and any run of throws.
 ## What's only tested
 
 - The path that a stick takes, and how long that takes.
-- How much heat and ash a stick sends to each place, and which places are sheltered.
+- How much heat and ash a stick sends to each place, and which places are sheltered. Shelter is
+  compared with a walk from the fire, for generated fires and places.
 - That every order can be filled. This is tried for each of the five nights, and for twelve random loads.
 - That the page saves the score when a night ends, and that the kiln then opens. The tests stop with a
   stick in the air, both one that wins a star and one that loses it, and play in two tabs at once.
+- That the browser asks before a reload loses a firing, and that the news says to wait for dawn when
+  no pot might fetch more.
+- That a double click throws nothing, and that a stray finger doesn't disturb a swing.
 - The pixels. The tests read back each finish's colors on the chart, on every night's orders, and at
   dawn on whole and chipped pots. They follow a chip and a sag from the night to the sale, and a
   stick from the air to its ember.
