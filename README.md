@@ -13,19 +13,6 @@ testing it needs Node 22.15 or later, and most of the page tests need Chromium.
     stet prove      # proves the claims
     stet release    # writes the site to site/dist
 
-## Questions for the owner
-
-The brief doesn't settle these. Each says what the game does today.
-
-- **Should a firing outlast a reload?** It isn't saved. The browser asks before a reload or a closed
-  tab loses it, but a phone may drop the page without asking. Saving each throw would bring it back.
-- **Should the page ask before a night is left while the kiln cools?** For those five seconds the
-  stars are already saved, so it doesn't, and someone who starts again never sees the pots come out.
-- **Should the arrows turn with the picture?** They follow the kiln, so in a narrow, upright window
-  the right arrow moves the mark up the screen, and the up arrow moves it left.
-- **Should choosing a night put the focus on the kiln?** It goes back to the Nights button, so Space
-  opens the list again until an aiming key has been pressed.
-
 ## How to play
 
 Point between the shelves, press and hold, and let go as the ring crosses your mark. The gauges show
@@ -40,6 +27,8 @@ the wood. On a phone that's held upright, the kiln climbs up the screen.
 1. Each pot's finish is decided only by its own recorded heat and ash.
 2. Every stick that's thrown burns once, wherever it landed.
 3. A pot that has been chipped or overheated stays that way for the rest of the firing.
+4. A reload, at any moment, never mends a pot, gives back a stick or burns one twice.
+5. The same throws give the same pots, coins and stars, with or without reloads between them.
 
 Where the brief is silent, these were decided:
 
@@ -53,7 +42,25 @@ Where the brief is silent, these were decided:
 - The page says to wait for dawn once no pot's price can rise. A raw pot's still can, even if its
   order is lost. Until then it asks before it stops, unless the pile is empty.
 - The second half of a double click on a button throws nothing, even if it lands on the kiln.
-- The browser keeps each night's best stars, and the settings, but not a firing in progress.
+- Leaving a night while the kiln cools doesn't ask first, since its stars are already saved.
+- A stick that touches two pots at once needs no rule, so long as no load stacks them that close.
+- No proof need stop a new control from undoing a throw. That's left to tests and review.
+- The browser keeps each night's best stars, and the settings, for all of its tabs.
+
+### Reloading
+
+Each tab keeps its own firing. After a reload it shows the same night or potluck, with the same
+woodpile and burnt sticks, and each pot's heat, ash and chip.
+
+- A stick that was in the air burns once, where it would have landed, and chips what it would have
+  chipped. A swing that wasn't let go costs nothing.
+- If the stoking had stopped, it stays stopped. The night gets its stars, and that dawn is shown.
+- Starting a night, or starting it again, replaces what was kept, even before a stick is thrown.
+- A new tab opens on the first night that has no stars. So does one whose kept firing can't be read,
+  or couldn't have been played. Stars and settings are unharmed.
+- **Closing the tab loses its firing,** so the browser asks before one that's under way is left. It
+  can't tell that from a reload, and asks then too.
+- **A duplicated tab is a separate firing.** It starts as a copy, and neither tab sees the other's throws.
 
 ## What's proved
 
