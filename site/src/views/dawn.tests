@@ -87,7 +87,7 @@ test "a pot that's hit stays chipped until dawn, and fetches half" {
   expect tab.count(css(".chip-note")) == 1
   expect tab.texts(css(".progress"))[1].ends_with(", chipped")
   give_up(tab)
-  expect tab.texts(css(".sale"))[1] == "Wanted Green glass, chipped · 2 coins"
+  expect tab.texts(css(".sale"))[1] == "Wanted Green glass · Chipped · 2 coins"
 
   // A flake is missing from the vase's rim.
   flake = tab.color_at(css(".dawn li:nth-child(2) canvas"), 89.5, 48.0)
