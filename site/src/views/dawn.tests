@@ -132,3 +132,20 @@ test "with the last stick in the air, waiting for dawn asks nothing, and that st
   sleep_until_dawn(tab)
   expect tab.texts(css(".facts"))[4] == "5 Big jar · heat 31 · ash 4"
 }
+
+test "a sale gives the order, any chip and the price as separate things, filled or not" {
+  set_time_limit(2m)
+  tab = open_game()
+  tab.set_frame_rate(4)
+  tab.click("Steady hand")
+  pick_night(tab, "Tight Pack")
+  throw_at(tab, [(80, 120), (80, 120), (280, 290), (880, 290), (680, 200), (680, 200), (660, 200)])
+  give_up(tab)
+  sales = tab.texts(css(".sale"))
+  expect [0, 1, 7, 8].map(pot => sales[pot]) == [
+    "As ordered · 10 coins",
+    "Wanted Green glass · Chipped · 0 coins",
+    "As ordered · Chipped · 5 coins",
+    "Wanted Sesame · 0 coins",
+  ]
+}
