@@ -61,7 +61,7 @@ view Piece(number: Int, pot: Pot, record: Record) {
     <p class="facts">"{number} {pot.form.label} · heat {record.heat} · ash {record.ash}"</p>
     <p class="sale" class.filled={@is_as_ordered}>
       if @is_as_ordered { "As ordered" } else { "Wanted {pot.order.label}" }
-      if record.is_chipped { ", chipped" }
+      if record.is_chipped { " · Chipped" }
       " · " <b>{market.price(record, pot.order).with_noun("coin", "coins")}</b>
     </p>
   </div>
