@@ -62,3 +62,20 @@ test "A goes to the port below, even from the foot of the second port's reach" {
   for _ in 0..7 { tab.press("right") }
   expect tab.texts(css(".heat .gain")) == ["+31", "+14"]
 }
+
+fn first_pot(tab: BrowserTab) -> List<Text> { tab.texts(css(".order:first-child .reading b")) }
+
+test "Space throws after a night is chosen by keyboard, and after the help is closed" {
+  tab = open_game()
+  tab.click("Steady hand")
+  tab.press_in("Nights", "enter")
+  tab.press_in("First Fire", "space")
+  expect sticks_left(tab) == ["Pine 11"]
+  hold_space(tab, 0s)
+  expect tab.count(css("dialog")) == 0
+  expect sticks_left(tab) == ["Pine 10"] and first_pot(tab) == ["31", "4"]
+  tab.press_in("How to play", "space")
+  tab.press_in("Back to the kiln", "space")
+  hold_space(tab, 0s)
+  expect sticks_left(tab) == ["Pine 9"] and first_pot(tab) == ["62", "8"]
+}
