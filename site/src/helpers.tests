@@ -58,6 +58,7 @@ pub fn pick_night(tab: BrowserTab, name: Str) {
 pub fn title(tab: BrowserTab) -> Text { tab.texts(css(".tonight h2")).join("") }
 pub fn news(tab: BrowserTab) -> Text { tab.texts(css(".news")).join("") }
 pub fn sticks_left(tab: BrowserTab) -> List<Text> { tab.texts(css(".wood strong")) }
+pub fn sticks_thrown(tab: BrowserTab) -> Int { tab.count(css(".sticks .spent")) }
 
 // How red the picture is at a place on the floor.
 pub fn redness(tab: BrowserTab, x: F64, y: F64) -> Int {

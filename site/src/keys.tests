@@ -1,5 +1,5 @@
 import test_tabs { BrowserTab, css, wait }
-import ./helpers { kiln, news, open_game, pick_night, sticks_left }
+import ./helpers { give_up, kiln, news, open_game, pick_night, sticks_left, sticks_thrown }
 
 with test_tabs
 
@@ -78,4 +78,58 @@ test "Space throws after a night is chosen by keyboard, and after the help is cl
   tab.press_in("Back to the kiln", "space")
   hold_space(tab, 0s)
   expect sticks_left(tab) == ["Pine 9"] and first_pot(tab) == ["62", "8"]
+}
+
+type Stage = fresh | under_way | at_dawn
+type Way = click | enter | space
+
+// Holds a key down until it repeats, as someone who's slow to let go would.
+fn work(tab: BrowserTab, button: Str, way: Way) {
+  if way == :click { return tab.click(button) }
+  tab.focus(button)
+  tab.key_down(way.name)
+  tab.key_repeat(way.name)
+  tab.key_up(way.name)
+}
+
+// Each way to the kiln: when it's taken, its buttons, and how many sticks are gone at its end.
+const ways_to_the_kiln: List<(Stage, List<Text>, Int)> = [
+  (:fresh, ["Nights", "Tight Pack"], 0),
+  (:fresh, ["Nights", "Potluck"], 0),
+  (:fresh, ["Start this night again"], 0),
+  (:under_way, ["Nights", "Tight Pack", "Abandon"], 0),
+  (:under_way, ["Nights", "Tight Pack", "Keep stoking"], 1),
+  (:under_way, ["Start this night again", "Abandon"], 0),
+  (:under_way, ["Start this night again", "Keep stoking"], 1),
+  (:under_way, ["Wait for dawn", "Keep stoking"], 1),
+  (:under_way, ["How to play", "Back to the kiln"], 1),
+  (:at_dawn, ["Fire this load again"], 0),
+  (:at_dawn, ["Next night"], 0),
+  (:at_dawn, ["Nights", "Tight Pack"], 0),
+  (:at_dawn, ["Start this night again"], 0),
+]
+
+test "every way to the kiln gives it the focus and throws nothing, and then Space throws" {
+  set_time_limit(3m)
+  (stage, buttons, gone) = ways_to_the_kiln[each(0..ways_to_the_kiln.size)]
+  way = each(Way.all)
+  tab = open_game()
+  tab.set_frame_rate(4)
+  tab.click("Steady hand")
+  tab.focus(kiln())
+  if stage != :fresh { hold_space(tab, 0s) }
+  if stage == :at_dawn { give_up(tab) }
+  for button in buttons { work(tab, button, way) }
+  expect tab.is_focused(kiln()) and sticks_thrown(tab) == gone
+  tab.press("space")
+  expect tab.count(css("dialog")) == 0 and sticks_thrown(tab) == gone + 1
+}
+
+test "a button that's reached by Tab from the kiln still answers Space" {
+  tab = open_game()
+  tab.click("Steady hand")
+  pick_night(tab, "Tight Pack")
+  tab.press("tab")
+  tab.press("space")
+  expect tab.is_visible("Stop stoking?") and sticks_thrown(tab) == 0
 }

@@ -1,5 +1,5 @@
 import test_tabs { BrowserTab, css, wait }
-import ../helpers { give_up, kiln, open_game, pixel, point, sticks_left }
+import ../helpers { give_up, kiln, open_game, pixel, point, sticks_left, sticks_thrown }
 
 with test_tabs
 
@@ -24,8 +24,6 @@ fn press_at(tab: BrowserTab, target: Str, x: F64, y: F64, is_finger: Bool) {
     tab.pointer_up()
   }
 }
-
-fn sticks_thrown(tab: BrowserTab) -> Int { tab.count(css(".sticks .spent")) }
 
 test "where a button gives way to the kiln, a second press throws only if it's made after a pause" {
   set_time_limit(3m)
