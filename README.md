@@ -42,6 +42,9 @@ Where the brief is silent, these were decided:
 - The page says to wait for dawn once no pot's price can rise. A raw pot's still can, even if its
   order is lost. Until then it asks before it stops, unless the pile is empty.
 - The second half of a double click on a button throws nothing, even if it lands on the kiln.
+- The kiln gets the focus whenever a night begins, and after "Keep stoking" or "Back to the kiln", or
+  Escape in their place. The key press that worked the button throws nothing. Closing the list of
+  nights without choosing one goes back to its button, and any button that has the focus answers Space.
 - Leaving a night while the kiln cools doesn't ask first, since its stars are already saved.
 - A stick that touches two pots at once needs no rule, so long as no load stacks them that close.
 - No proof need stop a new control from undoing a throw. That's left to tests and review.

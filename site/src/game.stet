@@ -42,13 +42,19 @@ pub action switch_to(night: Night) {
         accept: "Abandon",
         decline: "Keep stoking",
       ) {
-    return
+    return focus_kiln()
   }
 
   start(night)
 }
 
-fn start(night: Night) { @play = Play(night) }
+fn start(night: Night) {
+  @play = Play(night)
+  focus_kiln()
+}
+
+// A button that has the focus keeps the space bar for itself.
+pub fn focus_kiln() { Window.focus("kiln") }
 
 // A firing isn't saved, so a reload or a closed tab would abandon it too.
 task ask_before_leaving {
@@ -78,7 +84,7 @@ pub action wait_for_dawn() {
   put_down()
   so_far = @play.firing
   is_done = so_far.pile.is_empty() or market.pots_to_improve(so_far) == 0
-  if is_done or await agrees_to_stop(so_far) { @play.end() }
+  if is_done or await agrees_to_stop(so_far) { @play.end() } else { focus_kiln() }
 }
 
 fn agrees_to_stop(so_far: Firing) -> Bool {

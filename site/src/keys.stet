@@ -29,7 +29,7 @@ pub fn press(event: KeyEvent) {
   // A button that has the focus keeps the space bar for itself.
   if event.key == " " and page.exists("button:focus") { return }
   move = @listener.press(event, commands) else return
-  Window.focus("kiln")
+  game.focus_kiln()
   match move {
     :nudge(step) => nudge(step)
     :change_port(is_uphill) => game.aim_at(point_at(aim.in_next_lane(game.play.mark, is_uphill)))

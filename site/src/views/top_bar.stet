@@ -45,5 +45,12 @@ pub view TopBar() {
     </button>
   </header>
   if @is_picking { <NightPicker on.close={@is_picking = false}/> }
-  if @is_helping { <Help on.close={@is_helping = false}/> }
+  if @is_helping {
+    <Help
+      on.close={
+        @is_helping = false
+        game.focus_kiln()
+      }
+    />
+  }
 }

@@ -25,7 +25,7 @@ view Stack(wood: Wood) {
     disabled={@left == 0}
     on.click={
       game.choose(wood)
-      Window.focus("kiln")
+      game.focus_kiln()
     }
   >
     <strong>"{wood.label} " <span class="left">"{@left}"</span></strong>
