@@ -133,3 +133,13 @@ test "a button that's reached by Tab from the kiln still answers Space" {
   tab.press("space")
   expect tab.is_visible("Stop stoking?") and sticks_thrown(tab) == 0
 }
+
+test "the up arrow aims uphill in an upright window, and further in from the side" {
+  (width, heat, ash) = each((390, "33", "3"), (1280, "30", "4"))
+  tab = open_game()
+  tab.resize(width, 800)
+  tab.click("Steady hand")
+  for _ in 0..2 { tab.press("up") }
+  hold_space(tab, 0s)
+  expect first_pot(tab) == [heat, ash]
+}
