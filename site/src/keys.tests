@@ -1,5 +1,7 @@
 import test_tabs { BrowserTab, css, wait }
 import ./helpers { give_up, kiln, news, open_game, pick_night, sticks_left, sticks_thrown }
+import ./picture/camera
+import ./picture/ink { Pixel }
 
 with test_tabs
 
@@ -142,4 +144,42 @@ test "the up arrow aims uphill in an upright window, and further in from the sid
   for _ in 0..2 { tab.press("up") }
   hold_space(tab, 0s)
   expect first_pot(tab) == [heat, ash]
+}
+
+// The arrow that points most nearly this way on the screen, as it's pressed and as it's written.
+fn arrow_along(way: Pixel) -> (Text, Text) {
+  if way.x.abs() > way.y.abs() {
+    if way.x < 0.0 { ("left", "←") } else { ("right", "→") }
+  } else {
+    if way.y < 0.0 { ("up", "↑") } else { ("down", "↓") }
+  }
+}
+
+test "in any window, each arrow moves the mark the way it points, and the help says which is which" {
+  set_time_limit(2m)
+
+  // The picture turns between the second of these and the third, and again before the last.
+  (width, height) = each((1280, 800), (704, 900), (703, 900), (390, 800), (600, 600), (601, 600))
+  tab = open_game()
+  tab.click("How to play")
+  tab.resize(width, height, pixel_ratio: 2.0)
+  (labels, caps) = (tab.texts(css(".shortcuts dt")), tab.texts(css(".shortcuts dd")))
+  tab.click("Back to the kiln")
+  box = tab.bounding_box(kiln())
+  seen_by = camera.fitting(box.width, box.height)
+  var mark = Point { x: 80.0, y: 150.0 }
+  for (label, step) in [
+    ("Aim uphill", Point { x: 30.0 }),
+    ("Aim further in", Point { y: 30.0 }),
+    ("Aim downhill", Point { x: -30.0 }),
+    ("Aim nearer", Point { y: -30.0 }),
+  ] {
+    (key, cap) = arrow_along(seen_by.see(mark + step) - seen_by.see(mark))
+    expect caps.find(cap) is some(row) and labels[row] == label
+    for _ in 0..3 { tab.press(key) }
+    wait(100ms)
+    mark += step
+    at = seen_by.see(mark) * (box.width / seen_by.width)
+    expect tab.color_at(kiln(), at.x, at.y).b > 180  // The cross is chalk, and the floor is brown.
+  }
 }
