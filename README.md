@@ -20,7 +20,8 @@ what the throw would add to each pot, and their frames show what was ordered. Pi
 ashy. To back out of a throw, let go outside the picture. **Steady hand** takes away the timing.
 
 By keyboard, the arrows aim, A and D change the port, Space throws, Escape backs out, and W changes
-the wood. On a phone that's held upright, the kiln climbs up the screen.
+the wood. On a phone that's held upright, the kiln climbs up the screen, and the arrows turn with it:
+up aims uphill, down downhill, left further in and right nearer.
 
 ## The rules that it keeps
 

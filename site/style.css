@@ -74,6 +74,7 @@ body { background: var(--night); }
   .news { text-align: start; }
 }
 
+/* The kiln climbs up the screen. keys.stet has the same query, to turn the arrows with it. */
 @media (width < 44rem) and (orientation: portrait) {
   .top { gap: 0; padding: 0 0.25rem 0 0.75rem; }
   .top h1 { font-size: 1.15rem; }

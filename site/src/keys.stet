@@ -1,6 +1,6 @@
 // Playing by keyboard.
 import page
-import widgets/shortcuts { Command }
+import widgets/shortcuts { Command, Keys }
 import ./game
 import ./rules/aim
 import ./rules/flight { Point, point_at }
@@ -9,11 +9,29 @@ const fine_step = 10.0
 
 pub type Move = nudge(Point) | change_port(is_uphill: Bool) | swing | change_wood | put_down
 
-pub const commands: List<Command<Move>> = [
-  Command { id: :nudge(Point { x: -fine_step }), label: "Aim downhill", keys: "left" },
-  Command { id: :nudge(Point { x: fine_step }), label: "Aim uphill", keys: "right" },
-  Command { id: :nudge(Point { y: fine_step }), label: "Aim further in", keys: "up" },
-  Command { id: :nudge(Point { y: -fine_step }), label: "Aim nearer", keys: "down" },
+// style.css turns the picture in just these windows, so that the kiln climbs up the screen. The
+// canvas can't be asked instead, since the help lists the keys at dawn too.
+const upright_window = "(width < 44rem) and (orientation: portrait)"
+
+var is_upright = false
+
+task follow_window {
+  loop {
+    @is_upright = Window.matches_media(upright_window)
+    await Window.wait_for(["resize"])
+  }
+}
+
+// Each arrow moves the mark the way that it points on the screen.
+fn arrow(label: Str, step: Point, side_on: Keys, upright: Keys) -> Command<Move> {
+  Command { id: :nudge(step), label, keys: if @is_upright { upright } else { side_on } }
+}
+
+pub live commands: List<Command<Move>> = [
+  arrow("Aim downhill", Point { x: -fine_step }, side_on: "left", upright: "down"),
+  arrow("Aim uphill", Point { x: fine_step }, side_on: "right", upright: "up"),
+  arrow("Aim further in", Point { y: fine_step }, side_on: "up", upright: "left"),
+  arrow("Aim nearer", Point { y: -fine_step }, side_on: "down", upright: "right"),
   Command { id: :change_port(false), label: "The port below", keys: "a" },
   Command { id: :change_port(true), label: "The port above", keys: "d" },
   Command { id: :swing, label: "Hold to swing, let go to throw", keys: "space" },
@@ -28,7 +46,7 @@ pub fn press(event: KeyEvent) {
 
   // A button that has the focus keeps the space bar for itself.
   if event.key == " " and page.exists("button:focus") { return }
-  move = @listener.press(event, commands) else return
+  move = @listener.press(event, @commands) else return
   game.focus_kiln()
   match move {
     :nudge(step) => nudge(step)

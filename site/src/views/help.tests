@@ -30,5 +30,15 @@ test "the help lists every key, however narrow the window or large the zoom" {
   tab = open_game()
   tab.resize(width, height)
   tab.press_in("How to play", "enter")
-  expect tab.texts(css(".shortcuts dt")) == keys.commands.map(it => it.label)
+  expect tab.texts(css(".shortcuts dt")) == [
+    "Aim downhill",
+    "Aim uphill",
+    "Aim further in",
+    "Aim nearer",
+    "The port below",
+    "The port above",
+    "Hold to swing, let go to throw",
+    "Stop the swing",
+    "Change wood",
+  ]
 }
