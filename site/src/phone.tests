@@ -1,5 +1,5 @@
-import test_tabs { BrowserTab, css, open_blank_tab, wait }
-import ./helpers { give_up, kiln, news, pick_night }
+import test_tabs { BoundingBox, BrowserTab, css, open_blank_tab, wait }
+import ./helpers { give_up, kiln, news, pick_night, sticks_left }
 
 with test_tabs
 
@@ -36,4 +36,25 @@ test "the fullest night, its help and its dawn all fit the screen" {
   tab.click("Back to the kiln")
   give_up(tab)
   expect not tab.overflows_horizontally(css("html"))
+}
+
+fn is_in_window(box: BoundingBox, width: Int, height: Int) -> Bool {
+  box.x >= 0.0
+    and box.y >= 0.0
+    and box.x + box.width <= F64(width)
+    and box.y + box.height <= F64(height)
+}
+
+const controls = "#kiln, .wood, .choices > button, .news"
+
+test "on a phone held sideways, the woodpile shows beside the whole kiln, and a tap chooses oak" {
+  tab = open_phone(844, 390)
+  tab.click("Steady hand")
+  pick_night(tab, "The Great Firing")
+  boxes = tab.bounding_boxes(css(controls))
+  expect boxes.size == 5 and boxes.all(box => is_in_window(box, 844, 390))
+  tab.tap("Oak, 7 left")
+  wait(1s)
+  expect tab.attribute("Oak, 7 left", "aria-pressed") == some("true")
+  expect sticks_left(tab) == ["Pine 13", "Oak 7"]
 }
