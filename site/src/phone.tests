@@ -1,5 +1,10 @@
 import test_tabs { BoundingBox, BrowserTab, css, open_blank_tab, wait }
 import ./helpers { give_up, kiln, news, pick_night, sticks_left }
+import ./picture/camera { side_on }
+import ./picture/ink { Pixel }
+import ./rules/flight { point_at }
+import ./rules/kiln as plan { Load }
+import ./rules/nights
 
 with test_tabs
 
@@ -57,4 +62,63 @@ test "on a phone held sideways, the woodpile shows beside the whole kiln, and a 
   wait(1s)
   expect tab.attribute("Oak, 7 left", "aria-pressed") == some("true")
   expect sticks_left(tab) == ["Pine 13", "Oak 7"]
+}
+
+// Where the ports, and the pots with their gauges, are in the window when they're seen from the
+// side.
+fn ports_and_pots(picture: BoundingBox, load: Load) -> List<BoundingBox> {
+  ports = plan.ports.map(x => (side_on.at(F64(x), 0.0), 45.0, 85.0, 20.0))
+  pots = load.pots.map(pot => {
+    foot = side_on.see(point_at(pot.spot, z: F64(plan.shelf_height)))
+    (foot, 40.0, F64(pot.form.height) * side_on.scale + 8.0, 30.0)
+  })
+
+  zoom = picture.width / side_on.width
+  (ports + pots).map(((foot, reach, above, below)) => BoundingBox {
+    x: picture.x + (foot.x - reach) * zoom,
+    y: picture.y + (foot.y - above) * zoom,
+    width: 2.0 * reach * zoom,
+    height: (above + below) * zoom,
+  })
+}
+
+fn expect_all_in_sight(tab: BrowserTab, load: Load, width: Int, height: Int) {
+  expect tab.bounding_boxes(css(controls)).all(box => is_in_window(box, width, height))
+  expect not tab.overflows_horizontally(css("html, .wood, .news"))
+  covers = tab.bounding_boxes(css(".wood, .choices > button, .news, .tonight"))
+  for part in ports_and_pots(tab.bounding_box(kiln()), load) {
+    expect not covers.any(box => box.overlaps(part))
+  }
+}
+
+test "in any wide window, the kiln and its controls show at once, and nothing covers a pot or a port" {
+  set_time_limit(3m)
+  (width, height) = each(
+    (568, 320),
+    (667, 375),
+    (844, 330),
+    (844, 390),
+    (956, 440),
+    (800, 479),
+    (800, 480),
+    (1280, 600),
+    (1280, 800),
+  )
+
+  tab = open_phone(width, height)
+  tab.set_frame_rate(4)
+  tab.click("Steady hand")
+  for night in nights.season {
+    pick_night(tab, night.title)
+    expect_all_in_sight(tab, night.load, width, height)
+  }
+
+  // The news is longer after a stick that reaches many pots, with the stoking stopped.
+  tab.click("Oak, 7 left")
+  for key in ["d", "space"] { tab.press(key) }
+  tab.click("Wait for dawn")
+  tab.click("Stop")
+  wait(1200ms)
+  expect news(tab).size > 75
+  expect_all_in_sight(tab, nights.season[4].load, width, height)
 }
