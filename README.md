@@ -21,7 +21,8 @@ ashy. To back out of a throw, let go outside the picture. **Steady hand** takes 
 
 By keyboard, the arrows aim, A and D change the port, Space throws, Escape backs out, and W changes
 the wood. On a phone that's held upright, the kiln climbs up the screen, and the arrows turn with it:
-up aims uphill, down downhill, left further in and right nearer.
+up aims uphill, down downhill, left further in and right nearer. On one that's held sideways, the
+woodpile and the news are beside the kiln.
 
 ## The rules that it keeps
 

@@ -74,6 +74,16 @@ body { background: var(--night); }
   .news { text-align: start; }
 }
 
+/* A phone that's held sideways has no room below the picture either, so the woodpile goes beside it. */
+@media (width >= 34rem) and (height < 30rem) {
+  .scene { display: grid; grid-template: auto 1fr / minmax(0, calc((100svh - 5.5rem) * 1280 / 600)) 11.5rem; justify-content: center; align-items: start; max-width: none; }
+  .tonight { position: static; max-width: none; padding: 0 0.5rem 0.2rem; font-size: 0.75rem; line-height: 1.2; }
+  .tonight h2 { display: inline; margin-right: 0.4rem; font-size: 1rem; }
+  .tonight p { display: inline; font-size: inherit; }
+  .yard { grid-area: 1 / 2 / 3; }
+  .yard, .choices { flex-direction: column-reverse; align-items: stretch; gap: 0.3rem; }
+}
+
 /* The kiln climbs up the screen. keys.stet has the same query, to turn the arrows with it. */
 @media (width < 44rem) and (orientation: portrait) {
   .top { gap: 0; padding: 0 0.25rem 0 0.75rem; }

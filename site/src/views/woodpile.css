@@ -35,3 +35,9 @@
   .sticks { gap: 2px; }
   .sticks i { flex: 0 1 5px; }
 }
+
+/* Beside the picture, one wood is above the other. */
+@media (width >= 34rem) and (height < 30rem) {
+  .woodpile { flex-direction: column; gap: 0.3rem; }
+  .wood { grid-template-columns: minmax(0, 1fr); gap: 0; padding-block: 0.1rem 0.25rem; }
+}
