@@ -105,7 +105,8 @@ These hold for any load, any woodpile and any run of throws.
   `ground`, which is only tested.
 - "No move in the game" means no method of `Play` or `Firing`, including any that's added later. No
   claim stops game.stet from putting back an old copy of a `Play`, as an undo would, or from calling
-  `first_play` again. A test works the controls that there are today, and finds the damage still there.
+  `first_play` again. Tests work the controls that there are today, and back out of a throw in six
+  ways, and find the damage still there and no stick returned.
 - The proofs of the picture end at the shape and the colors that are handed to the drawing code. They
   don't say what that code puts on the canvas, or what's painted over it.
 - The claims about the page and its drawing assume that Stet's vars and views behave as its

@@ -147,6 +147,52 @@ test "no control mends a pot or gives back a stick, short of abandoning the firi
   expect standing(tab) == before
 }
 
+type Retreat = drags_off | touch_slides_off | touch_is_canceled | escapes | leaves_tab | opens_help
+
+fn take_stick_and(tab: BrowserTab, retreat: Retreat) {
+  (x, y) = pixel(80.0, 150.0)
+  is_finger = retreat is :touch_slides_off | :touch_is_canceled
+  point(tab, 80.0, 150.0)
+  if is_finger { tab.finger_down(kiln(), x, y) } else { tab.pointer_down() }
+  match retreat {
+    :drags_off => tab.point_at(kiln(), x, 640.0)
+    :touch_slides_off => tab.finger_move(kiln(), x, 640.0)
+    :touch_is_canceled => return tab.cancel_touch()
+    :escapes => tab.press("escape")
+    :leaves_tab => {
+      tab.hide()
+      tab.show()
+    }
+    :opens_help => {
+      tab.press_in("How to play", "enter")
+      tab.press("escape")
+    }
+  }
+
+  if is_finger { tab.finger_up() } else { tab.pointer_up() }
+}
+
+test "backing out of a throw, in any way, doesn't undo the one before it" {
+  set_time_limit(2m)
+  retreat = each(Retreat.all)
+  tab = open_game()
+  tab.set_frame_rate(4)
+  tab.click("Steady hand")
+  pick_night(tab, "Tight Pack")
+  throw_at(tab, [(880, 290)])
+  chipped = standing(tab)
+  expect chipped[7].ends_with(", chipped") and chipped.has("Pine 9")
+  take_stick_and(tab, retreat)
+  expect standing(tab) == chipped
+
+  // The fourth of these overheats the first pot.
+  throw_at(tab, List.filled(4, (100, 120)))
+  overheated = standing(tab)
+  expect overheated[0] == "Overheated" and overheated.has("Pine 5")
+  take_stick_and(tab, retreat)
+  expect standing(tab) == overheated
+}
+
 test "clicking and pressing keys at random breaks nothing" {
   set_time_limit(3m)
   tab = open_game()
