@@ -63,7 +63,7 @@ task ask_before_leaving {
   await router.ask_before_leaving("Abandon this firing?")
 }
 
-pub fn new_potluck() -> Night { potluck.night(Random.below(1_000_000_000)) }
+pub fn new_potluck() -> Night { potluck.night(Random.below(nights.seed_count)) }
 
 task keep_score {
   run while @play.is_over()

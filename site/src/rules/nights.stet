@@ -3,7 +3,11 @@ import ./finish { Order }
 import ./firing { Pile }
 import ./kiln { Coordinate, Form, Load, Pot, Shelf, Spot }
 
-pub data Night { title: Text, advice: Text, load: Load, supply: Pile }
+pub const seed_count = 1_000_000_000
+pub type Seed = Int where 0 <= it < seed_count
+
+// A potluck has the seed that it was stacked from.
+pub data Night { title: Text, advice: Text, load: Load, supply: Pile, seed: Seed? = none }
 
 fn pot(form: Form, x: Coordinate, y: Coordinate, order: Order) -> Pot {
   Pot { form, spot: Spot { x, y }, order }

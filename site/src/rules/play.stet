@@ -2,8 +2,8 @@
 import ./aim
 import ./draft { Wood }
 import ./firing { Firing, Record, keeps_the_past }
-import ./flight { Flight, Point, Toss, fly, hits }
-import ./kiln { Spot }
+import ./flight { Flight, Point, fly, hits }
+import ./kiln { Load, Spot }
 import ./market { Stars }
 import ./nights { Night }
 
@@ -21,8 +21,17 @@ pub type Grip = pointer(id: Int) | key
 // With a steady hand there's no swing, and the stick is thrown right at the mark.
 pub data Hold { grip: Grip, is_steady: Bool = false, seconds: F64 = 0.0 }
 
+// All that the player does to decide a flight. `swing` is the seconds for which the stick was held,
+// and is none with a steady hand.
+pub data Release { wood: Wood, mark: Spot, swing: F64? }
+
+fn Release.flight(self, load: Load) -> Flight {
+  toss = if @swing is some(seconds) { aim.swung_at(@mark, seconds) } else { aim.straight_at(@mark) }
+  fly(@wood, toss, load)
+}
+
 // A throw that has been made, and the time when it was.
-pub data Throw { flight: Flight, at: F64 }
+pub data Throw { release: Release, flight: Flight, at: F64 }
 
 pub fn Throw.step(self, clock: F64) -> Size {
   ((clock - @at) * flight.steps_per_second).to_int_clamped(0, 1_000_000)
@@ -53,6 +62,11 @@ pub type Play {
   claim @throws.size == @firing.burnt.size + (if @firing.in_air is none { 0 } else { 1 })
   claim every i, stick in @firing.burnt { stick == @throws[i].flight.landing.stick }
   claim if @firing.in_air is some(landing) { landing == @throws[@throws.size - 1].flight.landing }
+  // A flight depends on how its stick was let go, and not on when.
+  claim every throw in @throws { identical(throw.flight, throw.release.flight(@night.load)) }
+  claim every throw in @throws {
+    if throw.release.swing is some(seconds) { not (seconds < 0.2) }
+  }
   // A pot is chipped just if a stick that has landed was seen to fly into it.
   claim every throw in @throws {
     every pot: Int {
@@ -107,13 +121,12 @@ pub fn Play.port_x(self) -> F64 { F64(kiln.ports[aim.port_for(@mark)]) }
 // The flight that letting go would start, or else the one that would stop right on the mark.
 pub fn Play.next_flight(self) -> Flight? {
   if not @has_stick() or @firing.in_air is not none { return none }
-  toss = if @hold is some(hold) and not hold.is_steady {
-    aim.swung_at(@mark, hold.seconds)
-  } else {
-    aim.straight_at(@mark)
-  }
+  @next_release().flight(@firing.load)
+}
 
-  fly(@wood, toss, @firing.load)
+fn Play.next_release(self) -> Release {
+  swing = if @hold is some(hold) and not hold.is_steady { some(hold.seconds) } else { none }
+  Release { wood: @wood, mark: @mark, swing }
 }
 
 // The records as they'd be after the stick that's in the air, or else after the next one.
@@ -153,10 +166,11 @@ pub fn Play.let_go(edit self, grip: Grip) {
 
   hold = @hold else return
   if hold.grip != grip { return }
+  release = @next_release()
   if hold.seconds < shortest_hold and not hold.is_steady {
     @news = :let_go_too_soon
   } else if @next_flight() is some(flight) and @firing.throw(flight.landing) {
-    @throws.push(Throw { flight, at: @clock })
+    @throws.push(Throw { release, flight, at: @clock })
     @news = :nothing
     if not @has_stick() { @choose(@wood.other()) }
   }

@@ -5,15 +5,15 @@ import ./draft { Wood }
 import ./finish { Order, finish_for }
 import ./firing { Pile }
 import ./kiln { Form, Load, Pot, Spot }
-import ./nights { Night }
+import ./nights { Night, Seed }
 import ./potter { Throw }
 
 pub const title = "Potluck"
 const least_room_for_error = 4
 
-pub fn night(seed: Int) -> Night { planned_night(seed).0 }
+pub fn night(seed: Seed) -> Night { planned_night(seed).0 }
 
-fn planned_night(seed: Int) -> (Night, List<Throw>) {
+fn planned_night(seed: Seed) -> (Night, List<Throw>) {
   var rng = random.new(seed)
   loop {
     load = stack(edit rng)
@@ -22,7 +22,7 @@ fn planned_night(seed: Int) -> (Night, List<Throw>) {
       pine = throws.count(it => it.wood == :pine)
       supply = Pile { pine: pine + 2, oak: throws.size - pine + 1 }
       advice = "Nobody has fired this load before, but every order in it can be filled."
-      return (Night { title, advice, load: Load { ..load, pots }, supply }, throws)
+      return (Night { title, advice, load: Load { ..load, pots }, supply, seed }, throws)
     }
   }
 }
