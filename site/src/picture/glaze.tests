@@ -66,7 +66,7 @@ test "at dawn each pot has the colors of the finish that it got, chipped or not"
   sleep_until_dawn(tab)
   finishes: List<Finish> = [:blush, :jade, :amber, :frost, :frost, :amber, :sesame, :frost, :sesame]
   expect tab.texts(css(".dawn h3")) == finishes.map(it => copy it.label)
-  expect tab.texts(css(".sale")).map(it => it.contains("chipped"))
+  expect tab.texts(css(".sale")).map(it => it.contains("Chipped"))
     == [false, true, false, true, false, false, false, true, false]
   expect finishes_seen(tab, ".table", nights.season[3].load.pots.map(it => it.form)) == finishes
 }
