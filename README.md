@@ -63,6 +63,9 @@ woodpile and burnt sticks, and each pot's heat, ash and chip.
 - Starting a night, or starting it again, replaces what was kept, even before a stick is thrown.
 - A new tab opens on the first night that has no stars. So does one whose kept firing can't be read,
   or couldn't have been played. Stars and settings are unharmed.
+- The chosen wood is kept too. The mark goes back to the first port, and a dawn comes at once, with no bells.
+- If the browser has no room to keep a throw, the tab forgets the whole firing, so that a reload can't
+  go back to an earlier part of it. The game goes on, and a reload opens as a new tab would.
 - **Closing the tab loses its firing,** so the browser asks before one that's under way is left. It
   can't tell that from a reload, and asks then too.
 - **A duplicated tab is a separate firing.** It starts as a copy, and neither tab sees the other's throws.

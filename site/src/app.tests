@@ -200,7 +200,7 @@ test "clicking and pressing keys at random breaks nothing" {
   tab.run_random_steps(60)
 }
 
-test "the browser asks before a reload loses a firing, and not when there's nothing to lose" {
+test "the browser asks before a firing that's under way is left, and not when there's nothing to lose" {
   set_time_limit(2m)
   tab = open_game()
   tab.set_frame_rate(4)

@@ -4,6 +4,7 @@ import widgets/dialog
 import ./rules/draft { Wood }
 import ./rules/firing { Firing }
 import ./rules/flight { Point }
+import ./rules/logbook { Logbook }
 import ./rules/market
 import ./rules/nights { Night }
 import ./rules/play { Grip, Play }
@@ -16,9 +17,26 @@ pub var play = first_play()
 pub live firing = @play.firing
 pub live forecast = @play.forecast()
 
-fn first_play() -> Play { Play(saved.next_night()) }
+live book = Logbook.of(@play)
 
-pub fn advance(seconds: F64) { @play.advance(seconds) }
+fn first_play() -> Play { saved.logbook()?.replay() else Play(saved.next_night()) }
+
+// A stick is written down as it leaves the hand, so it burns even if the page goes while it flies.
+task keep_firing {
+  restart on @book
+
+  saved.keep(@book)
+}
+
+pub fn advance(seconds: F64) {
+  was_open = @play.is_kiln_open()
+  @play.advance(seconds)
+
+  // A dawn that's shown by a reload doesn't ring, since the browser would hold the bells back until
+  // the next throw.
+  if @play.is_kiln_open() and not was_open { speaker.play(cues.of_dawn(market.stars(@firing))) }
+}
+
 pub fn choose(wood: Wood) { @play.choose(wood) }
 pub fn aim_at(point: Point) { @play.aim_at(point) }
 pub fn grab(grip: Grip) { @play.grab(grip, is_steady: saved.is_steady) }
@@ -56,7 +74,7 @@ fn start(night: Night) {
 // A button that has the focus keeps the space bar for itself.
 pub fn focus_kiln() { Window.focus("kiln") }
 
-// A firing isn't saved, so a reload or a closed tab would abandon it too.
+// Closing the tab would abandon the firing too, and the browser can't tell that from a reload.
 task ask_before_leaving {
   run while @play.is_under_way()
 
@@ -69,12 +87,6 @@ task keep_score {
   run while @play.is_over()
 
   if @play.score() is some(score) { saved.record(score) }
-}
-
-task ring_in_the_dawn {
-  run while @play.is_kiln_open()
-
-  speaker.play(cues.of_dawn(market.stars(@play.firing)))
 }
 
 // Asks first, if the rest of the wood might still raise a pot's price.

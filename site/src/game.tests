@@ -1,5 +1,5 @@
 import test_tabs { BrowserTab, css, wait }
-import ./helpers { open_game, pick_night, sticks_left, throw_at, title }
+import ./helpers { kiln, open_game, pick_night, point, sticks_left, swing, throw_at, title }
 
 with test_tabs
 
@@ -33,4 +33,145 @@ test "a reload keeps the night, the woodpile and the damage, until the night is 
   tab.reload()
   expect title(tab) == "Tight Pack" and sticks_left(tab) == ["Pine 10", "Oak 8"]
   expect tab.texts(css(".reading b")) == List.filled(18, "0") and not is_chipped(tab, 8)
+}
+
+fn throw_without_waiting(tab: BrowserTab, x: F64, y: F64) {
+  point(tab, x, y)
+  tab.pointer_down()
+  tab.pointer_up()
+}
+
+test "a stick that's in the air at a reload burns once, and chips what it would have chipped" {
+  set_time_limit(2m)
+  tab = open_night("Tight Pack")
+  throw_without_waiting(tab, 880.0, 290.0)
+  expect not is_chipped(tab, 8)
+  for _ in 0..2 {
+    tab.reload()
+    wait(2s)
+    expect sticks_left(tab)[0] == "Pine 9" and is_chipped(tab, 8) and gauges(tab, 9) == ["10", "1"]
+  }
+}
+
+test "stoking that has stopped stays stopped, and each reload shows its dawn" {
+  set_time_limit(2m)
+  tab = open_night("Tight Pack")
+  throw_at(tab, [(880, 290), (100, 120), (100, 120)])
+  tab.click("Wait for dawn")
+  tab.click("Stop")
+  wait(1s)
+  for _ in 0..2 {
+    tab.reload()
+    tab.press("space")
+    expect tab.count(kiln()) == 0
+    expect tab.texts(css(".takings"))
+      == ["1 of 9 pots came out as ordered. You made 10 of 90 coins."]
+    expect tab.texts(css(".sale"))[7] == "Wanted Sesame · Chipped · 0 coins"
+  }
+}
+
+test "a night gets its stars, though the page was reloaded with the deciding stick in the air" {
+  set_time_limit(2m)
+  is_last_stick = each(false, true)
+  tab = open_night("First Fire")
+
+  // The sticks that fall outside only use up the wood.
+  throw_at(
+    tab,
+    List.filled(3, (80, 150)) + List.filled(if is_last_stick { 7 } else { 0 }, (170, 60)),
+  )
+  throw_without_waiting(tab, 280.0, 150.0)
+  if not is_last_stick {
+    tab.click("Wait for dawn")
+    tab.click("Stop")
+  }
+
+  expect tab.stored(:local, "ledger") is none
+  tab.reload()
+  expect tab.texts(css(".takings b")) == ["20 of 50 coins"]
+  expect tab.stored(:local, "ledger") == some(`{"best":{"First Fire":1}}`)
+}
+
+// Each pot with its order, its gauges and its progress, and the woodpile.
+fn standing(tab: BrowserTab) -> List<Text> {
+  tab.texts(css(".order .heading, .reading b, .progress")) + sticks_left(tab)
+}
+
+test "a potluck is had back, and each tab keeps its own firing" {
+  set_time_limit(2m)
+  tab = open_night("Potluck")
+  fresh = standing(tab)
+  throw_at(tab, [(80, 150)])
+  before = standing(tab)
+  tab.reload()
+  expect title(tab) == "Potluck" and standing(tab) == before and before != fresh
+  other = open_game()
+  expect title(other) == "First Fire" and sticks_left(other) == ["Pine 11"]
+  throw_at(other, [(80, 150)])
+  expect standing(tab) == before
+  for either in [tab, other] { either.reload() }
+  expect standing(tab) == before and sticks_left(other) == ["Pine 10"]
+  tab.click("Start this night again")
+  tab.click("Abandon")
+  tab.reload()
+  expect standing(tab) == fresh
+}
+
+test "a timed throw and the chosen wood are kept, and a swing that wasn't let go costs nothing" {
+  set_time_limit(2m)
+  tab = open_game()
+  pick_night(tab, "Falling Ash")
+  swing(tab, 80.0, 150.0, 650ms)
+  tab.click("Oak, 4 left")
+  before = standing(tab)
+  tab.key_down("space")
+  wait(750ms)
+  tab.reload()
+  tab.key_up("space")
+  expect standing(tab) == before and sticks_left(tab) == ["Pine 10", "Oak 4"]
+  expect tab.attribute("Oak, 4 left", "aria-pressed") == some("true")
+}
+
+test "a tab keeps the night that it opened on, though that has since earned stars" {
+  set_time_limit(2m)
+  tab = open_game()
+  tab.store(:local, "ledger", `{"best":{"First Fire":2}}`)
+  tab.reload()
+  expect title(tab) == "First Fire" and title(open_game()) == "Falling Ash"
+}
+
+test "a kept firing that can't be read, or couldn't have been played, is left for a new tab's" {
+  set_time_limit(2m)
+  tab = open_night("Tight Pack")
+  ledger = `{"best":{"First Fire":2}}`
+  tab.store(:local, "ledger", ledger)
+  throw_at(tab, [(880, 290)])
+  kept = tab.stored(:session, "firing") else panic("Nothing was kept.")
+  for spoiled in [
+    "",
+    "\{}",
+    kept.first_bytes(40),
+    kept.replace("Tight Pack", "Loose Pack"),
+    kept.replace(`"Tight Pack"`, `"Potluck","seed":-1`),
+    kept.replace("pine", "elm"),
+    kept.replace("290", "900"),
+    kept.replace("Tight Pack", "First Fire").replace("pine", "oak"),
+  ] {
+    tab.store(:session, "firing", spoiled)
+    tab.reload()
+    expect title(tab) == "Falling Ash" and sticks_left(tab) == ["Pine 11", "Oak 4"]
+    expect tab.stored(:local, "ledger") == some(ledger)
+    expect tab.attribute("Steady hand", "aria-pressed") == some("true")
+  }
+}
+
+test "if a throw can't be kept, a reload doesn't go back to before it" {
+  set_time_limit(2m)
+  tab = open_night("Tight Pack")
+  throw_at(tab, [(100, 120)])
+  tab.set_storage_full(true)
+  throw_at(tab, [(880, 290)])
+  expect is_chipped(tab, 8)
+  tab.reload()
+  expect title(tab) == "First Fire"
 }

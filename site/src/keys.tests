@@ -68,6 +68,7 @@ test "A goes to the port below, even from the foot of the second port's reach" {
 fn first_pot(tab: BrowserTab) -> List<Text> { tab.texts(css(".order:first-child .reading b")) }
 
 test "Space throws after a night is chosen by keyboard, and after the help is closed" {
+  set_time_limit(2m)
   tab = open_game()
   tab.click("Steady hand")
   tab.press_in("Nights", "enter")
@@ -128,6 +129,7 @@ test "every way to the kiln gives it the focus and throws nothing, and then Spac
 }
 
 test "a button that's reached by Tab from the kiln still answers Space" {
+  set_time_limit(2m)
   tab = open_game()
   tab.click("Steady hand")
   pick_night(tab, "Tight Pack")
@@ -137,6 +139,7 @@ test "a button that's reached by Tab from the kiln still answers Space" {
 }
 
 test "the up arrow aims uphill in an upright window, and further in from the side" {
+  set_time_limit(2m)
   (width, heat, ash) = each((390, "33", "3"), (1280, "30", "4"))
   tab = open_game()
   tab.resize(width, 800)

@@ -1,6 +1,7 @@
-// What the browser keeps between visits.
+// What the browser keeps between visits, and what a tab keeps across a reload.
 import json { Json }
 import storage
+import ./rules/logbook { Logbook }
 import ./rules/market { Stars }
 import ./rules/nights { Night }
 import ./rules/play { Score }
@@ -38,4 +39,17 @@ pub fn record(score: Score) { @ledger.change(it => it.enter(score)) }
 // Someone who comes back goes on from the first night that has no stars.
 pub fn next_night() -> Night {
   nights.season.first_where(night => best_stars(night.title) == 0) else nights.season[0]
+}
+
+const logbook_key = "firing"
+
+pub fn logbook() -> Logbook? {
+  json.try_decode<Logbook>(try Storage.get(:session, logbook_key))
+}
+
+pub fn keep(book: Logbook) {
+  // If there's no room, the last logbook has to go, or a reload would undo the throws since then.
+  if not Storage.set(:session, logbook_key, json.encode(book)) {
+    _ = Storage.set(:session, logbook_key, none)
+  }
 }

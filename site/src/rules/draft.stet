@@ -2,6 +2,7 @@
 //
 // Both travel in a plume that widens as it climbs. The heat is strongest at the stick, while the
 // ash rides the flame for a while before it falls. A large pot shelters what's behind it.
+import json { Json }
 import ./kiln { Pot, Spot }
 
 // The columns are the most that one stick can give to one pot.
@@ -9,6 +10,8 @@ pub table Wood | label: Str | heat: Int | ash: Int {
   pine         | "Pine"     | 40        | 9
   oak          | "Oak"      | 26        | 26
 }
+
+Wood is Json
 
 pub fn Wood.other(self) -> Wood {
   if self == :pine { :oak } else { :pine }

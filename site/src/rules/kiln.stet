@@ -1,4 +1,5 @@
 // The kiln's plan, and what's stacked in it. Lengths are in centimeters.
+import json { Json }
 import ./finish { Order }
 
 pub const length = 1080
@@ -18,6 +19,7 @@ pub type Coordinate = Int where -2000 <= it <= 2000
 
 // A place on the ground. `x` runs uphill from the kiln's foot, and `y` runs away from the ports.
 pub data Spot { x: Coordinate, y: Coordinate }
+Spot is Json
 
 pub fn Spot.is_in_kiln(self) -> Bool { 0 <= @x <= length and 0 <= @y <= width }
 

@@ -2,6 +2,7 @@
 //
 // A logbook has only what the player did. The pots and the pile come from playing it again, with
 // the player's own moves, so no logbook can give a firing that the rules wouldn't.
+import json { Json }
 import ./draft { Wood }
 import ./flight { point_at }
 import ./market
@@ -17,6 +18,7 @@ const impossible_swing = 1e9
 
 // `wood` is the one that's chosen for the next throw.
 pub data Logbook { title: Text, seed: Seed?, releases: List<Release>, wood: Wood, is_stopped: Bool }
+Logbook is Json { is_saved = true }
 
 pub fn Logbook.of(play: Play) -> Logbook {
   Logbook {

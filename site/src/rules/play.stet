@@ -1,4 +1,5 @@
 // A night as it's played: the aim, the swing and the stick in the air, as time passes.
+import json { Json }
 import ./aim
 import ./draft { Wood }
 import ./firing { Firing, Record, keeps_the_past }
@@ -24,6 +25,7 @@ pub data Hold { grip: Grip, is_steady: Bool = false, seconds: F64 = 0.0 }
 // All that the player does to decide a flight. `swing` is the seconds for which the stick was held,
 // and is none with a steady hand.
 pub data Release { wood: Wood, mark: Spot, swing: F64? }
+Release is Json
 
 fn Release.flight(self, load: Load) -> Flight {
   toss = if @swing is some(seconds) { aim.swung_at(@mark, seconds) } else { aim.straight_at(@mark) }

@@ -42,7 +42,7 @@ test "a firing that has begun is only abandoned if the player says so" {
   expect title(tab) == "First Fire" and sticks_left(tab) == ["Pine 11"]
 }
 
-test "a night's best stars outlast a worse firing and a reload, which opens the next night" {
+test "a night's best stars outlast a worse firing and a reload, and a new tab opens the next night" {
   set_time_limit(2m)
   tab = open_game()
   tab.set_frame_rate(4)
@@ -55,6 +55,7 @@ test "a night's best stars outlast a worse firing and a reload, which opens the 
   expect title(tab) == "Falling Ash"
   tab.reload()
   expect title(tab) == "Falling Ash" and stars_earned(tab) == [1, 0, 0]
+  expect title(open_game()) == "Falling Ash"
 }
 
 test "the stick that's in the air when the player stops counts toward the saved stars" {
@@ -114,6 +115,7 @@ test "a saved ledger that makes no sense is ignored" {
   tab.store(:local, "ledger", `{"best":{"First Fire":99}}`)
   tab.reload()
   expect title(tab) == "First Fire" and stars_earned(tab) == [0, 0, 0]
+  expect title(open_game()) == "First Fire"
 }
 
 test "each potluck is a new load, and starting it again keeps that load" {
