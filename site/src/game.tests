@@ -175,3 +175,13 @@ test "if a throw can't be kept, a reload doesn't go back to before it" {
   tab.reload()
   expect title(tab) == "First Fire"
 }
+
+// Back can wake a page that the browser had set aside, after the tab has played on in a later one.
+test "a page that's behind the tab's firing catches up with it" {
+  set_time_limit(2m)
+  tabs = [open_night("Tight Pack"), open_game()]
+  pick_night(tabs[1], "Tight Pack")
+  throw_at(tabs[1], [(880, 290)])
+  tabs[0].store(:session, "firing", tabs[1].stored(:session, "firing") else panic("It's not kept."))
+  expect sticks_left(tabs[0]) == ["Pine 9", "Oak 8"] and is_chipped(tabs[0], 8)
+}
