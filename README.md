@@ -64,6 +64,7 @@ woodpile and burnt sticks, and each pot's heat, ash and chip.
 - A new tab opens on the first night that has no stars. So does one whose kept firing can't be read,
   or couldn't have been played. Stars and settings are unharmed.
 - The chosen wood is kept too. The mark goes back to the first port, and a dawn comes at once, with no bells.
+- A page that's woken by Back catches up with what the tab has played since.
 - If the browser has no room to keep a throw, the tab forgets the whole firing, so that a reload can't
   go back to an earlier part of it. The game goes on, and a reload opens as a new tab would.
 - **Closing the tab loses its firing,** so the browser asks before one that's under way is left. It

@@ -1,5 +1,6 @@
 // The page's state, and all the ways in which it changes.
 import router
+import storage
 import widgets/dialog
 import ./rules/draft { Wood }
 import ./rules/firing { Firing }
@@ -26,6 +27,13 @@ task keep_firing {
   restart on @book
 
   saved.keep(@book)
+}
+
+// Back can wake this page as it was left, after the tab has played on in a later one.
+live later_pages = storage.watch(saved.logbook_key, on.outside_change: catch_up())
+
+fn catch_up() {
+  if saved.logbook() is some(kept) and kept != @book { @play = first_play() }
 }
 
 pub fn advance(seconds: F64) {

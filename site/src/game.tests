@@ -183,5 +183,8 @@ test "a page that's behind the tab's firing catches up with it" {
   pick_night(tabs[1], "Tight Pack")
   throw_at(tabs[1], [(880, 290)])
   tabs[0].store(:session, "firing", tabs[1].stored(:session, "firing") else panic("It's not kept."))
+
+  // No step wakes a page, but a write under the same key in shared storage is heard the same way.
+  tabs[0].store(:local, "firing", "")
   expect sticks_left(tabs[0]) == ["Pine 9", "Oak 8"] and is_chipped(tabs[0], 8)
 }

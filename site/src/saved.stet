@@ -41,7 +41,7 @@ pub fn next_night() -> Night {
   nights.season.first_where(night => best_stars(night.title) == 0) else nights.season[0]
 }
 
-const logbook_key = "firing"
+pub const logbook_key = "firing"
 
 pub fn logbook() -> Logbook? {
   json.try_decode<Logbook>(try Storage.get(:session, logbook_key))
