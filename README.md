@@ -86,6 +86,10 @@ These hold for any load, any woodpile and any run of throws.
 - **The damage.** A pot is chipped just if a stick that has landed touched it while in the air. No
   move in the game mends a chipped or overheated pot. The page's own controls ask before they start a
   fresh firing in place of one that has had a stick thrown and has no score yet.
+- **The same throws.** Two firings of the same night, with the same wood, mark and swing for each throw,
+  have the same pots, woodpile, coins and stars once their sticks have burnt, whenever those were
+  thrown. A firing that's had back after a reload is made by the game's own moves, so all that's
+  proved here holds of it too.
 - **The draft.** Nothing travels downhill or comes in from the yard, and a place that's found to be
   sheltered gets half the heat and no ash.
 - **The score.** Each pot fetches the price that How to play gives, and the takings are their sum. A
@@ -111,6 +115,8 @@ These hold for any load, any woodpile and any run of throws.
   claim stops game.stet from putting back an old copy of a `Play`, as an undo would, or from calling
   `first_play` again. Tests work the controls that there are today, and back out of a throw in six
   ways, and find the damage still there and no stick returned.
+- That a replayed firing has just the throws that were kept, with none still in the air, is checked on
+  every replay, and one that doesn't is refused. That a real firing is never refused is only tested.
 - The proofs of the picture end at the shape and the colors that are handed to the drawing code. They
   don't say what that code puts on the canvas, or what's painted over it.
 - The claims about the page and its drawing assume that Stet's vars and views behave as its
@@ -124,8 +130,14 @@ These hold for any load, any woodpile and any run of throws.
 - That every order can be filled. This is tried for each of the five nights, and for twelve random loads.
 - That the page saves the score when a night ends, and that the kiln then opens. The tests stop with a
   stick in the air, both one that wins a star and one that loses it, and play in two tabs at once.
-- That the browser asks before a reload loses a firing, and that the news says to wait for dawn when
-  no pot might fetch more.
+- That the page keeps each throw, and finds the same night or potluck again. Generated firings are
+  played with and without replays, and compared. The page is reloaded with a stick in the air, during
+  a swing, once the stoking has stopped, beside another tab, and with its storage spoiled or full.
+  Waking a page by Back is imitated, and no test duplicates a tab.
+- That the browser asks before a firing that's under way is left, and that the news says to wait for
+  dawn when no pot might fetch more.
+- Where the focus goes, which way the arrows aim in six shapes of window, and that the kiln, the
+  woodpile and the news all show in nine wide ones, from 568 by 320 up.
 - That a double click throws nothing, and that a stray finger doesn't disturb a swing.
 - The pixels. The tests read back each finish's colors on the chart, on every night's orders, and at
   dawn on whole and chipped pots. They follow a chip and a sag from the night to the sale, and a
@@ -133,13 +145,14 @@ These hold for any load, any woodpile and any run of throws.
 - The rest of what the page shows and handles: the figures, the pointer, the keys and the settings.
   The tests check which sounds a throw calls for, but nobody has listened to them.
 
-None of the rules is left to a check at run time.
+Apart from the check on a replay, none of the rules is left to a check at run time.
 
 ## The code
 
 It's all in site/src. `rules/` has the game itself, with no vars or views, and firing.stet there
-keeps the three rules, which play.stet carries over to a night as it's played. `picture/` draws on the
-canvas, `sound/` makes the noises, `views/` has the rest of the page, and game.stet holds the state.
+keeps the first three rules, which play.stet carries over to a night as it's played. logbook.stet has
+what a tab keeps of a firing, and replays it. `picture/` draws on the canvas, `sound/` makes the
+noises, `views/` has the rest of the page, and game.stet holds the state.
 
 Of Stet's own parts, it uses the starter's look, icons, and the dialog, shortcuts and tooltips
 widgets. Three that might have fitted were left:
