@@ -24,13 +24,22 @@ the wood. On a phone that's held upright, the kiln climbs up the screen, and the
 up aims uphill, down downhill, left further in and right nearer. On one that's held sideways, the
 woodpile and the news are beside the kiln.
 
+Until you throw a stick or stop stoking, **Stack the kiln** lets you move the pots of any night or
+potluck. Drag them, or choose one with A and D, lift it with Space, carry it with the arrows, and set it
+down with Space. **Put them back** restores the night's own stack, and **Done** goes back to throwing.
+
 ## The rules that it keeps
 
 1. Each pot's finish is decided only by its own recorded heat and ash.
 2. Every stick that's thrown burns once, wherever it landed.
 3. A pot that has been chipped or overheated stays that way for the rest of the firing.
 4. A reload, at any moment, never mends a pot, gives back a stick or burns one twice.
-5. The same throws give the same pots, coins and stars, with or without reloads between them.
+5. The same throws at the same stack give the same pots, coins and stars, with or without reloads
+   between them.
+6. Every pot stands wholly on a shelf, three at most to each, and at least 10 centimeters clear of the
+   others. Stacking never adds or loses a pot, or changes its number, form or order.
+7. Once a stick has been thrown, no pot moves for the rest of that firing.
+8. A restacked firing never changes a night's own stars.
 
 Where the brief is silent, these were decided:
 
@@ -52,17 +61,45 @@ Where the brief is silent, these were decided:
 - No proof need stop a new control from undoing a throw. That's left to tests and review.
 - The browser keeps each night's best stars, and the settings, for all of its tabs.
 
+### Stacking
+
+Nothing can be thrown while stacking, and shelves never move. A carried pot shows where it would stand,
+or that it would be refused. When it's let go, these apply in order:
+
+1. It's refused if its middle isn't over a shelf, edges included.
+2. It's refused if three other pots are on that shelf.
+3. It slides in just far enough to stand wholly on the shelf.
+4. It's refused if its rim is then under 10 centimeters from another's. The lowest such pot is named.
+
+A refused pot goes back, and the news says why.
+
+- A click without a drag moves nothing. Escape, a canceled touch, letting go outside the picture, or
+  "Done" returns a lifted pot.
+- Pot 1 starts out chosen. A and D go round the pots by number, unless one is lifted. The arrows carry
+  it 10 centimeters, and turn with the picture. All three buttons give the kiln the focus.
+- While stacking, the floor is shaded straight uphill of each large pot, as wide as the pot and for 500
+  centimeters from its middle. If a pot's middle is in shade, edges included, its card names the large
+  pot that's furthest uphill. That's only a guide, since real shelter depends on where each stick lands.
+- In any stack, no pot's gauges cover another's.
+- A load is restacked if any pot is away from its own place. It's fired by the same rules, but there
+  may be no way to fill every order, and its advice and its dawn say "Your own stack".
+- Its best stars go in a second row in the list of nights, "Your stack", shown once it has a star.
+- "Start this night again" and "Fire this load again" keep the stack, and allow more stacking. Nights,
+  "Next night" and "New potluck" give the night's own. Stacking alone never makes the page ask first.
+
 ### Reloading
 
-Each tab keeps its own firing. After a reload it shows the same night or potluck, with the same
+Each tab keeps its own firing. After a reload it shows the same night or potluck, with the same stack,
 woodpile and burnt sticks, and each pot's heat, ash and chip.
 
+- A lifted pot is returned, and the stacking ends.
 - A stick that was in the air burns once, where it would have landed, and chips what it would have
   chipped. A swing that wasn't let go costs nothing.
 - If the stoking had stopped, it stays stopped. The night gets its stars, and that dawn is shown.
 - Starting a night, or starting it again, replaces what was kept, even before a stick is thrown.
-- A new tab opens on the first night that has no stars. So does one whose kept firing can't be read,
-  or couldn't have been played. Stars and settings are unharmed.
+- A new tab opens on the first night that has no stars in either row. So does one whose kept firing
+  can't be read, or couldn't have been stacked or played. Stars and settings are unharmed.
+- A firing or a star that was kept before pots could be moved belongs to the night's own stack.
 - The chosen wood is kept too. The mark goes back to the first port, and a dawn comes at once, with no bells.
 - A page that's woken by Back catches up with what the tab has played since.
 - If the browser has no room to keep a throw, the tab forgets the whole firing, so that a reload can't
