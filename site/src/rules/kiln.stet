@@ -42,5 +42,11 @@ pub fn Shelf.covers(self, spot: Spot) -> Bool {
   @left <= spot.x <= @right and @near <= spot.y <= @far
 }
 
-// Everything that's stacked in the kiln for one night. Nothing in it moves until dawn.
+// Everything that's stacked in the kiln for one night. Nothing in it moves once a stick is thrown.
 pub data Load { shelves: List<Shelf>, pots: List<Pot> }
+
+pub fn Load.with_pot_at(self, moved: Int, spot: Spot) -> Load {
+  var load = self
+  load.pots[moved].spot = spot
+  load
+}

@@ -3,6 +3,7 @@ import ./draft { Wood }
 import ./firing { Firing }
 import ./flight { Toss, fly }
 import ./market
+import ./stacking
 
 // For each night, the throws of one perfect firing.
 pub const solutions: List<Solution> = [
@@ -64,6 +65,7 @@ test "every order of every night can be filled, with at least two sticks to spar
 }
 
 pub fn expect_sound_stacking(load: Load) {
+  expect stacking.is_sound(load)
   for i, one in load.pots {
     expect load.shelves.any(shelf => shelf.covers(one.spot))
     for other in load.pots[..i] {

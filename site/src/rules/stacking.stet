@@ -1,0 +1,142 @@
+// Where a pot may stand, and what becomes of one that's let go somewhere.
+import ./kiln { Form, Load, Pot, Shelf, Spot }
+
+const most_on_a_shelf = 3
+
+// The least gap between two pots' rims.
+pub const clearance = 10
+
+// Whether every pot stands wholly on a shelf, three at most to each, and clear of the others.
+pub fn is_sound(load: Load) -> Bool {
+  claim result == (has_sound_shelves(load.shelves) and is_well_stacked(load))
+
+  has_sound_shelves(load.shelves)
+    and load.pots.all(pot => load.shelves.any(shelf => slid_onto(shelf, pot) == pot.spot))
+    and load.shelves.all(shelf => load.pots.count(pot => shelf.covers(pot.spot)) <= most_on_a_shelf)
+    and every_pair(load.pots, (one, other) => not is_too_close(one, other))
+}
+
+// The rule for a stack, as the owner gave it.
+pub spec fn is_well_stacked(load: Load) -> Bool {
+  (every pot in load.pots {
+    any shelf in load.shelves { is_wholly_on(shelf, pot) }
+  })
+    and (every shelf in load.shelves { load.pots.count(pot => shelf.covers(pot.spot)) <= 3 })
+    and every i, one in load.pots {
+      every j, other in load.pots { i == j or are_clear(one, other) }
+    }
+}
+
+spec fn is_wholly_on(shelf: Shelf, pot: Pot) -> Bool {
+  shelf.left + pot.form.radius <= pot.spot.x <= shelf.right - pot.form.radius
+    and shelf.near + pot.form.radius <= pot.spot.y <= shelf.far - pot.form.radius
+}
+
+spec fn are_clear(one: Pot, other: Pot) -> Bool {
+  (along, across) = (one.spot.x - other.spot.x, one.spot.y - other.spot.y)
+  least = one.form.radius + 10 + other.form.radius
+  along * along + across * across >= least * least
+}
+
+// Any pot fits on any shelf, and no place is on two shelves.
+fn has_sound_shelves(shelves: [Shelf]) -> Bool {
+  widest = 2 * Form.jar.radius
+  shelves.all(it => it.right - it.left >= widest and it.far - it.near >= widest)
+    and every_pair(shelves, (one, other) => {
+      one.right < other.left
+        or other.right < one.left
+        or one.far < other.near
+        or other.far < one.near
+    })
+}
+
+fn every_pair<T>(items: [T], holds: fn(T, T) -> Bool) -> Bool {
+  for i, item in items {
+    if not items[..i].all(earlier => holds(earlier, item)) { return false }
+  }
+
+  true
+}
+
+// The nearest place at which this pot would be wholly on the shelf.
+fn slid_onto(shelf: Shelf, pot: Pot) -> Spot {
+  claim is_wholly_on(shelf, Pot { ..pot, spot: result })
+  claim every place: Spot {
+    if is_wholly_on(shelf, Pot { ..pot, spot: place }) {
+      (result.x - pot.spot.x).abs() <= (place.x - pot.spot.x).abs()
+        and (result.y - pot.spot.y).abs() <= (place.y - pot.spot.y).abs()
+    }
+  }
+
+  radius = pot.form.radius
+  Spot {
+    x: pot.spot.x.clamp(shelf.left + radius, shelf.right - radius),
+    y: pot.spot.y.clamp(shelf.near + radius, shelf.far - radius),
+  }
+}
+
+fn is_too_close(one: Pot, other: Pot) -> Bool {
+  claim result == not are_clear(one, other)
+
+  (along, across) = (one.spot.x - other.spot.x, one.spot.y - other.spot.y)
+  reach = one.form.radius + other.form.radius + clearance
+  along * along + across * across < reach * reach
+}
+
+// `too_close` has the other pot's position in the load.
+pub type Refusal = off_shelf | shelf_full | too_close(pot: Int)
+pub type Fit = stands(Spot) | refused(Refusal)
+
+// What becomes of the pot that has this position in the load, if it's let go with its middle here.
+pub fn fit(load: Load, moved: Int, spot: Spot) -> Fit {
+  require 0 <= moved < load.pots.size
+
+  // The four steps, in order. No place is on two shelves.
+  spec carried = Pot { ..load.pots[moved], spot }
+  claim (result == :refused(:off_shelf)) == every shelf in load.shelves { not shelf.covers(spot) }
+  claim every shelf in load.shelves {
+    if has_sound_shelves(load.shelves) and shelf.covers(spot) {
+      follows_the_steps(
+        load,
+        moved,
+        shelf,
+        Pot { ..carried, spot: slid_onto(shelf, carried) },
+        result,
+      )
+    }
+  }
+
+  // Wherever it's said to stand, the stack is still sound.
+  claim if is_sound(load) and result is :stands(place) { is_sound(load.with_pot_at(moved, place)) }
+
+  shelf = load.shelves.first_where(it => it.covers(spot)) else return :refused(:off_shelf)
+  pot = load.pots[moved]
+  itself = if shelf.covers(pot.spot) { 1 } else { 0 }
+  if load.pots.count(it => shelf.covers(it.spot)) - itself >= most_on_a_shelf {
+    return :refused(:shelf_full)
+  }
+
+  slid = Pot { ..pot, spot: slid_onto(shelf, Pot { ..pot, spot }) }
+  for i, other in load.pots {
+    if i != moved and is_too_close(slid, other) { return :refused(:too_close(i)) }
+  }
+
+  :stands(slid.spot)
+}
+
+spec fn follows_the_steps(load: Load, moved: Int, shelf: Shelf, slid: Pot, found: Fit) -> Bool {
+  others = load.pots[..moved] + load.pots[moved + 1..]
+  is_full = others.count(pot => shelf.covers(pot.spot)) >= 3
+  match found {
+    :refused(:off_shelf) => false
+    :refused(:shelf_full) => is_full
+    :refused(:too_close(named)) => not is_full
+      and 0 <= named < load.pots.size
+      and named != moved
+      and not are_clear(slid, load.pots[named])
+      and every i in 0..named { i == moved or are_clear(slid, load.pots[i]) }
+    :stands(place) => not is_full
+      and place == slid.spot
+      and every i, other in load.pots { i == moved or are_clear(slid, other) }
+  }
+}

@@ -1,0 +1,103 @@
+import ./nights
+
+const first_fire = nights.season[0].load
+
+// Pots go by their numbers here, as they do on the page.
+fn drop(load: Load, number: Int, x: Int, y: Int) -> Fit { fit(load, number - 1, Spot { x, y }) }
+fn stands(x: Int, y: Int) -> Fit { :stands(Spot { x, y }) }
+fn too_close_to(number: Int) -> Fit { :refused(:too_close(number - 1)) }
+
+// First Fire with these pots at these places, whether or not they may stand there.
+fn first_fire_with(places: [(Int, Int, Int)]) -> Load {
+  var load = first_fire
+  for (number, x, y) in places { load.pots[number - 1].spot = Spot { x, y } }
+  load
+}
+
+test "a pot's middle has to be over a shelf, edges included, and it slides in from there" {
+  for (x, y) in [(280, 150), (134, 240), (226, 240), (180, 29), (180, 276)] {
+    expect drop(first_fire, 5, x, y) == :refused(:off_shelf)
+  }
+
+  expect drop(first_fire, 5, 140, 270) == stands(164, 246)
+  expect drop(first_fire, 5, 135, 30) == stands(164, 59)
+  expect drop(first_fire, 5, 225, 275) == stands(196, 246)
+  expect drop(first_fire, 5, 170, 275) == stands(170, 246)
+}
+
+test "rims have to be 10 centimeters apart after the slide, and the lowest number is named" {
+  expect drop(first_fire, 4, 380, 112) == too_close_to(2)
+  expect drop(first_fire, 4, 380, 111) == stands(380, 111)
+
+  // The bottle is 45 from the shelf's edge, but the vase slides 15 toward it.
+  expect drop(first_fire, 4, 335, 150) == too_close_to(2)
+  expect drop(first_fire_with([(1, 380, 200)]), 4, 380, 170) == too_close_to(1)
+  expect drop(first_fire, 2, 381, 150) == stands(381, 150)
+}
+
+test "a shelf with three other pots is full, even where the pot would be too close as well" {
+  load = first_fire_with([(4, 380, 111), (3, 380, 230)])
+  expect drop(load, 1, 380, 50) == :refused(:shelf_full)
+  expect drop(load, 1, 380, 150) == :refused(:shelf_full)
+  expect drop(load, 3, 390, 240) == stands(390, 240)
+}
+
+test "a stack isn't sound with a pot over an edge, a fourth on a shelf, or two too close" {
+  expect is_sound(first_fire_with([(5, 164, 246), (4, 380, 111), (3, 380, 230)]))
+  expect not is_sound(first_fire_with([(5, 163, 246)]))
+  expect not is_sound(first_fire_with([(5, 164, 247)]))
+  expect not is_sound(first_fire_with([(4, 380, 112)]))
+  expect not is_sound(first_fire_with([(4, 380, 111), (3, 380, 230), (1, 380, 50)]))
+}
+
+// The ticket's four steps, with a ruler, and a slide of one centimeter at a time.
+fn slow_fit(load: Load, moved: Int, spot: Spot) -> Fit {
+  [shelf] = load.shelves.filter(it => {
+    it.left <= spot.x <= it.right and it.near <= spot.y <= it.far
+  }) else return :refused(:off_shelf)
+
+  var others = load.pots
+  radius = others.remove(moved).form.radius
+  if others.count(it => shelf.covers(it.spot)) == 3 { return :refused(:shelf_full) }
+  var at = spot
+  while at.x - radius < shelf.left { at.x += 1 }
+  while at.x + radius > shelf.right { at.x -= 1 }
+  while at.y - radius < shelf.near { at.y += 1 }
+  while at.y + radius > shelf.far { at.y -= 1 }
+  for i, other in load.pots {
+    apart = F64((at.x - other.spot.x).pow(2) + (at.y - other.spot.y).pow(2)).sqrt()
+    if i != moved and apart - F64(radius + other.form.radius) < 10.0 {
+      return :refused(:too_close(i))
+    }
+  }
+
+  :stands(at)
+}
+
+pub type NightNumber = Int where 0 <= it < nights.season.size
+
+// A pot is let go somewhere in the lower half of the kiln, so that the shelves there get crowded.
+pub data Drop { pot: u8, x: u8, y: u8 }
+
+pub fn Drop.spot(self) -> Spot { Spot { x: 130 + Int(@x) * 3 / 2, y: 25 + Int(@y) } }
+
+pub fn after_drops(own: Load, drops: [Drop]) -> Load {
+  var load = own
+  for it in drops {
+    moved = Int(it.pot) % load.pots.size
+    found = fit(load, moved, it.spot())
+    expect found == slow_fit(load, moved, it.spot())
+    if found is :stands(spot) { load.pots[moved].spot = spot }
+  }
+
+  load
+}
+
+test "any drops go as the four steps say, and leave a sound stack" (
+  number: NightNumber,
+  drops: List<Drop>,
+) {
+  load = after_drops(nights.season[number].load, drops)
+  expect is_sound(load)
+  nights.expect_sound_stacking(load)
+}
