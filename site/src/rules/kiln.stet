@@ -45,6 +45,8 @@ pub fn Shelf.covers(self, spot: Spot) -> Bool {
 // Everything that's stacked in the kiln for one night. Nothing in it moves once a stick is thrown.
 pub data Load { shelves: List<Shelf>, pots: List<Pot> }
 
+pub fn Load.places(self) -> List<Spot> { @pots.map(pot => pot.spot) }
+
 pub fn Load.with_pot_at(self, moved: Int, spot: Spot) -> Load {
   var load = self
   load.pots[moved].spot = spot

@@ -5,6 +5,7 @@
 import json { Json }
 import ./draft { Wood }
 import ./flight { point_at }
+import ./kiln { Spot }
 import ./market
 import ./nights { Night, Seed }
 import ./play { Play, Release }
@@ -16,14 +17,24 @@ const long_pause = 10.0
 // Nobody has held a stick for thirty years, and a far longer swing would overflow the clock.
 const impossible_swing = 1e9
 
-// `wood` is the one that's chosen for the next throw.
-pub data Logbook { title: Text, seed: Seed?, releases: List<Release>, wood: Wood, is_stopped: Bool }
+pub data Logbook {
+  title: Text,
+  seed: Seed?,
+  // Where each pot stands, or none for the night's own stack.
+  places: List<Spot>? = none,
+  releases: List<Release>,
+  // The one that's chosen for the next throw.
+  wood: Wood,
+  is_stopped: Bool,
+}
+
 Logbook is Json { is_saved = true }
 
 pub fn Logbook.of(play: Play) -> Logbook {
   Logbook {
     title: play.night.title,
     seed: play.night.seed,
+    places: if play.is_restacked() { play.firing.load.places() } else { none },
     releases: play.throws.map(it => it.release),
     wood: play.wood,
     // Throwing the last stick stops the stoking, though the night only ends when it lands.
@@ -44,6 +55,7 @@ pub fn Logbook.replay(self) -> Play? {
   }
 
   var play = Play(try @night())
+  if @places is some(places) { play.restack(places) }
   first_mark = play.mark
   for release in @releases {
     if release.swing is some(seconds) and seconds >= impossible_swing { return none }
@@ -68,10 +80,11 @@ fn throw_again(edit play: Play, release: Release) {
   play.advance(long_pause)
 }
 
-// The same throws on the same night give the same pots, pile, coins and stars, however the time
+// The same throws at the same stack give the same pots, pile, coins and stars, however the time
 // between them was spent. So a firing that's replayed is the one that was written down.
 pub proof fn same_throws_same_firing(one: Play, other: Play) {
   require one.night == other.night and one.firing.in_air is none and other.firing.in_air is none
+  require Logbook.of(one).places == Logbook.of(other).places
   require Logbook.of(one).releases == Logbook.of(other).releases
   claim one.firing == other.firing
   claim market.takings(one.firing) == market.takings(other.firing)

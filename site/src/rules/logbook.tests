@@ -1,5 +1,5 @@
 import ./flight { Point }
-import ./kiln { Spot }
+import ./stacking { Drop, after_drops }
 
 const tight_pack = nights.season[3]
 
@@ -16,8 +16,12 @@ fn take_turn(edit play: Play, turn: Turn) {
 
 fn reloaded(play: Play) -> Play { Logbook.of(play).replay() else panic("The firing was lost.") }
 
-fn expect_reloads_change_nothing(night: Night, turns: [Turn], stops: Bool) {
-  var straight = Play(night), broken = Play(night)
+fn expect_reloads_change_nothing(night: Night, turns: [Turn], stops: Bool, drops: [Drop] = []) {
+  load = after_drops(night.load, drops)
+  var straight = Play(night)
+  straight.restack(load.places())
+  var broken = reloaded(straight)
+  expect broken.firing.load == load
   for i, turn in turns {
     take_turn(edit straight, turn)
     take_turn(edit broken, turn)
@@ -42,6 +46,14 @@ test "any throws give the same firing, with or without reloads while they're in 
   stops: Bool,
 ) {
   expect_reloads_change_nothing(nights.season[number], turns, stops)
+}
+
+test "so do any throws at a load that has been restacked" (
+  number: NightNumber,
+  drops: List<Drop>,
+  turns: List<Turn>,
+) {
+  expect_reloads_change_nothing(nights.season[number], turns, false, drops: drops)
 }
 
 test "a reload after every stick changes nothing, down to the last of the wood" {
@@ -98,4 +110,31 @@ test "a logbook that couldn't have been played gives no firing" {
   ] {
     expect unfair.replay() is none
   }
+}
+
+test "a logbook whose stack breaks the rule gives no firing" {
+  book = Logbook.of(Play(nights.season[0]))
+  fair = [(180, 120), (380, 150), (380, 230), (380, 111), (164, 246)].list()
+  expect with_places(book, fair).replay() is not none
+  for (pot, place) in [(0, (280, 150)), (4, (163, 246)), (3, (380, 112)), (0, (380, 50))] {
+    var unfair = copy fair
+    unfair[pot] = place
+    expect with_places(book, unfair).replay() is none
+  }
+
+  for miscounted in [[], fair[..4].list(), fair + [(980, 150)]] {
+    expect with_places(book, miscounted).replay() is none
+  }
+}
+
+fn with_places(book: Logbook, places: [(Int, Int)]) -> Logbook {
+  Logbook { ..book, places: places.map(((x, y)) => Spot { x, y }) }
+}
+
+test "a logbook that was kept before pots could be moved has the night's own stack" {
+  kept = `{"title":"Tight Pack","releases":[{"wood":"pine","mark":{"x":880,"y":290}}],`
+    + `"wood":"oak","is_stopped":false}`
+  play = json.decode<Logbook>(kept).replay() else panic("The firing was lost.")
+  expect play.firing.load == tight_pack.load and play.firing.records[7].is_chipped
+  expect json.encode(Logbook.of(play)) == kept
 }

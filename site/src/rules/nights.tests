@@ -3,7 +3,7 @@ import ./draft { Wood }
 import ./firing { Firing }
 import ./flight { Toss, fly }
 import ./market
-import ./stacking
+import ./stacking { Drop, after_drops }
 
 // For each night, the throws of one perfect firing.
 pub const solutions: List<Solution> = [
@@ -107,7 +107,20 @@ test "on any night, any swing at any mark leaves the stick at rest, and never in
   y: u8,
   hundredths: UpToThousand,
 ) {
-  load = season[number].load
+  expect_to_rest(season[number].load, x, y, hundredths)
+}
+
+test "and so it does, however the pots have been restacked" (
+  number: NightNumber,
+  drops: List<Drop>,
+  x: UpToThousand,
+  y: u8,
+  hundredths: UpToThousand,
+) {
+  expect_to_rest(after_drops(season[number].load, drops), x, y, hundredths)
+}
+
+fn expect_to_rest(load: Load, x: Int, y: u8, hundredths: Int) {
   mark = aim.mark_near(flight.Point { x: F64(x), y: F64(y) * 1.2 })
   thrown = fly(:oak, aim.swung_at(mark, F64(hundredths) / 100.0), load)
   floor = flight.ground(thrown.landing.stick.spot, load)

@@ -7,6 +7,7 @@ import ./flight { Flight, Point, fly, hits }
 import ./kiln { Load, Spot }
 import ./market { Stars }
 import ./nights { Night }
+import ./stacking { has_same_pots, is_well_stacked }
 
 // A press that's shorter than this is taken for a slip, and costs no stick.
 const shortest_hold = 0.2
@@ -44,6 +45,7 @@ pub fn Throw.lands_at(self) -> F64 { @at + F64(@flight.path.size) / flight.steps
 // The last thing that the player should be told of.
 pub type News = nothing | let_go_too_soon | landed(spot: Spot, before: List<Record>)
 
+// `night` has the night's own stack, and `firing` has the pots where they now stand.
 pub type Play {
   pub readonly night: Night,
   pub readonly firing: Firing,
@@ -59,27 +61,35 @@ pub type Play {
   // The time when the last stick landed, or when the player chose to stop.
   pub readonly ended_at: F64? = none,
 }
-  claim @firing.load == @night.load and @firing.supply == @night.supply
+  claim @firing.supply == @night.supply
+  // The night's pots are all there, each wholly on a shelf and clear of the others.
+  claim has_same_pots(@firing.load, @night.load) and is_well_stacked(@firing.load)
+  claim stacking.is_sound(@firing.load) and stacking.is_sound(@night.load)
   // The page draws `throws`. Each of them is burnt once, in turn, and no other stick is.
   claim @throws.size == @firing.burnt.size + (if @firing.in_air is none { 0 } else { 1 })
   claim every i, stick in @firing.burnt { stick == @throws[i].flight.landing.stick }
   claim if @firing.in_air is some(landing) { landing == @throws[@throws.size - 1].flight.landing }
   // A flight depends on how its stick was let go, and not on when.
-  claim every throw in @throws { identical(throw.flight, throw.release.flight(@night.load)) }
+  claim every throw in @throws { identical(throw.flight, throw.release.flight(@firing.load)) }
   claim every throw in @throws {
     if throw.release.swing is some(seconds) { not (seconds < 0.2) }
   }
   // A pot is chipped just if a stick that has landed was seen to fly into it.
   claim every throw in @throws {
     every pot: Int {
-      throw.flight.landing.chipped.has(pot) == hits(throw.flight.path, pot, @night.load)
+      throw.flight.landing.chipped.has(pot) == hits(throw.flight.path, pot, @firing.load)
     }
   }
   claim every pot, record in @firing.records {
     record.is_chipped
-      == any i in 0..@firing.burnt.size { hits(@throws[i].flight.path, pot, @night.load) }
+      == any i in 0..@firing.burnt.size { hits(@throws[i].flight.path, pot, @firing.load) }
   }
-  claim every method { keeps_the_past(old @firing, @firing) }
+  // Once a stick has been thrown or the stoking has stopped, no pot moves and none is mended.
+  claim every method {
+    (old @throws.is_empty() and old @ended_at is none) or keeps_the_past(old @firing, @firing)
+  }
+  // Before that, only stacking moves one.
+  claim every method except [restack] { keeps_the_past(old @firing, @firing) }
   claim every method { keeps_its_throws(old self, self) }
   claim every method { stays_ended(old self, self) }
   // Only letting go throws a stick, and only the passing of time lands one.
@@ -104,9 +114,27 @@ spec fn stays_ended(before: Play, after: Play) -> Bool {
 }
 
 pub fn Play.new(night: Night) -> Play {
+  require stacking.is_sound(night.load)
   claim result.night == night and result.throws.is_empty() and result.ended_at is none
+  claim result.firing.load == night.load
 
   Play { night, firing: Firing(night.load, night.supply) }
+}
+
+pub fn Play.can_stack(self) -> Bool { @throws.is_empty() and @ended_at is none }
+
+// Whether any pot is away from its own place.
+pub fn Play.is_restacked(self) -> Bool {
+  claim result == any i, pot in @night.load.pots { @firing.load.pots[i].spot != pot.spot }
+
+  @firing.load != @night.load
+}
+
+// Stands the pots at these places, unless that would break the rule or the firing has begun.
+pub fn Play.restack(edit self, places: [Spot]) {
+  if @can_stack() and stacking.restacked(@night.load, places) is some(load) {
+    @firing = Firing(load, @night.supply)
+  }
 }
 
 pub fn Play.has_stick(self) -> Bool { @ended_at is none and @firing.pile.count(@wood) > 0 }

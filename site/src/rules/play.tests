@@ -88,3 +88,17 @@ test "whatever the player does, just the sticks that were seen to fly are burnt"
   expect play.firing.burnt == play.throws.map(it => it.flight.landing.stick)
   expect play.has_stick() == (play.ended_at is none)
 }
+
+test "pots can be restacked until a stick is thrown or the stoking stops" {
+  own = nights.season[0].load
+  moved = own.with_pot_at(0, Spot { x: 180, y: 120 })
+  var play = new_play()
+  play.restack(moved.places())
+  expect play.firing.load == moved and play.is_restacked() and not play.is_under_way()
+  if each(false, true) { throw_after(edit play, 0.75) } else { play.end() }
+  for _ in 0..2 {
+    play.restack(own.places())
+    expect play.firing.load == moved
+    play.advance(2.0)
+  }
+}

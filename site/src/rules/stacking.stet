@@ -83,6 +83,28 @@ fn is_too_close(one: Pot, other: Pot) -> Bool {
   along * along + across * across < reach * reach
 }
 
+// Whether these are the same shelves and the same pots, in the same order, wherever they stand.
+pub spec fn has_same_pots(load: Load, own: Load) -> Bool {
+  load.shelves == own.shelves and load.pots.size == own.pots.size and every i, pot in own.pots {
+    load.pots[i].form == pot.form and load.pots[i].order == pot.order
+  }
+}
+
+// This load with its pots at these places, or none if that would break the rule.
+pub fn restacked(own: Load, places: [Spot]) -> Load? {
+  claim if result is some(load) {
+    is_sound(load) and has_same_pots(load, own) and load.places() == places
+  }
+
+  if places.size != own.pots.size { return none }
+  load = Load {
+    ..own,
+    pots: List.filled_by(places.size, i => Pot { ..own.pots[i], spot: places[i] }),
+  }
+
+  if is_sound(load) { load } else { none }
+}
+
 // `too_close` has the other pot's position in the load.
 pub type Refusal = off_shelf | shelf_full | too_close(pot: Int)
 pub type Fit = stands(Spot) | refused(Refusal)
