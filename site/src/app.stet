@@ -13,7 +13,7 @@ import ./views/woodpile { Woodpile }
 
 // A fresh firing would mend every pot, so one that's under way is only replaced if the player
 // agrees.
-claim before game.start(_) {
+claim before game.start(_, _) {
   Play.is_under_way returned false or dialog.confirm(title: "Abandon this firing?") returned true
 }
 
@@ -32,7 +32,7 @@ view Stoking() {
   <div class="scene">
     <hgroup class="tonight" class.gone={game.play.daylight() > 0.0}>
       <h2>{game.play.night.title}</h2>
-      <p>{game.play.night.advice}</p>
+      <p>{game.play.advice()}</p>
     </hgroup>
     <Stage/>
     <div class="yard">

@@ -5,6 +5,7 @@ import widgets/dialog
 import ./rules/draft { Wood }
 import ./rules/firing { Firing }
 import ./rules/flight { Point }
+import ./rules/kiln { Spot }
 import ./rules/logbook { Logbook }
 import ./rules/market
 import ./rules/nights { Night }
@@ -57,8 +58,11 @@ pub fn let_go(grip: Grip) {
   if @play.throws.get(thrown) is some(throw) { speaker.play(cues.of_throw(throw.flight)) }
 }
 
-// Asks first, if that would throw away a firing that has begun.
-pub action switch_to(night: Night) {
+pub fn start_again() { switch_to(@play.night, places: @play.firing.load.places()) }
+
+// Asks first, if that would throw away a firing that has begun. Without `places`, the night has its
+// own stack.
+pub action switch_to(night: Night, places: List<Spot>? = none) {
   skip if running
 
   put_down()
@@ -71,11 +75,12 @@ pub action switch_to(night: Night) {
     return focus_kiln()
   }
 
-  start(night)
+  start(night, places else night.load.places())
 }
 
-fn start(night: Night) {
+fn start(night: Night, places: [Spot]) {
   @play = Play(night)
+  @play.restack(places)
   focus_kiln()
 }
 

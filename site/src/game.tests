@@ -1,24 +1,10 @@
 import test_tabs { BrowserTab, css, wait }
-import ./helpers { kiln, open_game, pick_night, point, sticks_left, swing, throw_at, title }
+import ./helpers {
+  gauges, is_chipped, kiln, open_game, open_night, pick_night, point, sticks_left, swing, throw_at,
+  title,
+}
 
 with test_tabs
-
-fn open_night(name: Str) -> BrowserTab {
-  tab = open_game()
-  tab.set_frame_rate(4)
-  tab.click("Steady hand")
-  pick_night(tab, name)
-  tab
-}
-
-// The heat and the ash of the pot that has this number.
-fn gauges(tab: BrowserTab, pot: Int) -> List<Text> {
-  tab.texts(css(".order:nth-child({pot}) .reading b"))
-}
-
-fn is_chipped(tab: BrowserTab, pot: Int) -> Bool {
-  tab.count(css(".order:nth-child({pot}) .chip-note")) == 1
-}
 
 test "a reload keeps the night, the woodpile and the damage, until the night is started again" {
   set_time_limit(2m)

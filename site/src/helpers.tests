@@ -1,6 +1,9 @@
 // What the page tests share.
+import json
 import test_tabs { BrowserTab, TestColor, css, open_blank_tab, wait }
-import ./rules/kiln { Form }
+import ./rules/kiln { Form, Spot }
+import ./rules/logbook { Logbook }
+import ./rules/nights
 
 pub fn kiln() -> Text { css("#kiln") }
 
@@ -55,6 +58,42 @@ pub fn pick_night(tab: BrowserTab, name: Str) {
   tab.click(name)
 }
 
+pub fn open_night(name: Str) -> BrowserTab {
+  tab = open_game()
+  tab.set_frame_rate(4)
+  tab.click("Steady hand")
+  pick_night(tab, name)
+  tab
+}
+
+fn kept_logbook(tab: BrowserTab) -> Logbook {
+  json.decode<Logbook>(tab.stored(:session, "firing") else panic("Nothing was kept."))
+}
+
+// Where each pot of one of the five nights stands, by what the tab has kept.
+pub fn places(tab: BrowserTab) -> List<(Int, Int)> {
+  book = kept_logbook(tab)
+  night = nights.season.first_where(it => it.title == book.title) else panic("It's a potluck.")
+  (book.places else night.load.places()).map(spot => (Int(spot.x), Int(spot.y)))
+}
+
+// Reloads the tab as if its pots had been left at these places.
+pub fn reload_with(tab: BrowserTab, spots: [(Int, Int)]) {
+  book = Logbook { ..kept_logbook(tab), places: spots.map(((x, y)) => Spot { x, y }) }
+  tab.store(:session, "firing", json.encode(book), is_heard: false)
+  tab.reload()
+}
+
+// The heat and the ash of the pot that has this number.
+pub fn gauges(tab: BrowserTab, pot: Int) -> List<Text> {
+  tab.texts(css(".order:nth-child({pot}) .reading b"))
+}
+
+pub fn is_chipped(tab: BrowserTab, pot: Int) -> Bool {
+  tab.count(css(".order:nth-child({pot}) .chip-note")) == 1
+}
+
+pub fn advice(tab: BrowserTab) -> Text { tab.texts(css(".tonight p")).join("") }
 pub fn title(tab: BrowserTab) -> Text { tab.texts(css(".tonight h2")).join("") }
 pub fn news(tab: BrowserTab) -> Text { tab.texts(css(".news")).join("") }
 pub fn sticks_left(tab: BrowserTab) -> List<Text> { tab.texts(css(".wood strong")) }

@@ -130,6 +130,10 @@ pub fn Play.is_restacked(self) -> Bool {
   @firing.load != @night.load
 }
 
+pub fn Play.advice(self) -> Str {
+  if @is_restacked() { "Your own stack. There may be no way to fill every order." } else { @night.advice }
+}
+
 // Stands the pots at these places, unless that would break the rule or the firing has begun.
 pub fn Play.restack(edit self, places: [Spot]) {
   if @can_stack() and stacking.restacked(@night.load, places) is some(load) {
@@ -267,17 +271,18 @@ pub fn Play.is_under_way(self) -> Bool {
 }
 
 // What a night has earned. Other files can't make one, so `Play.score` is the only way to get one.
-pub type Score { pub readonly title: Text, pub readonly stars: Stars }
+pub type Score { pub readonly title: Text, pub readonly is_restacked: Bool, pub readonly stars: Stars }
 
 pub fn Play.score(self) -> Score? {
   // There's no score until the stoking has stopped, and every stick that was thrown has burnt.
   claim (result is not none) == (@ended_at is not none and @firing.burnt.size == @throws.size)
   claim if result is some(score) {
     score.title == @night.title and score.stars == market.stars(@firing)
+      and score.is_restacked == (@firing.load != @night.load)
   }
 
   if not @is_over() { return none }
-  Score { title: @night.title, stars: market.stars(@firing) }
+  Score { title: @night.title, is_restacked: @is_restacked(), stars: market.stars(@firing) }
 }
 
 pub fn Play.is_kiln_open(self) -> Bool {

@@ -18,6 +18,7 @@ p, h2, h3 { margin: 0; }
 h2, h3 { font-family: var(--font-heading); font-weight: 500; }
 h2 { font-size: clamp(1.5rem, 4vw, 2.3rem); outline: none; }
 .eyebrow { color: #7a4a26; font-size: 0.8rem; letter-spacing: 0.1em; text-transform: uppercase; }
+.restacked { color: #7a4a26; font-weight: 600; }
 .takings { margin-top: 0.25rem; font-size: 1rem; }
 
 .table {

@@ -23,6 +23,7 @@ pub view Dawn() {
       <div>
         <p class="eyebrow">"Dawn after {game.play.night.title}"</p>
         <h2 tabindex="-1" autofocus>{verdict(@stars)} " " <StarRow count={@stars}/></h2>
+        if game.play.is_restacked() { <p class="restacked">"Your own stack"</p> }
         <p class="takings">
           "{market.orders_filled(game.firing)} of {@pots.size} pots came out as ordered. You made "
           <b>"{market.takings(game.firing)} of {market.full_takings(game.firing)} coins"</b>
@@ -30,7 +31,7 @@ pub view Dawn() {
         </p>
       </div>
       <div class="row">
-        <button class.primary={@stars == 0} on.click={game.switch_to(game.play.night)}>
+        <button class.primary={@stars == 0} on.click={game.start_again()}>
           "Fire this load again"
         </button>
         if nights.after(game.play.night) is some(next) {

@@ -34,6 +34,8 @@ pub view NightPicker(on.close) {
 }
 
 view Choice(title: Str, detail: Str, on.pick) {
+  live restacked_stars = saved.best_restacked_stars(title)
+
   <li>
     <button
       class="plain"
@@ -43,6 +45,11 @@ view Choice(title: Str, detail: Str, on.pick) {
     >
       <span><strong>{title}</strong><small>{detail}</small></span>
       <StarRow count={saved.best_stars(title)}/>
+      if @restacked_stars > 0 {
+        <span class="restacked">
+          <small>"Your stack"</small><StarRow count={@restacked_stars}/>
+        </span>
+      }
     </button>
   </li>
 }

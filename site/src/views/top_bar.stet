@@ -39,7 +39,7 @@ pub view TopBar() {
       class="ghost icon"
       aria-label="Start this night again"
       data-tip="Start this night again"
-      on.click={game.switch_to(game.play.night)}
+      on.click={game.start_again()}
     >
       <Icon name={icons.rotate_ccw}/>
     </button>
