@@ -1,5 +1,6 @@
 // Where each point of the kiln falls in the picture.
-import ../rules/flight { Point }
+import ../rules/flight { Point, point_at }
+import ../rules/kiln { Pot }
 import ./ink { Pixel }
 
 // `along` and `across` are how far the picture moves for a centimeter of x and of y, and `up` is
@@ -56,6 +57,8 @@ pub fn Camera.at(self, x: F64, y: F64, z: F64 = 0.0) -> Pixel {
 pub fn Camera.looks_uphill(self) -> Bool { @across.x < 0.0 }
 
 pub fn Camera.see(self, point: Point) -> Pixel { @at(point.x, point.y, z: point.z) }
+
+pub fn Camera.foot_of(self, pot: Pot) -> Pixel { @see(point_at(pot.spot, z: F64(kiln.shelf_height))) }
 
 // The point on the floor that shows at this pixel.
 pub fn Camera.floor_under(self, pixel: Pixel) -> Point {

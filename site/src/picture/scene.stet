@@ -1,7 +1,7 @@
 // Puts the whole picture together, from the back to the front.
 import browser
 import ../rules/firing { Record }
-import ../rules/flight { Flight, point_at }
+import ../rules/flight { Flight }
 import ../rules/kiln { Pot }
 import ../rules/play { Play }
 import ./camera { Camera }
@@ -69,15 +69,11 @@ fn draw_floor(pen: Pen, sheet: Pen, camera: Camera, play: Play, next_flight: Fli
   for throw in play.throws { fire.draw_stick(pen, camera, throw, play.clock) }
 }
 
-fn foot_of(camera: Camera, pot: Pot) -> Pixel {
-  camera.see(point_at(pot.spot, z: F64(kiln.shelf_height)))
-}
-
 fn draw_pots(pen: Pen, camera: Camera, pots: [Pot], records: [Record], daylight: F64) {
   require records.size == pots.size
   claim every i, pot in pots { draw_pot(pot: pot, record: records[i]) called }
 
-  feet = pots.map(pot => foot_of(camera, pot))
+  feet = pots.map(pot => camera.foot_of(pot))
   back_to_front = List.filled_by(feet.size, i => i).sorted_by(i => feet[i].y.to_int_clamped())
   for at, i in back_to_front {
     invariant every done in back_to_front[..at] {
@@ -93,7 +89,7 @@ fn draw_pot(pen: Pen, camera: Camera, pot: Pot, record: Record, daylight: F64) {
   claim before pottery.draw_glowing(_, form, shown) { form == pot.form and shown == record }
   claim before glaze.draw(_, form, shown) { form == pot.form and shown == record }
 
-  placed(pen, foot_of(camera, pot), camera.scale, () => {
+  placed(pen, camera.foot_of(pot), camera.scale, () => {
     // At dawn the glow fades, and the finish shows through it.
     if daylight > 0.0 { glaze.draw(pen, pot.form, record) }
     pen.global_alpha = 1.0 - daylight
@@ -102,16 +98,14 @@ fn draw_pot(pen: Pen, camera: Camera, pot: Pot, record: Record, daylight: F64) {
 }
 
 fn draw_tags(pen: Pen, camera: Camera, play: Play) {
-  forecast = play.forecast()
-  for i, pot in play.firing.load.pots {
-    placed(
-      pen,
-      foot_of(camera, pot) + Pixel { y: 6.0 * camera.scale },
-      min(camera.scale * 1.15, 1.0),
-      () => {
-        tags.draw(pen, i + 1, pot.order, play.firing.records[i], forecast[i])
-      },
-    )
+  (pots, forecast) = (play.firing.load.pots, play.forecast())
+  arranged = tags.arrange(camera, pots)
+  for tag in arranged { tags.draw_string(pen, tag) }
+  for tag in arranged {
+    i = tag.pot
+    placed(pen, tag.at, tag.scale, () => {
+      tags.draw(pen, i + 1, pots[i].order, play.firing.records[i], forecast[i])
+    })
   }
 }
 

@@ -2,8 +2,10 @@
 import browser
 import ../rules/finish { Band, Order }
 import ../rules/firing { Record }
+import ../rules/kiln { Pot }
 import ../rules/market
-import ./ink { Color, Pen }
+import ./camera { Camera }
+import ./ink { Color, Pen, Pixel, disc, line }
 import ./plume
 
 // `full` is the amount that fills a gauge.
@@ -25,12 +27,64 @@ const bad = "#ff6b78"
 const bar_left = -15.0
 const bar_width = 44.0
 
+const width = 66.0
+const height = 21.0
+
+// This much is kept clear beside and below a tag, for its border.
+const margin = 2.0
+
+// Where the tag of the pot that has this position in the load goes. `at` is the middle of its top
+// edge, and `home` is where that would be with no other tag in the way.
+pub data Tag { pot: Int, home: Pixel, at: Pixel, scale: F64 }
+
+fn Tag.left(self) -> F64 { @at.x - (width + margin) / 2.0 * @scale }
+fn Tag.right(self) -> F64 { @at.x + (width + margin) / 2.0 * @scale }
+fn Tag.bottom(self) -> F64 { @at.y + (height + margin) * @scale }
+
+fn Tag.overlaps(self, other: Tag) -> Bool {
+  @left() < other.right()
+    and other.left() < @right()
+    and @at.y < other.bottom()
+    and other.at.y < @bottom()
+}
+
+// Each tag goes at its pot's foot, or as little below that as will clear the tags behind it.
+pub fn arrange(camera: Camera, pots: [Pot]) -> List<Tag> {
+  // Every pot has a tag, and no tag covers another.
+  claim result.size == pots.size
+  claim every i in 0..pots.size {
+    any tag in result { tag.pot == i }
+  }
+
+  claim every i, tag in result {
+    every other in result[..i] { not tag.overlaps(other) }
+  }
+
+  homes = pots.map(pot => camera.foot_of(pot) + Pixel { y: 6.0 * camera.scale })
+  var arranged = List<Tag>()
+  for pot in List.filled_by(pots.size, i => i).sorted_by(i => homes[i].y.to_int_clamped()) {
+    var tag = Tag { pot, home: homes[pot], at: homes[pot], scale: min(camera.scale * 1.15, 1.0) }
+    while arranged.first_where(it => tag.overlaps(it)) is some(other) { tag.at.y = other.bottom() }
+    arranged.push(tag)
+  }
+
+  arranged
+}
+
+// A tag that had to move hangs from its pot by a string.
+pub fn draw_string(pen: Pen, tag: Tag) {
+  if tag.at == tag.home { return }
+  knot = tag.home - Pixel { y: 4.0 * tag.scale }
+  line(pen, [knot, tag.at], paper, 1.2)
+  disc(pen, knot, 2.0, paper)
+}
+
 // The origin is the middle of the tag's top edge.
 pub fn draw(pen: Pen, number: Int, order: Order, now: Record, next: Record) {
   progress = market.progress(now, order)
   color = if progress == :ready { good } else if progress.is_lost() { bad } else { paper }
   pen.begin_path()
-  pen.round_rect(-33, 0, 66, 21, 5)
+  pen.round_rect(-width / 2.0, 0, width, height, 5)
   pen.fill_style = "rgb(14 10 10 / 0.85)"
   pen.fill()
   pen.line_width = 1.2
