@@ -4,10 +4,10 @@ import ./aim
 import ./draft { Wood }
 import ./firing { Firing, Record, keeps_the_past }
 import ./flight { Flight, Point, fly, hits }
-import ./kiln { Load, Spot }
+import ./kiln { Load, Pot, Spot }
 import ./market { Stars }
 import ./nights { Night }
-import ./stacking { has_same_pots, is_well_stacked }
+import ./stacking { Fit, Refusal, has_same_pots, is_well_stacked }
 
 // A press that's shorter than this is taken for a slip, and costs no stick.
 const shortest_hold = 0.2
@@ -17,7 +17,7 @@ const first_light = 1.6
 const full_light = 3.8
 const opening = 5.2
 
-// What's holding the stick back. Only the same thing can let it go.
+// What's holding the stick back, or holding a pot up. Only the same thing can let it go.
 pub type Grip = pointer(id: Int) | key
 
 // With a steady hand there's no swing, and the stick is thrown right at the mark.
@@ -45,6 +45,13 @@ pub fn Throw.lands_at(self) -> F64 { @at + F64(@flight.path.size) / flight.steps
 // The last thing that the player should be told of.
 pub type News = nothing | let_go_too_soon | landed(spot: Spot, before: List<Record>)
 
+// A pot that's off its shelf, and where its middle has been carried to.
+pub data Lift { grip: Grip, spot: Spot }
+
+// The stacking, while it goes on. `chosen` is a pot's position in the load, and only that pot can
+// be lifted. `refusal` is why it has just gone back.
+pub data Stacking { chosen: Int = 0, lift: Lift? = none, refusal: Refusal? = none }
+
 // `night` has the night's own stack, and `firing` has the pots where they now stand.
 pub type Play {
   pub readonly night: Night,
@@ -52,6 +59,7 @@ pub type Play {
   pub readonly wood: Wood = :pine,
   pub readonly mark: Spot = Spot { x: 80, y: 150 },
   pub readonly hold: Hold? = none,
+  pub readonly stacking: Stacking? = none,
   pub readonly throws: List<Throw> = [],
   pub readonly news: News = :nothing,
   // How far up the kiln the stoker is. She takes a moment to run from one port to the next.
@@ -65,6 +73,10 @@ pub type Play {
   // The night's pots are all there, each wholly on a shelf and clear of the others.
   claim has_same_pots(@firing.load, @night.load) and is_well_stacked(@firing.load)
   claim stacking.is_sound(@firing.load) and stacking.is_sound(@night.load)
+  claim not @night.load.pots.is_empty()
+  // Stacking comes before the first throw, and no stick can be held during it.
+  claim if @stacking is not none { @throws.is_empty() and @ended_at is none and @hold is none }
+  claim if @stacking is some(it) { 0 <= it.chosen < @firing.load.pots.size }
   // The page draws `throws`. Each of them is burnt once, in turn, and no other stick is.
   claim @throws.size == @firing.burnt.size + (if @firing.in_air is none { 0 } else { 1 })
   claim every i, stick in @firing.burnt { stick == @throws[i].flight.landing.stick }
@@ -89,7 +101,9 @@ pub type Play {
     (old @throws.is_empty() and old @ended_at is none) or keeps_the_past(old @firing, @firing)
   }
   // Before that, only stacking moves one.
-  claim every method except [restack] { keeps_the_past(old @firing, @firing) }
+  claim every method except [restack, put_pots_back, set_pot_down] {
+    keeps_the_past(old @firing, @firing)
+  }
   claim every method { keeps_its_throws(old self, self) }
   claim every method { stays_ended(old self, self) }
   // Only letting go throws a stick, and only the passing of time lands one.
@@ -114,7 +128,7 @@ spec fn stays_ended(before: Play, after: Play) -> Bool {
 }
 
 pub fn Play.new(night: Night) -> Play {
-  require stacking.is_sound(night.load)
+  require stacking.is_sound(night.load) and not night.load.pots.is_empty()
   claim result.night == night and result.throws.is_empty() and result.ended_at is none
   claim result.firing.load == night.load
 
@@ -131,7 +145,11 @@ pub fn Play.is_restacked(self) -> Bool {
 }
 
 pub fn Play.advice(self) -> Str {
-  if @is_restacked() { "Your own stack. There may be no way to fill every order." } else { @night.advice }
+  if @is_restacked() {
+    "Your own stack. There may be no way to fill every order."
+  } else {
+    @night.advice
+  }
 }
 
 // Stands the pots at these places, unless that would break the rule or the firing has begun.
@@ -141,7 +159,71 @@ pub fn Play.restack(edit self, places: [Spot]) {
   }
 }
 
-pub fn Play.has_stick(self) -> Bool { @ended_at is none and @firing.pile.count(@wood) > 0 }
+pub fn Play.begin_stacking(edit self) {
+  if not @can_stack() { return }
+  @hold = none
+  @news = :nothing
+  @stacking = Stacking {}
+}
+
+pub fn Play.end_stacking(edit self) { @stacking = none }
+
+pub fn Play.put_pots_back(edit self) {
+  claim if old @stacking is not none { @firing.load == @night.load and @lift() is none }
+
+  chosen = @stacking?.chosen else return
+  @firing = Firing(@night.load, @night.supply)
+  @stacking = Stacking { chosen }
+}
+
+pub fn Play.lift(self) -> Lift? { @stacking?.lift }
+
+// Chooses the pot that has this position in the load, going round, unless one is lifted.
+pub fn Play.choose_pot(edit self, pot: Int) {
+  if @stacking is not none and @lift() is none {
+    @stacking = Stacking { chosen: pot.floor_mod(@firing.load.pots.size) }
+  }
+}
+
+pub fn Play.lift_pot(edit self, grip: Grip) {
+  Stacking { chosen, lift: none, .. } = @stacking else return
+  @stacking = Stacking { chosen, lift: Lift { grip, spot: @firing.load.pots[chosen].spot } }
+}
+
+pub fn Play.carry_pot(edit self, grip: Grip, spot: Spot) {
+  if @lift()?.grip == grip and edit @stacking is some(it) { it.lift = Lift { grip, spot } }
+}
+
+// What would become of the lifted pot, if it were let go now.
+pub fn Play.next_fit(self) -> Fit? {
+  stacking.fit(@firing.load, try @stacking?.chosen, try @lift()?.spot)
+}
+
+pub fn Play.set_pot_down(edit self, grip: Grip) {
+  // The pot stands where the player was shown that it would, or else it goes back. No other moves.
+  claim if old @lift()?.grip == grip
+      and old @stacking is some(was)
+      and (old self).next_fit() is :stands(spot) {
+    @firing.load == (old @firing.load).with_pot_at(was.chosen, spot)
+  } else {
+    @firing == old @firing
+  }
+
+  chosen = @stacking?.chosen else return
+  if @lift()?.grip != grip { return }
+  fit = @next_fit() else return
+  match fit {
+    :stands(spot) => {
+      @firing = Firing(@firing.load.with_pot_at(chosen, spot), @night.supply)
+      @stacking = Stacking { chosen }
+    }
+    :refused(refusal) => @stacking = Stacking { chosen, refusal }
+  }
+}
+
+pub fn Play.has_stick(self) -> Bool {
+  @ended_at is none and @stacking is none and @firing.pile.count(@wood) > 0
+}
 
 pub fn Play.choose(edit self, wood: Wood) {
   if @firing.pile.count(wood) > 0 { @wood = wood }
@@ -177,11 +259,15 @@ pub fn Play.grab(edit self, grip: Grip, is_steady: Bool = false) {
   if @hold is none and @has_stick() { @hold = Hold { grip, is_steady } }
 }
 
-pub fn Play.put_down(edit self) { @hold = none }
+// Puts the stick down unthrown, or returns a lifted pot.
+pub fn Play.put_down(edit self) {
+  @hold = none
+  if edit @stacking is some(it) { it.lift = none }
+}
 
-// Puts the stick down, if this is what's holding it.
+// Does that only if this is what's holding it.
 pub fn Play.back_out(edit self, grip: Grip) {
-  if @hold?.grip == grip { @put_down() }
+  if @hold?.grip == grip or @lift()?.grip == grip { @put_down() }
 }
 
 pub fn Play.let_go(edit self, grip: Grip) {
@@ -247,6 +333,7 @@ pub fn Play.end(edit self) {
   claim @ended_at is not none and @firing == old @firing
 
   @hold = none
+  @stacking = none
   if @ended_at is none { @ended_at = @clock }
 }
 
@@ -271,13 +358,18 @@ pub fn Play.is_under_way(self) -> Bool {
 }
 
 // What a night has earned. Other files can't make one, so `Play.score` is the only way to get one.
-pub type Score { pub readonly title: Text, pub readonly is_restacked: Bool, pub readonly stars: Stars }
+pub type Score {
+  pub readonly title: Text,
+  pub readonly is_restacked: Bool,
+  pub readonly stars: Stars,
+}
 
 pub fn Play.score(self) -> Score? {
   // There's no score until the stoking has stopped, and every stick that was thrown has burnt.
   claim (result is not none) == (@ended_at is not none and @firing.burnt.size == @throws.size)
   claim if result is some(score) {
-    score.title == @night.title and score.stars == market.stars(@firing)
+    score.title == @night.title
+      and score.stars == market.stars(@firing)
       and score.is_restacked == (@firing.load != @night.load)
   }
 

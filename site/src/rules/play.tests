@@ -1,4 +1,5 @@
 import ./firing { Pile }
+import ./stacking { Drop }
 
 fn new_play(pine: Size = 3, oak: Size = 0) -> Play {
   Play(Night { ..nights.season[0], supply: Pile { pine, oak } })
@@ -62,7 +63,18 @@ test "stopping early still burns the stick in the air, and allows no more" {
   expect play.is_kiln_open() and play.firing.burnt.size == 1 and play.firing.pile.pine == 2
 }
 
-type Gesture = point(u8, u8) | choose(Wood) | grab(Bool) | let_go(Bool) | put_down | pause(u8) | end
+type Gesture =
+  | point(u8, u8)
+  | choose(Wood)
+  | grab(Bool)
+  | let_go(Bool)
+  | put_down
+  | pause(u8)
+  | end
+  | begin_stacking
+  | move_pot(Drop)
+  | put_pots_back
+  | end_stacking
 
 fn grip(is_key: Bool) -> Grip {
   if is_key { :key } else { :pointer(1) }
@@ -73,6 +85,7 @@ test "whatever the player does, just the sticks that were seen to fly are burnt"
 ) {
   var play = new_play(pine: 2, oak: 2)
   for gesture in gestures {
+    before = copy play
     match gesture {
       :point(x, y) => play.aim_at(Point { x: F64(x) * 4.0, y: F64(y) })
       :choose(wood) => play.choose(wood)
@@ -81,9 +94,16 @@ test "whatever the player does, just the sticks that were seen to fly are burnt"
       :put_down => play.put_down()
       :end => play.end()
       :pause(hundredths) => play.advance(F64(hundredths) / 100.0)
+      :begin_stacking => play.begin_stacking()
+      :move_pot(drop) => move_pot(edit play, Int(drop.pot), drop.spot())
+      :put_pots_back => play.put_pots_back()
+      :end_stacking => play.end_stacking()
     }
+
+    expect before.throws.is_empty() or play.firing.load == before.firing.load
   }
 
+  play.end_stacking()
   play.advance(5.0)
   expect play.firing.burnt == play.throws.map(it => it.flight.landing.stick)
   expect play.has_stick() == (play.ended_at is none)
@@ -101,4 +121,52 @@ test "pots can be restacked until a stick is thrown or the stoking stops" {
     expect play.firing.load == moved
     play.advance(2.0)
   }
+}
+
+fn move_pot(edit play: Play, pot: Int, spot: Spot) {
+  play.choose_pot(pot)
+  play.lift_pot(:key)
+  play.carry_pot(:key, spot)
+  play.set_pot_down(:key)
+}
+
+fn new_stacking() -> Play {
+  var play = new_play()
+  play.begin_stacking()
+  play
+}
+
+test "nothing is thrown while stacking, even by a swing that had begun" {
+  var play = new_play()
+  play.grab(:key, is_steady: true)
+  play.begin_stacking()
+  play.let_go(:key)
+  throw_after(edit play, 0.75)
+  expect play.throws.is_empty() and play.forecast() == play.firing.records
+  play.end_stacking()
+  throw_after(edit play, 0.75)
+  play.begin_stacking()
+  expect play.throws.size == 1 and play.stacking is none
+}
+
+test "a load is restacked just while a pot is away from its own place" {
+  var play = new_stacking()
+  move_pot(edit play, 4, Spot { x: 280, y: 150 })
+  expect play.stacking?.refusal == some(:off_shelf) and not play.is_restacked()
+  move_pot(edit play, 4, Spot { x: 140, y: 270 })
+  expect play.firing.load.pots[4].spot == Spot { x: 164, y: 246 } and play.is_restacked()
+  move_pot(edit play, 4, Spot { x: 980, y: 150 })
+  expect not play.is_restacked() and play.stacking?.refusal is none
+}
+
+test "only what lifted a pot can carry it, set it down or back out, and no other can be chosen" {
+  var play = new_stacking()
+  play.lift_pot(:pointer(1))
+  play.carry_pot(:pointer(1), Spot { x: 180, y: 60 })
+  move_pot(edit play, 1, Spot { x: 380, y: 60 })
+  play.back_out(:pointer(2))
+  play.set_pot_down(:pointer(2))
+  expect not play.is_restacked()
+  play.set_pot_down(:pointer(1))
+  expect play.firing.load == play.night.load.with_pot_at(0, Spot { x: 180, y: 60 })
 }
