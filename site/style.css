@@ -93,8 +93,11 @@ body { background: var(--night); }
   .tonight { position: static; max-width: none; padding: 0 0.75rem 0.4rem; }
   .tonight h2 { display: inline; margin-right: 0.4rem; font-size: 1.05rem; }
   .tonight p { display: inline; }
-  #kiln { width: min(100%, max(19rem, (100svh - 12.5rem) * 420 / 600)); aspect-ratio: 420 / 600; margin: auto; }
+  #kiln { width: min(100%, max(15rem, (100svh - 12.5rem) * 420 / 600)); aspect-ratio: 420 / 600; margin: auto; }
   .yard { flex-direction: column-reverse; align-items: stretch; gap: 0.3rem; }
   .choices { flex-direction: row-reverse; align-items: stretch; }
+  /* With two buttons beside the woodpile, each label takes two lines. */
+  .choices:has(> button + button) > button { flex: 0 0 4rem; padding: 0.2rem; line-height: 1.2; white-space: normal; }
+  .yard .choices.stacking > button { flex: 1; min-height: 3rem; }
   .news { max-width: none; min-height: 2lh; padding: 0 0.25rem; font-size: 0.8rem; }
 }

@@ -37,17 +37,41 @@ view Stoking() {
     <Stage/>
     <div class="yard">
       <News/>
-      <div class="choices">
-        <button
-          class.primary={market.pots_to_improve(game.firing) == 0}
-          disabled={game.play.ended_at is not none}
-          on.click={game.wait_for_dawn()}
-        >
-          "Wait for dawn"
-        </button>
-        <Woodpile/>
-      </div>
+      if game.play.stacking is none { <StokingChoices/> } else { <StackingChoices/> }
     </div>
   </div>
   <Orders/>
+}
+
+// "Stack the kiln" and "Done" can appear in each other's place, so each ignores the second half of a
+// double click.
+view StokingChoices() {
+  <div class="choices">
+    <button
+      class.primary={market.pots_to_improve(game.firing) == 0}
+      disabled={game.play.ended_at is not none}
+      on.click={game.wait_for_dawn()}
+    >
+      "Wait for dawn"
+    </button>
+    if game.play.can_stack() {
+      <button on.click={if event.click_count < 2 { game.begin_stacking() } else { game.focus_kiln() }}>
+        "Stack the kiln"
+      </button>
+    }
+    <Woodpile/>
+  </div>
+}
+
+// "Put them back" goes where the woodpile was, out of reach of a double tap on "Stack the kiln".
+view StackingChoices() {
+  <div class="choices stacking">
+    <button
+      class="primary"
+      on.click={if event.click_count < 2 { game.end_stacking() } else { game.focus_kiln() }}
+    >
+      "Done"
+    </button>
+    <button on.click={game.put_pots_back()}>"Put them back"</button>
+  </div>
 }

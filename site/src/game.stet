@@ -58,6 +58,26 @@ pub fn let_go(grip: Grip) {
   if @play.throws.get(thrown) is some(throw) { speaker.play(cues.of_throw(throw.flight)) }
 }
 
+pub fn begin_stacking() {
+  @play.begin_stacking()
+  focus_kiln()
+}
+
+pub fn put_pots_back() {
+  @play.put_pots_back()
+  focus_kiln()
+}
+
+pub fn end_stacking() {
+  @play.end_stacking()
+  focus_kiln()
+}
+
+pub fn choose_pot(pot: Int) { @play.choose_pot(pot) }
+pub fn lift_pot(grip: Grip) { @play.lift_pot(grip) }
+pub fn carry_pot(grip: Grip, spot: Spot) { @play.carry_pot(grip, spot) }
+pub fn set_pot_down(grip: Grip) { @play.set_pot_down(grip) }
+
 pub fn start_again() { switch_to(@play.night, places: @play.firing.load.places()) }
 
 // Asks first, if that would throw away a firing that has begun. Without `places`, the night has its

@@ -93,6 +93,10 @@ pub fn is_chipped(tab: BrowserTab, pot: Int) -> Bool {
   tab.count(css(".order:nth-child({pot}) .chip-note")) == 1
 }
 
+pub fn press_keys(tab: BrowserTab, keys: Str) {
+  for key in keys.split(' ') { tab.press(key) }
+}
+
 pub fn advice(tab: BrowserTab) -> Text { tab.texts(css(".tonight p")).join("") }
 pub fn title(tab: BrowserTab) -> Text { tab.texts(css(".tonight h2")).join("") }
 pub fn news(tab: BrowserTab) -> Text { tab.texts(css(".news")).join("") }

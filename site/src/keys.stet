@@ -4,10 +4,12 @@ import widgets/shortcuts { Command, Keys }
 import ./game
 import ./rules/aim
 import ./rules/flight { Point, point_at }
+import ./rules/play { Stacking }
 
 const fine_step = 10.0
 
 pub type Move = nudge(Point) | change_port(is_uphill: Bool) | swing | change_wood | put_down
+pub type StackingMove = carry(Point) | choose_pot(step: Int) | lift_or_set_down | return_pot
 
 // style.css turns the picture in just these windows, so that the kiln climbs up the screen. The
 // canvas can't be asked instead, since the help lists the keys at dawn too.
@@ -22,21 +24,38 @@ task follow_window {
   }
 }
 
-// Each arrow moves the mark the way that it points on the screen.
-fn arrow(label: Str, step: Point, side_on: Keys, upright: Keys) -> Command<Move> {
-  Command { id: :nudge(step), label, keys: if @is_upright { upright } else { side_on } }
+table Arrow | way: Str     | step: Point             | side_on: Keys | upright: Keys {
+  downhill  | "downhill"   | Point { x: -fine_step } | "left"       | "down"
+  uphill    | "uphill"     | Point { x: fine_step }  | "right"      | "up"
+  further   | "further in" | Point { y: fine_step }  | "up"         | "left"
+  nearer    | "nearer"     | Point { y: -fine_step } | "down"       | "right"
 }
 
-pub live commands: List<Command<Move>> = [
-  arrow("Aim downhill", Point { x: -fine_step }, side_on: "left", upright: "down"),
-  arrow("Aim uphill", Point { x: fine_step }, side_on: "right", upright: "up"),
-  arrow("Aim further in", Point { y: fine_step }, side_on: "up", upright: "left"),
-  arrow("Aim nearer", Point { y: -fine_step }, side_on: "down", upright: "right"),
+// Each arrow moves the mark, or a lifted pot, the way that it points on the screen.
+fn arrows<T>(verb: Str, move: fn(Point) -> T) -> List<Command<T>> {
+  Arrow.all.map(it => Command {
+    id: move(it.step),
+    label: "{verb} {it.way}",
+    keys: if @is_upright { it.upright } else { it.side_on },
+  })
+}
+
+pub live commands = arrows("Aim", step => Move.nudge(step)) + stick_commands
+pub live stacking_commands = arrows("Carry", step => StackingMove.carry(step)) + pot_commands
+
+const stick_commands: List<Command<Move>> = [
   Command { id: :change_port(false), label: "The port below", keys: "a" },
   Command { id: :change_port(true), label: "The port above", keys: "d" },
   Command { id: :swing, label: "Hold to swing, let go to throw", keys: "space" },
   Command { id: :put_down, label: "Stop the swing", keys: "escape" },
   Command { id: :change_wood, label: "Change wood", keys: "w" },
+]
+
+const pot_commands: List<Command<StackingMove>> = [
+  Command { id: :choose_pot(-1), label: "The previous pot", keys: "a" },
+  Command { id: :choose_pot(1), label: "The next pot", keys: "d" },
+  Command { id: :lift_or_set_down, label: "Lift the pot, or set it down", keys: "space" },
+  Command { id: :return_pot, label: "Return a lifted pot", keys: "escape" },
 ]
 
 var listener = shortcuts.Listener()
@@ -46,6 +65,7 @@ pub fn press(event: KeyEvent) {
 
   // A button that has the focus keeps the space bar for itself.
   if event.key == " " and page.exists("button:focus") { return }
+  if game.play.stacking is some(stacking) { return press_to_stack(event, stacking) }
   move = @listener.press(event, @commands) else return
   game.focus_kiln()
   match move {
@@ -61,6 +81,26 @@ pub fn press(event: KeyEvent) {
 fn nudge(step: Point) {
   wanted = point_at(game.play.mark) + step
   if aim.mark_near(wanted) == wanted.spot() { game.aim_at(wanted) }
+}
+
+fn press_to_stack(event: KeyEvent, stacking: Stacking) {
+  move = @listener.press(event, @stacking_commands) else return
+  game.focus_kiln()
+  match move {
+    :carry(step) => carry(step)
+    :choose_pot(step) => game.choose_pot(stacking.chosen + step)
+    :lift_or_set_down if event.repeat => {}
+    :lift_or_set_down if stacking.lift is none => game.lift_pot(:key)
+    :lift_or_set_down => game.set_pot_down(:key)
+    :return_pot => game.put_down()
+  }
+}
+
+// A pot isn't carried out of the kiln, where it could go out of sight.
+fn carry(step: Point) {
+  lift = game.play.lift() else return
+  wanted = (point_at(lift.spot) + step).spot()
+  if wanted.is_in_kiln() { game.carry_pot(:key, wanted) }
 }
 
 pub fn release(event: KeyEvent) {

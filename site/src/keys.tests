@@ -1,5 +1,8 @@
 import test_tabs { BrowserTab, css, wait }
-import ./helpers { give_up, kiln, news, open_game, pick_night, sticks_left, sticks_thrown }
+import ./helpers {
+  gauges, give_up, kiln, news, open_game, open_night, pick_night, places, press_keys, sticks_left,
+  sticks_thrown,
+}
 import ./picture/camera
 import ./picture/ink { Pixel }
 
@@ -100,6 +103,7 @@ const ways_to_the_kiln: List<(Stage, List<Text>, Int)> = [
   (:fresh, ["Nights", "Tight Pack"], 0),
   (:fresh, ["Nights", "Potluck"], 0),
   (:fresh, ["Start this night again"], 0),
+  (:fresh, ["Stack the kiln", "Done"], 0),
   (:under_way, ["Nights", "Tight Pack", "Abandon"], 0),
   (:under_way, ["Nights", "Tight Pack", "Keep stoking"], 1),
   (:under_way, ["Start this night again", "Abandon"], 0),
@@ -185,4 +189,61 @@ test "in any window, each arrow moves the mark the way it points, and the help s
     at = seen_by.see(mark) * (box.width / seen_by.width)
     expect tab.color_at(kiln(), at.x, at.y).b > 180  // The cross is chalk, and the floor is brown.
   }
+}
+
+test "a pot is chosen, carried and set down by keyboard alone, and the arrows turn with the picture" {
+  set_time_limit(2m)
+  (width, further_in, uphill) = each((1280, "up", "right"), (390, "left", "up"))
+  tab = open_night("First Fire")
+  tab.resize(width, 800)
+  press_keys(tab, "tab tab enter d space {further_in} {further_in} {further_in} space")
+  expect places(tab)[1] == (380, 180)
+  press_keys(tab, "space {uphill} {uphill} escape")
+  expect places(tab)[1] == (380, 180) and news(tab).ends_with("lift pot 2 with Space.")
+  press_keys(tab, "tab enter space")
+  wait(1200ms)
+  expect gauges(tab, 2) == ["13", "7"] and sticks_left(tab) == ["Pine 10"]
+}
+
+test "A and D go round the pots unless one is lifted, and the arrows only carry one that is" {
+  set_time_limit(2m)
+  tab = open_night("First Fire")
+  tab.click("Stack the kiln")
+  press_keys(tab, "up a")
+  expect news(tab).ends_with("lift pot 5 with Space.")
+  press_keys(tab, "d space d d right right right right")
+  expect news(tab) == "Pot 1 can stand here."
+  tab.press("space")
+  expect places(tab)[..2] == [(208, 150), (380, 150)]
+  press_keys(tab, "space right right")
+  expect news(tab) == "Pot 1 can't stand here."
+  tab.press("space")
+  expect news(tab) == "That's not on a shelf." and places(tab)[0] == (208, 150)
+
+  // The last two of these steps would leave the kiln, and aren't taken.
+  press_keys(tab, "space " + "down ".repeat(17) + "up up up up up space")
+  expect places(tab)[0] == (208, 50)
+}
+
+test "the three buttons give the kiln the focus and lift nothing, and Done returns a lifted pot" {
+  set_time_limit(2m)
+  way = each(Way.all)
+  tab = open_night("Falling Ash")
+  own = places(tab)
+  for button in ["Stack the kiln", "Put them back"] {
+    work(tab, button, way)
+    expect tab.is_focused(kiln()) and places(tab) == own
+    expect tab.texts(css(".choices button")) == ["Done", "Put them back"]
+
+    // A held Space lifts just once, and W does nothing.
+    tab.key_down("space")
+    tab.key_repeat("space")
+    tab.key_up("space")
+    press_keys(tab, "up w space space up")
+    expect places(tab)[0] == (180, 120) and news(tab) == "Pot 1 can stand here."
+  }
+
+  work(tab, "Done", way)
+  expect tab.is_focused(kiln()) and places(tab)[0] == (180, 120) and sticks_thrown(tab) == 0
+  expect tab.attribute("Pine, 11 left", "aria-pressed") == some("true")
 }

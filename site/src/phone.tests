@@ -57,7 +57,7 @@ test "on a phone held sideways, the woodpile shows beside the whole kiln, and a 
   tab.click("Steady hand")
   pick_night(tab, "The Great Firing")
   boxes = tab.bounding_boxes(css(controls))
-  expect boxes.size == 5 and boxes.all(box => is_in_window(box, 844, 390))
+  expect boxes.size == 6 and boxes.all(box => is_in_window(box, 844, 390))
   tab.tap("Oak, 7 left")
   wait(1s)
   expect tab.attribute("Oak, 7 left", "aria-pressed") == some("true")
@@ -121,4 +121,26 @@ test "in any wide window, the kiln and its controls show at once, and nothing co
   wait(1200ms)
   expect news(tab).size > 75
   expect_all_in_sight(tab, nights.season[4].load, width, height)
+}
+
+test "on any phone, the buttons for stacking show without scrolling, and cover nothing" {
+  set_time_limit(2m)
+  (width, height) = each((320, 568), (375, 553), (360, 640), (390, 800), (568, 320), (844, 390))
+  tab = open_phone(width, height)
+  tab.set_frame_rate(4)
+  for night in ["First Fire", "Tight Pack", "The Great Firing"] {
+    pick_night(tab, night)
+    opener = tab.bounding_box("Stack the kiln")
+    for button in ["Stack the kiln", "Done"] {
+      picture = tab.bounding_box(kiln())
+      boxes = tab.bounding_boxes(css(".choices button"))
+      expect boxes.all(box => is_in_window(box, width, height) and not box.overlaps(picture))
+      expect not tab.overflows_horizontally(css("html, .choices button"))
+      if button == "Done" {
+        expect not tab.bounding_box("Put them back").overlaps(opener)
+      }
+
+      tab.tap(button)
+    }
+  }
 }

@@ -2,7 +2,8 @@
 import ../game
 import ../rules/firing { Record }
 import ../rules/market
-import ../rules/play { Play }
+import ../rules/play { Play, Stacking }
+import ../rules/stacking { Refusal }
 import ../saved
 
 pub view News() {
@@ -10,6 +11,7 @@ pub view News() {
 }
 
 fn describe(play: Play) -> Text {
+  if play.stacking is some(it) { return describe_stacking(play, it) }
   if play.ended_at is not none and play.news is not :landed(_, _) { return "" }
   match play.news {
     :nothing if play.throws.is_empty() and saved.is_steady =>
@@ -21,6 +23,24 @@ fn describe(play: Play) -> Text {
     :landed(spot, _) if not spot.is_in_kiln() =>
       "That stick fell outside, and burns there for nothing."
     :landed(_, before) => describe_changes(before, play.firing.records)
+  }
+}
+
+fn describe_stacking(play: Play, now: Stacking) -> Text {
+  if now.refusal is some(refusal) { return explain(refusal) }
+  number = now.chosen + 1
+  match play.next_fit() {
+    none => "Drag a pot to move it. Or choose with A and D, and lift pot {number} with Space."
+    some(:stands(_)) => "Pot {number} can stand here."
+    some(:refused(_)) => "Pot {number} can't stand here."
+  }
+}
+
+fn explain(refusal: Refusal) -> Text {
+  match refusal {
+    :off_shelf => "That's not on a shelf."
+    :shelf_full => "That shelf is full."
+    :too_close(pot) => "That's too close to pot {pot + 1}."
   }
 }
 

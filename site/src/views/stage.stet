@@ -71,7 +71,13 @@ pub view Stage() {
   <canvas
     id="kiln"
     role="application"
-    aria-label="The kiln. Aim with the arrow keys, and hold Space to throw."
+    aria-label={
+      if game.play.stacking is none {
+        "The kiln. Aim with the arrow keys, and hold Space to throw."
+      } else {
+        "The kiln. Choose a pot with A and D, lift it with Space, and carry it with the arrow keys."
+      }
+    }
     tabindex="0"
     autofocus
     on.blur={game.put_down()}

@@ -32,6 +32,7 @@
 
 @media (width < 44rem) {
   .woodpile, .wood { flex: 1; min-width: 0; }
+  .wood { grid-template-columns: minmax(0, 1fr); padding-inline: min(0.6rem, 2vw); }
   .sticks { gap: 2px; }
   .sticks i { flex: 0 1 5px; }
 }
