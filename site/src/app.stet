@@ -37,14 +37,14 @@ view Stoking() {
     <Stage/>
     <div class="yard">
       <News/>
-      if game.play.stacking is none { <StokingChoices/> } else { <StackingChoices/> }
+      if game.is_stacking { <StackingChoices/> } else { <StokingChoices/> }
     </div>
   </div>
   <Orders/>
 }
 
-// "Stack the kiln" and "Done" can appear in each other's place, so each ignores the second half of a
-// double click.
+// "Stack the kiln" and "Done" can appear in each other's place, so each ignores the second half of
+// a double click.
 view StokingChoices() {
   <div class="choices">
     <button
@@ -55,7 +55,9 @@ view StokingChoices() {
       "Wait for dawn"
     </button>
     if game.play.can_stack() {
-      <button on.click={if event.click_count < 2 { game.begin_stacking() } else { game.focus_kiln() }}>
+      <button
+        on.click={if event.click_count < 2 { game.begin_stacking() } else { game.focus_kiln() }}
+      >
         "Stack the kiln"
       </button>
     }

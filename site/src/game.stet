@@ -18,6 +18,8 @@ import ./sound/speaker
 pub var play = first_play()
 pub live firing = @play.firing
 pub live forecast = @play.forecast()
+pub live is_stacking = @play.stacking is not none
+pub live shown_pots = @play.shown_load().pots
 
 live book = Logbook.of(@play)
 

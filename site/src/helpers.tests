@@ -97,6 +97,16 @@ pub fn press_keys(tab: BrowserTab, keys: Str) {
   for key in keys.split(' ') { tab.press(key) }
 }
 
+// The cards that say that their pots are in shade, as in "2: Behind pot 5".
+pub fn behind(tab: BrowserTab) -> List<Text> {
+  var found = List<Text>()
+  for i, line in tab.texts(css(".progress")) {
+    if line.contains("Behind") { found.push("{i + 1}: {line}") }
+  }
+
+  found
+}
+
 pub fn advice(tab: BrowserTab) -> Text { tab.texts(css(".tonight p")).join("") }
 pub fn title(tab: BrowserTab) -> Text { tab.texts(css(".tonight h2")).join("") }
 pub fn news(tab: BrowserTab) -> Text { tab.texts(css(".news")).join("") }

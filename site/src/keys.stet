@@ -25,10 +25,10 @@ task follow_window {
 }
 
 table Arrow | way: Str     | step: Point             | side_on: Keys | upright: Keys {
-  downhill  | "downhill"   | Point { x: -fine_step } | "left"       | "down"
-  uphill    | "uphill"     | Point { x: fine_step }  | "right"      | "up"
-  further   | "further in" | Point { y: fine_step }  | "up"         | "left"
-  nearer    | "nearer"     | Point { y: -fine_step } | "down"       | "right"
+  downhill  | "downhill"   | Point { x: -fine_step } | "left"        | "down"
+  uphill    | "uphill"     | Point { x: fine_step }  | "right"       | "up"
+  further   | "further in" | Point { y: fine_step }  | "up"          | "left"
+  nearer    | "nearer"     | Point { y: -fine_step } | "down"        | "right"
 }
 
 // Each arrow moves the mark, or a lifted pot, the way that it points on the screen.

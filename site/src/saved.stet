@@ -23,6 +23,7 @@ fn Ledger.enter(edit self, score: Score) {
 }
 
 live ledger = storage.slot("ledger", Ledger {})
+
 // This has a slot of its own, so that a tab with an older page can't drop it when it saves a score.
 live restacked_ledger = storage.slot("restacked ledger", Ledger {})
 live steady_hand = storage.slot("steady hand", false)
@@ -38,7 +39,11 @@ pub fn best_stars(title: Str) -> Stars { @ledger.value.stars(title) }
 pub fn best_restacked_stars(title: Str) -> Stars { @restacked_ledger.value.stars(title) }
 
 pub fn record(score: Score) {
-  if score.is_restacked { @restacked_ledger.change(it => it.enter(score)) } else { record_own(score) }
+  if score.is_restacked {
+    @restacked_ledger.change(it => it.enter(score))
+  } else {
+    record_own(score)
+  }
 }
 
 // This is the only way in which a night's own stars change.
@@ -50,7 +55,9 @@ fn record_own(score: Score) {
 
 // Someone who comes back goes on from the first night that has no stars, at any stack.
 pub fn next_night() -> Night {
-  nights.season.first_where(night => best_stars(night.title) + best_restacked_stars(night.title) == 0) else nights.season[0]
+  nights.season.first_where(
+    night => best_stars(night.title) + best_restacked_stars(night.title) == 0
+  ) else nights.season[0]
 }
 
 pub const logbook_key = "firing"

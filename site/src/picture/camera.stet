@@ -58,7 +58,9 @@ pub fn Camera.looks_uphill(self) -> Bool { @across.x < 0.0 }
 
 pub fn Camera.see(self, point: Point) -> Pixel { @at(point.x, point.y, z: point.z) }
 
-pub fn Camera.foot_of(self, pot: Pot) -> Pixel { @see(point_at(pot.spot, z: F64(kiln.shelf_height))) }
+pub fn Camera.foot_of(self, pot: Pot) -> Pixel {
+  @see(point_at(pot.spot, z: F64(kiln.shelf_height)))
+}
 
 // The point on the floor that shows at this pixel.
 pub fn Camera.floor_under(self, pixel: Pixel) -> Point {

@@ -7,8 +7,8 @@ import ../rules/play { Play }
 import ./camera { Camera }
 import ./ink { Pen, Pixel, disc, line, polygon }
 
-const chalk = "#fff4dc"
-const alarm = "#ff5d6c"
+pub const chalk = "#fff4dc"
+pub const alarm = "#ff5d6c"
 
 // The wedge of floor that can be seen through the port from where the stoker stands.
 pub fn draw_reach(pen: Pen, camera: Camera, play: Play) {
@@ -28,14 +28,14 @@ pub fn draw(pen: Pen, camera: Camera, play: Play, flight: Flight) {
   pen.global_alpha = if play.hold is none { 0.6 } else { 1.0 }
   for step in 4..flight.path.size by 4 { disc(pen, camera.see(flight.path[step]), 1.7, color) }
   pen.global_alpha = 1
-  draw_cross(pen, camera.see(point_at(play.mark)))
+  draw_cross(pen, camera.see(point_at(play.mark)), chalk)
   if flight.path.last() is some(rest) { draw_ring(pen, camera.see(rest), color) }
 }
 
-fn draw_cross(pen: Pen, at: Pixel) {
+pub fn draw_cross(pen: Pen, at: Pixel, color: Str) {
   for arm in [Pixel { x: 7.0, y: 4.5 }, Pixel { x: 7.0, y: -4.5 }] {
     line(pen, [at - arm, at + arm], "rgb(0 0 0 / 0.5)", 4.5)
-    line(pen, [at - arm, at + arm], chalk, 2.0)
+    line(pen, [at - arm, at + arm], color, 2.0)
   }
 }
 

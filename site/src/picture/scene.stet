@@ -13,6 +13,7 @@ import ./landscape
 import ./masonry
 import ./plume
 import ./pottery { Shape }
+import ./stacking_guide
 import ./stoker
 import ./tags
 import ./vault
@@ -26,7 +27,7 @@ pub fn draw_backdrop(pen: Pen, camera: Camera, daylight: F64) {
 
 pub fn draw(pen: Pen, sheet: Pen, camera: Camera, play: Play) {
   // Every pot is drawn as its own record stands now, and not as it was or is forecast to be.
-  spec pots = play.firing.load.pots
+  spec pots = play.shown_load().pots
   claim every i, pot in pots { draw_pot(pot: pot, record: play.firing.records[i]) called }
   claim before draw_pot(_, _, pot, record, _) {
     any i in 0..pots.size { pot == pots[i] and record == play.firing.records[i] }
@@ -36,7 +37,8 @@ pub fn draw(pen: Pen, sheet: Pen, camera: Camera, play: Play) {
 
   next_flight = play.next_flight()
   draw_floor(pen, sheet, camera, play, next_flight)
-  draw_pots(pen, camera, play.firing.load.pots, play.firing.records, play.daylight())
+  stacking_guide.draw_rings(pen, camera, play)
+  draw_pots(pen, camera, play.shown_load().pots, play.firing.records, play.daylight())
   masonry.draw_front(pen, camera)
   vault.draw_near_end(pen, camera)
   pen.global_alpha = 1.0 - play.daylight()
@@ -44,6 +46,7 @@ pub fn draw(pen: Pen, sheet: Pen, camera: Camera, play: Play) {
   draw_tags(pen, camera, play)
   pen.global_alpha = 1
   if next_flight is some(flight) { guide.draw(pen, camera, play, flight) }
+  stacking_guide.draw_mark(pen, camera, play)
   if play.throws.last() is some(throw) { stoker.draw_flying(pen, camera, throw, play.clock) }
   stoker.draw(pen, camera, play)
   if play.daylight() > 0.0 {
@@ -52,8 +55,10 @@ pub fn draw(pen: Pen, sheet: Pen, camera: Camera, play: Play) {
 }
 
 fn draw_floor(pen: Pen, sheet: Pen, camera: Camera, play: Play, next_flight: Flight?) {
-  load = play.firing.load
+  load = play.shown_load()
+  if play.stacking is not none { stacking_guide.light_floor(pen, camera, load.pots) }
   for shelf in load.shelves { masonry.draw_shelf(pen, camera, shelf) }
+  if play.stacking is not none { stacking_guide.light_shelves(pen, camera, load) }
   if next_flight is some(flight) {
     guide.draw_reach(pen, camera, play)
     plume.draw(pen, sheet, camera, flight.landing.stick, load.pots, 0.68)
@@ -98,7 +103,7 @@ fn draw_pot(pen: Pen, camera: Camera, pot: Pot, record: Record, daylight: F64) {
 }
 
 fn draw_tags(pen: Pen, camera: Camera, play: Play) {
-  (pots, forecast) = (play.firing.load.pots, play.forecast())
+  (pots, forecast) = (play.shown_load().pots, play.forecast())
   arranged = tags.arrange(camera, pots)
   for tag in arranged { tags.draw_string(pen, tag) }
   for tag in arranged {

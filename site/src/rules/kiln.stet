@@ -47,7 +47,7 @@ pub data Load { shelves: List<Shelf>, pots: List<Pot> }
 
 pub fn Load.places(self) -> List<Spot> { @pots.map(pot => pot.spot) }
 
-pub fn Load.with_pot_at(self, moved: Int, spot: Spot) -> Load {
+pub fn Load.with_pot_at(take self, moved: Int, spot: Spot) -> Load {
   var load = self
   load.pots[moved].spot = spot
   load

@@ -199,6 +199,17 @@ pub fn Play.next_fit(self) -> Fit? {
   stacking.fit(@firing.load, try @stacking?.chosen, try @lift()?.spot)
 }
 
+// The load as it's drawn, with a lifted pot where it would stand, or else where it's being held.
+pub fn Play.shown_load(self) -> Load {
+  claim has_same_pots(result, @firing.load)
+  claim every i, pot in @firing.load.pots {
+    result.pots[i] == pot or (@lift() is not none and @stacking?.chosen == some(i))
+  }
+
+  Stacking { chosen, lift: some(lift), .. } = @stacking else return @firing.load
+  @firing.load.with_pot_at(chosen, if @next_fit() is :stands(spot) { spot } else { lift.spot })
+}
+
 pub fn Play.set_pot_down(edit self, grip: Grip) {
   // The pot stands where the player was shown that it would, or else it goes back. No other moves.
   claim if old @lift()?.grip == grip

@@ -4,7 +4,9 @@ import ./kiln { Form, Load, Pot, Shelf, Spot }
 const most_on_a_shelf = 3
 
 // The least gap between two pots' rims.
-pub const clearance = 10
+const clearance = 10
+
+pub const shade_length = 500
 
 // Whether every pot stands wholly on a shelf, three at most to each, and clear of the others.
 pub fn is_sound(load: Load) -> Bool {
@@ -161,4 +163,24 @@ spec fn follows_the_steps(load: Load, moved: Int, shelf: Shelf, slid: Pot, found
       and place == slid.spot
       and every i, other in load.pots { i == moved or are_clear(slid, other) }
   }
+}
+
+// Whether this place is straight uphill of a large pot, and near enough to be shaded while
+// stacking.
+fn shades(pot: Pot, spot: Spot) -> Bool {
+  pot.form.is_large
+    and 0 < spot.x - pot.spot.x <= shade_length
+    and (spot.y - pot.spot.y).abs() <= pot.form.radius
+}
+
+// The position in the load of the pot that shades this place, or of the furthest uphill that does.
+pub fn pot_shading(pots: [Pot], spot: Spot) -> Int? {
+  claim (result is none) == every pot in pots { not shades(pot, spot) }
+  claim if result is some(found) {
+    0 <= found < pots.size
+      and shades(pots[found], spot)
+      and every pot in pots { not shades(pot, spot) or pot.spot.x <= pots[found].spot.x }
+  }
+
+  List.filled_by(pots.size, i => i).filter(i => shades(pots[i], spot)).max_by(i => pots[i].spot.x)
 }

@@ -101,3 +101,24 @@ test "any drops go as the four steps say, and leave a sound stack" (
   expect is_sound(load)
   nights.expect_sound_stacking(load)
 }
+
+test "shade is as wide as a large pot and 500 centimeters long, edges included" {
+  pots = first_fire_with([(5, 180, 150), (1, 180, 60)]).pots
+  for (x, y) in [(380, 150), (680, 121), (680, 179)] {
+    expect pot_shading(pots, Spot { x, y }) == some(4)
+  }
+
+  // The last two are the jar's own place, and one that's behind only the teapot.
+  for (x, y) in [(681, 150), (380, 120), (380, 180), (170, 150), (180, 150), (380, 60)] {
+    expect pot_shading(pots, Spot { x, y }) is none
+  }
+}
+
+test "of two pots that shade a place, the one that's further uphill is named" {
+  (lower, upper) = each((1, 4), (4, 1))
+  load = nights.season[4].load
+    .with_pot_at(lower, Spot { x: 180, y: 150 })
+    .with_pot_at(upper, Spot { x: 380, y: 140 })
+  expect pot_shading(load.pots, Spot { x: 580, y: 150 }) == some(upper)
+  expect pot_shading(load.pots, Spot { x: 580, y: 170 }) == some(if upper == 4 { 1 } else { 4 })
+}

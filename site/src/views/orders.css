@@ -47,3 +47,4 @@
 .progress { margin: 0; color: var(--faded); }
 .ready .progress { color: var(--good); font-weight: 600; }
 .lost .progress, .chip-note { color: var(--bad); }
+.behind { color: #a9bcff; font-weight: 600; }

@@ -6,6 +6,7 @@ import ../rules/finish { Band }
 import ../rules/firing { Record }
 import ../rules/kiln { Pot }
 import ../rules/market { Progress }
+import ../rules/stacking
 import ./pot_picture { PotPicture }
 
 table describe(progress: Progress) -> Str {
@@ -23,14 +24,25 @@ pub fn range_of(band: Band) -> Text {
 }
 
 pub view Orders() {
+  live shading_pots = game.shown_pots.map(pot => {
+    if game.is_stacking { stacking.pot_shading(game.shown_pots, pot.spot) } else { none }
+  })
+
   <ol class="orders" aria-label="Orders">
     for i, pot in game.firing.load.pots key i {
-      <Order number={i + 1} pot={pot} now={game.firing.records[i]} next={game.forecast[i]}/>
+      <Order
+        number={i + 1}
+        pot={pot}
+        now={game.firing.records[i]}
+        next={game.forecast[i]}
+        behind={@shading_pots[i]}
+      />
     }
   </ol>
 }
 
-view Order(number: Int, pot: Pot, now: Record, next: Record) {
+// `behind` is the position in the load of a pot that shades this one.
+view Order(number: Int, pot: Pot, now: Record, next: Record, behind: Int?) {
   live progress = market.progress(now, pot.order)
 
   <li class="order" class.ready={@progress == :ready} class.lost={@progress.is_lost()}>
@@ -44,7 +56,12 @@ view Order(number: Int, pot: Pot, now: Record, next: Record) {
     <Gauge measure={:heat} now={now.heat} next={next.heat} wanted={pot.order.heat}/>
     <Gauge measure={:ash} now={now.ash} next={next.ash} wanted={pot.order.ash}/>
     <p class="progress">
-      {describe(@progress)}
+      // This takes the line over, since a taller card could shift the kiln in the middle of a drag.
+      if behind is some(large) {
+        <span class="behind">"Behind pot {large + 1}"</span>
+      } else {
+        {describe(@progress)}
+      }
       if now.is_chipped { <span class="chip-note">", chipped"</span> }
     </p>
   </li>

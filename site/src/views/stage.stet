@@ -72,7 +72,7 @@ pub view Stage() {
     id="kiln"
     role="application"
     aria-label={
-      if game.play.stacking is none {
+      if not game.is_stacking {
         "The kiln. Aim with the arrow keys, and hold Space to throw."
       } else {
         "The kiln. Choose a pot with A and D, lift it with Space, and carry it with the arrow keys."
