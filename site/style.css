@@ -48,6 +48,8 @@ body { background: var(--night); }
   user-select: none;
 }
 
+#kiln.stacking { cursor: grab; }
+#kiln.stacking:active { cursor: grabbing; }
 #kiln:focus-visible { outline: 1px solid #ff9a3c55; outline-offset: -1px; }
 
 /* These two lie over the empty sky and the empty hillside. */

@@ -43,8 +43,6 @@ view Stoking() {
   <Orders/>
 }
 
-// "Stack the kiln" and "Done" can appear in each other's place, so each ignores the second half of
-// a double click.
 view StokingChoices() {
   <div class="choices">
     <button
@@ -54,26 +52,15 @@ view StokingChoices() {
     >
       "Wait for dawn"
     </button>
-    if game.play.can_stack() {
-      <button
-        on.click={if event.click_count < 2 { game.begin_stacking() } else { game.focus_kiln() }}
-      >
-        "Stack the kiln"
-      </button>
-    }
+    if game.play.can_stack() { <button on.click={game.begin_stacking()}>"Stack the kiln"</button> }
     <Woodpile/>
   </div>
 }
 
-// "Put them back" goes where the woodpile was, out of reach of a double tap on "Stack the kiln".
+// "Put them back" goes where the woodpile was, out of reach of a second tap on "Stack the kiln".
 view StackingChoices() {
   <div class="choices stacking">
-    <button
-      class="primary"
-      on.click={if event.click_count < 2 { game.end_stacking() } else { game.focus_kiln() }}
-    >
-      "Done"
-    </button>
+    <button class="primary" on.click={game.end_stacking()}>"Done"</button>
     <button on.click={game.put_pots_back()}>"Put them back"</button>
   </div>
 }

@@ -1,6 +1,7 @@
 // What the page tests share.
 import json
 import test_tabs { BrowserTab, TestColor, css, open_blank_tab, wait }
+import ./picture/camera
 import ./rules/kiln { Form, Spot }
 import ./rules/logbook { Logbook }
 import ./rules/nights
@@ -75,6 +76,33 @@ pub fn places(tab: BrowserTab) -> List<(Int, Int)> {
   book = kept_logbook(tab)
   night = nights.season.first_where(it => it.title == book.title) else panic("It's a potluck.")
   (book.places else night.load.places()).map(spot => (Int(spot.x), Int(spot.y)))
+}
+
+// Where the middle of a pot that stands at this place shows, in a window of any size.
+pub fn pixel_on_shelf(tab: BrowserTab, place: (Int, Int)) -> (F64, F64) {
+  box = tab.bounding_box(kiln())
+  seen_by = camera.fitting(box.width, box.height)
+  at = seen_by.at(F64(place.0), F64(place.1), z: 10.0) * (box.width / seen_by.width)
+  (at.x, at.y)
+}
+
+// Takes the pot that has this number by its middle, with the mouse, and holds it at this place.
+pub fn carry_pot(tab: BrowserTab, pot: Int, x: Int, y: Int) {
+  (from, to) = (pixel_on_shelf(tab, places(tab)[pot - 1]), pixel_on_shelf(tab, (x, y)))
+  tab.point_at(kiln(), from.0, from.1)
+  tab.pointer_down()
+  tab.point_at(kiln(), to.0, to.1)
+}
+
+pub fn move_pot(tab: BrowserTab, pot: Int, x: Int, y: Int) {
+  carry_pot(tab, pot, x, y)
+  tab.pointer_up()
+}
+
+pub fn open_stacking(night: Str) -> BrowserTab {
+  tab = open_night(night)
+  tab.click("Stack the kiln")
+  tab
 }
 
 // Reloads the tab as if its pots had been left at these places.

@@ -46,6 +46,18 @@ pub fn Shape.radius(self) -> F64 { F64(@form.radius) }
 pub fn Shape.height(self) -> F64 { -@lip().y }
 fn Shape.lip(self) -> Pixel { @side[@side.size - 1] }
 
+// Whether this point is inside the outline, taken as straight lines between its points.
+pub fn Shape.covers(self, point: Pixel) -> Bool {
+  for i in 1..@side.size {
+    (low, high) = (@side[i - 1], @side[i])
+    if high.y <= point.y <= low.y {
+      return point.x.abs() <= low.x + (high.x - low.x) * (low.y - point.y) / (low.y - high.y)
+    }
+  }
+
+  false
+}
+
 // Draws the pot, and has `decorate` paint its surface. Nothing painted there spills over its edge.
 pub fn Shape.draw(self, pen: Pen, clay: Color, lip: Color, decorate: fn()) {
   claim (Shape.draw_chip called) == @is_chipped

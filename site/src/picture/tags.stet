@@ -41,6 +41,10 @@ fn Tag.left(self) -> F64 { @at.x - (width + margin) / 2.0 * @scale }
 fn Tag.right(self) -> F64 { @at.x + (width + margin) / 2.0 * @scale }
 fn Tag.bottom(self) -> F64 { @at.y + (height + margin) * @scale }
 
+pub fn Tag.covers(self, pixel: Pixel) -> Bool {
+  @left() <= pixel.x <= @right() and @at.y <= pixel.y <= @bottom()
+}
+
 fn Tag.overlaps(self, other: Tag) -> Bool {
   @left() < other.right()
     and other.left() < @right()

@@ -1,9 +1,12 @@
-// The canvas that the kiln is drawn on, and the pointer's way of throwing.
+// The canvas that the kiln is drawn on, and the pointer's ways of throwing and stacking.
 import browser
 import ../game
-import ../picture/camera { fitting }
+import ../picture/camera { Camera, fitting }
 import ../picture/easel { Easel }
 import ../picture/ink { Pixel }
+import ../picture/picking
+import ../rules/flight { Point, point_at }
+import ../rules/play { Grip }
 
 fn animate(canvas: HTMLCanvasElement) {
   var easel = Easel.on(canvas) else return
@@ -19,12 +22,53 @@ fn animate(canvas: HTMLCanvasElement) {
   }
 }
 
+// The camera, and how many of its pixels there are to each of the screen's.
+fn camera_for(event: PointerEvent) -> (Camera, F64) {
+  camera = fitting(event.width, event.height)
+  (camera, camera.width / event.width)
+}
+
+fn floor_under(event: PointerEvent) -> Point {
+  (camera, zoom) = camera_for(event)
+  camera.floor_under(Pixel { x: event.x, y: event.y } * zoom)
+}
+
 // During a swing, only the pointer that began it can move the mark.
 fn follow(event: PointerEvent) {
+  if game.is_stacking { return drag(event) }
   if game.play.hold is some(hold) and hold.grip != :pointer(event.id) { return }
-  camera = fitting(event.width, event.height)
-  pixel = Pixel { x: event.x, y: event.y } * (camera.width / event.width)
-  game.aim_at(camera.floor_under(pixel))
+  game.aim_at(floor_under(event))
+}
+
+// In the screen's pixels, a press may miss a pot by this much, and a click may wander this far.
+const reach = 12.0
+const click_wander = 5.0
+
+// How a pot was picked up. `offset` goes from the floor under the pointer to the pot's middle, so
+// that the pot doesn't jump, whatever part of it was pressed.
+data Pickup { id: Int, x: F64, y: F64, offset: Point, is_drag: Bool = false }
+
+var pickup: Pickup? = none
+
+fn pick_up(event: PointerEvent) {
+  if game.play.lift() is not none { return }
+  (camera, zoom) = camera_for(event)
+  pots = game.firing.load.pots
+  pot = picking.pot_at(camera, pots, Pixel { x: event.x, y: event.y } * zoom, reach * zoom)
+    else return
+  offset = point_at(pots[pot].spot) - floor_under(event)
+  @pickup = Pickup { id: event.id, x: event.x, y: event.y, offset }
+  game.choose_pot(pot)
+  game.lift_pot(:pointer(event.id))
+  game.focus_kiln()
+}
+
+fn drag(event: PointerEvent) {
+  began = @pickup else return
+  is_drag = began.is_drag or (event.x - began.x).hypot(event.y - began.y) > click_wander
+  if event.id != began.id or not is_drag { return }
+  @pickup = Pickup { ..began, is_drag }
+  game.carry_pot(:pointer(event.id), (floor_under(event) + began.offset).spot())
 }
 
 // Two presses that are this close, in time and in pixels, are a double click or tap.
@@ -54,22 +98,27 @@ fn is_second_half(event: PointerEvent) -> Bool {
 
 fn press(event: PointerEvent) {
   if event.button != 0 or is_second_half(event) { return }
+  if game.is_stacking { return pick_up(event) }
   follow(event)
   game.grab(:pointer(event.id))
 }
 
-// Letting go outside the picture is a way to think better of a throw.
+// Letting go outside the picture is a way to think better of a throw, or of moving a pot.
 fn release(event: PointerEvent) {
-  if 0.0 <= event.x <= event.width and 0.0 <= event.y <= event.height {
-    game.let_go(:pointer(event.id))
+  grip: Grip = :pointer(event.id)
+  if not (0.0 <= event.x <= event.width and 0.0 <= event.y <= event.height) {
+    game.back_out(grip)
+  } else if game.is_stacking {
+    game.set_pot_down(grip)
   } else {
-    game.back_out(:pointer(event.id))
+    game.let_go(grip)
   }
 }
 
 pub view Stage() {
   <canvas
     id="kiln"
+    class.stacking={game.is_stacking}
     role="application"
     aria-label={
       if not game.is_stacking {

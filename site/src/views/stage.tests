@@ -1,5 +1,8 @@
 import test_tabs { BrowserTab, css, wait }
-import ../helpers { give_up, kiln, open_game, pixel, point, sticks_left, sticks_thrown }
+import ../helpers {
+  carry_pot, give_up, kiln, move_pot, news, open_game, open_night, open_stacking, pixel,
+  pixel_on_shelf, places, point, sticks_left, sticks_thrown,
+}
 
 with test_tabs
 
@@ -92,4 +95,78 @@ test "whatever a stray finger does during a swing, the stick is thrown as it wou
   if holder == :mouse { tab.pointer_up() } else { tab.key_up("space") }
   wait(1200ms)
   expect tab.texts(css(".heat .reading b")) == ["0", "0", "0", "0", "31"]
+}
+
+test "a pot goes as far as it's dragged, by whatever part, and a click that wobbles moves nothing" {
+  tab = open_stacking("First Fire")
+  (x, y) = pixel_on_shelf(tab, (980, 150))
+  (to_x, to_y) = pixel_on_shelf(tab, (780, 200))
+  tab.point_at(kiln(), x + 10.0, y - 60.0)
+  tab.pointer_down()
+  tab.point_at(kiln(), x + 13.0, y - 63.0)
+  tab.pointer_up()
+  expect places(tab)[4] == (980, 150)
+  tab.pointer_down()
+  tab.point_at(kiln(), to_x + 13.0, to_y - 63.0)
+  tab.pointer_up()
+  expect places(tab)[4] == (780, 200)
+
+  // Once it's a drag, it can end as near to its start as the player likes.
+  carry_pot(tab, 5, 780, 240)
+  tab.point_at(kiln(), to_x + 0.925, to_y - 0.155)
+  tab.pointer_up()
+  expect places(tab)[4] == (781, 200)
+}
+
+type Return = escapes | drags_off | leaves_tab | is_done | puts_back
+
+test "a dragged pot is returned by Escape, leaving the picture or the tab, or a button, and stays there" {
+  set_time_limit(2m)
+  tab = open_stacking("First Fire")
+  own = places(tab)
+  carry_pot(tab, 1, 180, 60)
+  expect news(tab) == "Pot 1 can stand here."
+  way = each(Return.all)
+  match way {
+    :escapes => tab.press("escape")
+    :drags_off => tab.point_at(kiln(), 280.0, 640.0)
+    :leaves_tab => {
+      tab.hide()
+      tab.show()
+    }
+    :is_done => tab.press_in("Done", "enter")
+    :puts_back => tab.press_in("Put them back", "enter")
+  }
+
+  if way != :drags_off { point(tab, 180.0, 90.0) }
+  tab.pointer_up()
+  expect places(tab) == own and sticks_thrown(tab) == 0
+  expect news(tab).starts_with(if way == :is_done { "Point between" } else { "Drag a pot" })
+}
+
+test "neither a second finger nor the keys disturb a pot that's being dragged" {
+  tab = open_stacking("First Fire")
+  (from, to) = (pixel_on_shelf(tab, (180, 150)), pixel_on_shelf(tab, (180, 60)))
+  other = pixel_on_shelf(tab, (380, 150))
+  tab.finger_down(kiln(), from.0, from.1)
+  tab.finger_down(kiln(), other.0, other.1, finger: 2)
+  tab.finger_move(kiln(), to.0, to.1)
+  tab.finger_move(kiln(), other.0 + 20.0, other.1 - 40.0, finger: 2)
+  tab.finger_up(finger: 2)
+  slide_finger_off(tab)
+  for key in ["d", "up", "space"] { tab.press(key) }
+  tab.finger_up()
+  expect places(tab)[..2] == [(180, 60), (380, 150)]
+}
+
+test "a double click on a button doesn't undo it, or put the pots back" {
+  set_time_limit(2m)
+  (width, height) = each((1280, 800), (390, 800), (844, 390))
+  tab = open_stacking("First Fire")
+  tab.resize(width, height)
+  move_pot(tab, 1, 180, 60)
+  tab.double_click("Done")
+  expect tab.is_visible("Stack the kiln") and tab.count(css("dialog")) == 0
+  tab.double_click("Stack the kiln")
+  expect tab.is_visible("Done") and places(tab)[0] == (180, 60)
 }
