@@ -1,5 +1,5 @@
 import test_tabs { BoundingBox, BrowserTab, css, open_blank_tab, wait }
-import ./helpers { give_up, kiln, news, pick_night, sticks_left }
+import ./helpers { advice, give_up, kiln, news, pick_night, pixel_on_shelf, places, sticks_left }
 import ./picture/camera { side_on }
 import ./picture/ink { Pixel }
 import ./rules/flight { point_at }
@@ -143,4 +143,30 @@ test "on any phone, the buttons for stacking show without scrolling, and cover n
       tab.tap(button)
     }
   }
+}
+
+test "a finger drags a pot to another shelf, but a tap or a canceled touch moves nothing" {
+  set_time_limit(2m)
+  (width, height) = each((390, 800), (844, 390))
+  tab = open_phone(width, height)
+  tab.set_frame_rate(4)
+  tab.click("Steady hand")
+  pick_night(tab, "The Great Firing")
+  expect is_in_window(tab.bounding_box("Stack the kiln"), width, height)
+  tab.tap("Stack the kiln")
+  (from, to) = (pixel_on_shelf(tab, (780, 70)), pixel_on_shelf(tab, (380, 150)))
+  tab.finger_down(kiln(), from.0, from.1 - 8.0)
+  tab.finger_up()
+  expect places(tab)[6] == (780, 70) and advice(tab) == nights.season[4].advice
+  for is_canceled in [true, false] {
+    tab.finger_down(kiln(), from.0, from.1)
+    tab.finger_move(kiln(), to.0, to.1)
+    expect news(tab) == "Pot 7 can stand here."
+    if is_canceled { tab.cancel_touch() } else { tab.finger_up() }
+    expect places(tab)[6] == (if is_canceled { (780, 70) } else { (380, 150) })
+    expect news(tab).starts_with("Drag a pot")
+  }
+
+  tab.tap("Done")
+  expect advice(tab).starts_with("Your own stack.") and sticks_left(tab) == ["Pine 13", "Oak 7"]
 }

@@ -1,8 +1,13 @@
-// Firing a load that the player has restacked.
-import test_tabs { BrowserTab, css }
+// Stacking the kiln, and firing a load that the player has restacked.
+import test_tabs { BrowserTab, css, wait }
 import ./helpers {
-  advice, gauges, give_up, open_game, open_night, pick_night, places, reload_with, throw_at, title,
+  advice, behind, gauges, give_up, is_chipped, kiln, move_pot, news, open_game, open_night,
+  open_stacking, pick_night, places, point, press_keys, reload_with, sticks_left, throw_at, title,
 }
+import ./picture/camera
+import ./picture/ink { Pixel }
+import ./picture/tags
+import ./rules/kiln as plan { Spot }
 import ./rules/nights
 
 with test_tabs
@@ -10,6 +15,114 @@ with test_tabs
 const own_places = [(180, 150), (380, 150), (580, 230), (780, 90), (980, 150)]
 const moved_places = [(180, 120), (380, 150), (580, 230), (780, 90), (980, 150)]
 const restacked_advice = "Your own stack. There may be no way to fill every order."
+
+test "a jar that's moved to the lowest shelf shelters the pot behind it" {
+  set_time_limit(2m)
+  tab = open_stacking("First Fire")
+  move_pot(tab, 1, 180, 60)
+  move_pot(tab, 5, 180, 150)
+  expect behind(tab) == ["2: Behind pot 5"]
+  tab.click("Done")
+  expect sticks_left(tab) == ["Pine 11"]
+  throw_at(tab, [(80, 150)])
+  expect tab.texts(css(".reading b")) == ["0", "0", "7", "0", "0", "0", "0", "0", "31", "4"]
+}
+
+test "a pot goes back from the floor, slides in from an edge, and can be put back" {
+  set_time_limit(2m)
+  tab = open_stacking("First Fire")
+  move_pot(tab, 5, 280, 150)
+  expect news(tab) == "That's not on a shelf." and places(tab) == own_places
+  move_pot(tab, 5, 140, 270)
+  expect places(tab)[4] == (164, 246) and behind(tab) == ["3: Behind pot 5"]
+  expect advice(tab) == restacked_advice
+  tab.click("Put them back")
+  expect places(tab) == own_places and advice(tab) == nights.season[0].advice
+}
+
+// Whether the dark ends of both bars show, on the tags of First Fire's pots as they now stand.
+fn are_gauges_readable(tab: BrowserTab) -> Bool {
+  wait(300ms)
+  box = tab.bounding_box(kiln())
+  seen_by = camera.fitting(box.width, box.height)
+  var load = nights.season[0].load
+  for i, (x, y) in places(tab) { load.pots[i].spot = Spot { x, y } }
+  tags.arrange(seen_by, load.pots).all(tag => {
+    [(-11.0, 6.2), (-11.0, 14.7), (27.0, 6.2), (27.0, 14.7)].all(((x, y)) => {
+      at = (tag.at + Pixel { x, y } * tag.scale) * (box.width / seen_by.width)
+      color = tab.color_at(kiln(), at.x, at.y)
+      (color.r, color.g, color.b) == (0x33, 0x2a, 0x27)
+    })
+  })
+}
+
+test "a pot is refused if it's too close or the shelf is full, and a full shelf's gauges all show" {
+  set_time_limit(2m)
+  tab = open_stacking("First Fire")
+  tab.resize(each(1280, 390), 800, pixel_ratio: 2.0)
+  move_pot(tab, 4, 380, 112)
+  expect news(tab) == "That's too close to pot 2." and places(tab) == own_places
+  move_pot(tab, 4, 380, 111)
+  move_pot(tab, 3, 380, 230)
+  move_pot(tab, 1, 380, 50)
+  expect news(tab) == "That shelf is full."
+  expect places(tab) == [(180, 150), (380, 150), (380, 230), (380, 111), (980, 150)]
+  move_pot(tab, 3, 390, 240)
+  expect places(tab)[2] == (390, 240) and are_gauges_readable(tab)
+}
+
+test "a stick chips the pot that now stands in its lane, and not the one that did" {
+  set_time_limit(2m)
+  tab = open_stacking("Tight Pack")
+  move_pot(tab, 8, 780, 160)
+  tab.click("Done")
+  throw_at(tab, [(880, 290)])
+  expect tab.count(css(".chip-note")) == 0 and tab.texts(css(".reading b")) == List.filled(18, "0")
+  for button in ["Start this night again", "Abandon", "Stack the kiln"] { tab.click(button) }
+  move_pot(tab, 4, 880, 215)
+  tab.click("Done")
+  throw_at(tab, [(880, 290)])
+  expect is_chipped(tab, 4) and not is_chipped(tab, 8) and places(tab)[7] == (780, 160)
+  expect gauges(tab, 9) == ["12", "1"]
+}
+
+test "a reload keeps the stack and returns a lifted pot, and any throw ends the chance to stack" {
+  set_time_limit(2m)
+  tab = open_stacking("First Fire")
+  move_pot(tab, 1, 180, 120)
+  press_keys(tab, "d space up")
+  expect news(tab) == "Pot 2 can stand here."
+  tab.reload()
+  expect places(tab) == moved_places and tab.browser_messages() == []
+  point(tab, 80.0, 150.0)
+  tab.pointer_down()
+  tab.pointer_up()
+  expect not tab.is_visible("Stack the kiln") and gauges(tab, 1) == ["0", "0"]
+  tab.reload()
+  expect sticks_left(tab) == ["Pine 10"] and not tab.is_visible("Stack the kiln")
+  expect gauges(tab, 1) == ["28", "3"]
+  pick_night(tab, "First Fire")
+  tab.click("Abandon")
+  expect places(tab) == own_places and tab.is_visible("Stack the kiln")
+  throw_at(tab, [(170, 60)])
+  expect news(tab).starts_with("That stick fell outside") and not tab.is_visible("Stack the kiln")
+}
+
+test "a potluck can be restacked and had back, until the stoking stops, and a new one isn't restacked" {
+  set_time_limit(2m)
+  tab = open_stacking("Potluck")
+  press_keys(tab, "space right space")
+  orders = tab.texts(css(".order .heading"))
+  tab.reload()
+  expect advice(tab) == restacked_advice and tab.texts(css(".order .heading")) == orders
+  expect tab.is_visible("Stack the kiln")
+  for button in ["Wait for dawn", "Stop"] { tab.click(button) }
+  expect not tab.is_visible("Stack the kiln")
+  tab.reload()
+  expect tab.is_visible("Your own stack")
+  tab.click("New potluck")
+  expect advice(tab).starts_with("Nobody has fired this load")
+}
 
 // First Fire's own stars, and those under "Your stack" if that row shows.
 fn first_fire_stars(tab: BrowserTab) -> List<Text?> {
@@ -22,6 +135,30 @@ fn first_fire_stars(tab: BrowserTab) -> List<Text?> {
 
   tab.click("Close")
   stars
+}
+
+test "the same four sticks earn a star in each row, at the player's stack and then at the night's" {
+  set_time_limit(2m)
+  sticks = [(80, 150), (80, 150), (80, 150), (280, 150)]
+  tab = open_stacking("First Fire")
+  move_pot(tab, 1, 180, 120)
+  tab.click("Done")
+  throw_at(tab, sticks)
+  give_up(tab)
+  expect tab.is_visible("Your own stack")
+  expect tab.texts(css(".takings")) == ["2 of 5 pots came out as ordered. You made 20 of 50 coins."]
+  expect tab.texts(css(".facts"))[0] == "1 Teapot · heat 84 · ash 9"
+  expect first_fire_stars(tab) == ["0 of 3 stars", "1 of 3 stars"]
+  expect title(open_game()) == "Falling Ash"
+  for button in ["Fire this load again", "Stack the kiln", "Put them back", "Done"] {
+    tab.click(button)
+  }
+
+  throw_at(tab, sticks)
+  give_up(tab)
+  expect tab.texts(css(".facts"))[0] == "1 Teapot · heat 93 · ash 12"
+  expect first_fire_stars(tab) == ["1 of 3 stars", "1 of 3 stars"]
+  expect not tab.is_visible("Your own stack")
 }
 
 test "a restacked firing's stars go in their own row, once there's one, and the best are kept" {
