@@ -52,7 +52,9 @@ view StokingChoices() {
     >
       "Wait for dawn"
     </button>
-    if game.play.can_stack() { <button on.click={game.begin_stacking()}>"Stack the kiln"</button> }
+    if game.play.can_stack() {
+      <button on.click={game.begin_stacking()}>"Stack the kiln"</button>
+    }
     <Woodpile/>
   </div>
 }

@@ -2,6 +2,7 @@
 h2 { outline: none; }
 h3 { margin: 0.75rem 0 0.2rem; color: var(--ember); font-size: 0.95rem; }
 p { margin: 0; }
+p + p { margin-top: 0.5rem; }
 
 .chart {
   display: grid;

@@ -45,10 +45,23 @@ pub view Help(on.close) {
           "A pot fetches {market.ordered_price} coins as ordered, {market.other_price} in another "
           "finish, and nothing if it's raw or slumped. A chip halves its price."
         </p>
+        <h3>"Stacking"</h3>
+        <p>
+          "Until you throw or stop stoking, choose Stack the kiln, and drag the pots where you like. A "
+          "shelf holds three, at least 10 centimeters apart, and a pot that's marked in red would go "
+          "back. The shade shows what's straight behind a large pot. Put them back restores the "
+          "night's own stack, and Done goes back to throwing."
+        </p>
+        <p>
+          "Your own stack may leave no way to fill every order, and it earns stars in a row of its "
+          "own. Starting the night again keeps it."
+        </p>
       </div>
       <div>
         <h3>"Keys"</h3>
         <shortcuts.Sheet commands={keys.commands}/>
+        <h3>"Keys for stacking"</h3>
+        <shortcuts.Sheet commands={keys.stacking_commands}/>
       </div>
     </div>
     <footer><button class="primary" on.click={on.close()}>"Back to the kiln"</button></footer>

@@ -40,5 +40,13 @@ test "the help lists every key, however narrow the window or large the zoom" {
     "Hold to swing, let go to throw",
     "Stop the swing",
     "Change wood",
+    "Carry downhill",
+    "Carry uphill",
+    "Carry further in",
+    "Carry nearer",
+    "The previous pot",
+    "The next pot",
+    "Lift the pot, or set it down",
+    "Return a lifted pot",
   ]
 }
