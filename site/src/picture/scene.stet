@@ -43,10 +43,10 @@ pub fn draw(pen: Pen, sheet: Pen, camera: Camera, play: Play) {
   vault.draw_near_end(pen, camera)
   pen.global_alpha = 1.0 - play.daylight()
   draw_fires(pen, camera, play)
+  stacking_guide.draw_mark(pen, camera, play)
   draw_tags(pen, camera, play)
   pen.global_alpha = 1
   if next_flight is some(flight) { guide.draw(pen, camera, play, flight) }
-  stacking_guide.draw_mark(pen, camera, play)
   if play.throws.last() is some(throw) { stoker.draw_flying(pen, camera, throw, play.clock) }
   stoker.draw(pen, camera, play)
   if play.daylight() > 0.0 {
@@ -110,6 +110,9 @@ fn draw_tags(pen: Pen, camera: Camera, play: Play) {
     i = tag.pot
     placed(pen, tag.at, tag.scale, () => {
       tags.draw(pen, i + 1, pots[i].order, play.firing.records[i], forecast[i])
+      if play.stacking?.chosen == some(i) {
+        tags.draw_border(pen, stacking_guide.color_of(play), 2.0)
+      }
     })
   }
 }

@@ -41,16 +41,16 @@ fn light(pen: Pen, camera: Camera, surface: Shelf, z: F64, pots: [Pot]) {
 
 fn is_refused(play: Play) -> Bool { play.next_fit() is :refused(_) }
 
+// What the chosen pot is marked in.
+pub fn color_of(play: Play) -> Str {
+  if is_refused(play) { alarm } else { chalk }
+}
+
 // A ring goes round the chosen pot's foot, and a faint one stays where it was lifted from.
 pub fn draw_rings(pen: Pen, camera: Camera, play: Play) {
   chosen = play.stacking?.chosen else return
   draw_ring(pen, camera, play.firing.load.pots[chosen], "rgb(255 244 220 / 0.35)")
-  draw_ring(
-    pen,
-    camera,
-    play.shown_load().pots[chosen],
-    if is_refused(play) { alarm } else { chalk },
-  )
+  draw_ring(pen, camera, play.shown_load().pots[chosen], color_of(play))
 }
 
 fn draw_ring(pen: Pen, camera: Camera, pot: Pot, color: Str) {
@@ -63,7 +63,7 @@ fn draw_ring(pen: Pen, camera: Camera, pot: Pot, color: Str) {
   line(pen, outline, color, 2.5)
 }
 
-// This goes above the chosen pot, where neither a finger nor another pot will hide it. It's an
+// This goes above the chosen pot, where a finger on the pot won't hide it. It's an
 // arrow, which is filled once the pot is lifted, or a cross if the pot would be refused.
 pub fn draw_mark(pen: Pen, camera: Camera, play: Play) {
   pot = play.shown_load().pots[play.stacking?.chosen else return]

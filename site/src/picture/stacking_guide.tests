@@ -52,4 +52,7 @@ test "a carried pot is drawn where it would stand, or with a red cross where it 
   tab.press("left")
   expect mark(tab, 930.0, 150.0) == TestColor { r: 255, g: 93, b: 108, a: 255 }
   expect color(tab, 910.0, 150.0, z: 55.0).g > 100
+
+  // This is the top edge of its tag.
+  expect color(tab, 930.0, 150.0, z: 2.0) == mark(tab, 930.0, 150.0)
 }

@@ -87,13 +87,10 @@ pub fn draw_string(pen: Pen, tag: Tag) {
 pub fn draw(pen: Pen, number: Int, order: Order, now: Record, next: Record) {
   progress = market.progress(now, order)
   color = if progress == :ready { good } else if progress.is_lost() { bad } else { paper }
-  pen.begin_path()
-  pen.round_rect(-width / 2.0, 0, width, height, 5)
+  trace_outline(pen)
   pen.fill_style = "rgb(14 10 10 / 0.85)"
   pen.fill()
-  pen.line_width = 1.2
-  pen.stroke_style = if color == paper { "#5a4a42" } else { color }
-  pen.stroke()
+  draw_border(pen, if color == paper { "#5a4a42" } else { color }, 1.2)
 
   pen.font = "bold 12px sans-serif"
   pen.text_align = :center
@@ -101,6 +98,18 @@ pub fn draw(pen: Pen, number: Int, order: Order, now: Record, next: Record) {
   pen.fill_text("{number}", -24, 15)
   draw_bar(pen, 4.0, :heat, now.heat, next.heat, order.heat)
   draw_bar(pen, 12.5, :ash, now.ash, next.ash, order.ash)
+}
+
+fn trace_outline(pen: Pen) {
+  pen.begin_path()
+  pen.round_rect(-width / 2.0, 0, width, height, 5)
+}
+
+pub fn draw_border(pen: Pen, color: Str, thickness: F64) {
+  trace_outline(pen)
+  pen.line_width = thickness
+  pen.stroke_style = color
+  pen.stroke()
 }
 
 fn draw_bar(pen: Pen, top: F64, measure: Measure, now: Int, next: Int, wanted: Band) {
