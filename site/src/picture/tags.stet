@@ -66,9 +66,17 @@ pub fn arrange(camera: Camera, pots: [Pot]) -> List<Tag> {
 
   homes = pots.map(pot => camera.foot_of(pot) + Pixel { y: 6.0 * camera.scale })
   var arranged = List<Tag>()
-  for pot in List.filled_by(pots.size, i => i).sorted_by(i => homes[i].y.to_int_clamped()) {
+  back_to_front = List.filled_by(pots.size, i => i).sorted_by(i => homes[i].y.to_int_clamped())
+  for done, pot in back_to_front {
+    invariant arranged.size == done and every i, tag in arranged { tag.pot == back_to_front[i] }
+
     var tag = Tag { pot, home: homes[pot], at: homes[pot], scale: min(camera.scale * 1.15, 1.0) }
-    while arranged.first_where(it => tag.overlaps(it)) is some(other) { tag.at.y = other.bottom() }
+    while arranged.first_where(it => tag.overlaps(it)) is some(other) {
+      invariant tag.pot == pot
+
+      tag.at.y = other.bottom()
+    }
+
     arranged.push(tag)
   }
 
