@@ -87,6 +87,15 @@ A refused pot goes back, and the news says why.
 - "Start this night again" and "Fire this load again" keep the stack, and allow more stacking. Nights,
   "Next night" and "New potluck" give the night's own. Stacking alone never makes the page ask first.
 
+Where the ticket was silent, these were decided:
+
+- A pot is dragged by any part of it, or by its gauges, so one that's hidden behind a jar can still be
+  moved. It goes as far as the pointer does. A press chooses it, and is a click until it moves 5 pixels.
+- Only what lifted a pot can carry it or set it down. It's also returned when the kiln loses the focus,
+  or by "Put them back", which doesn't end the stacking. The arrows don't carry it out of the kiln.
+- The shade and the cards follow a carried pot. "Behind pot 5" takes the place of "Needs heat".
+- Gauges that would cover others move down, and hang from their pot by a string.
+
 ### Reloading
 
 Each tab keeps its own firing. After a reload it shows the same night or potluck, with the same stack,
@@ -100,7 +109,8 @@ woodpile and burnt sticks, and each pot's heat, ash and chip.
 - A new tab opens on the first night that has no stars in either row. So does one whose kept firing
   can't be read, or couldn't have been stacked or played. Stars and settings are unharmed.
 - A firing or a star that was kept before pots could be moved belongs to the night's own stack.
-- The chosen wood is kept too. The mark goes back to the first port, and a dawn comes at once, with no bells.
+- The chosen wood is kept too. The mark goes back to the first port, and a dawn comes at once, with no
+  bells.
 - A page that's woken by Back catches up with what the tab has played since.
 - If the browser has no room to keep a throw, the tab forgets the whole firing, so that a reload can't
   go back to an earlier part of it. The game goes on, and a reload opens as a new tab would.
@@ -110,7 +120,7 @@ woodpile and burnt sticks, and each pot's heat, ash and chip.
 
 ## What's proved
 
-These hold for any load, any woodpile and any run of throws.
+These hold for any load that starts out soundly stacked, any woodpile and any run of moves and throws.
 
 - **The finish.** Two pots with the same heat and ash get the same finish, which is the one whose
   ranges they're in on the chart in How to play. A pot's heat and ash are the sum of what each burnt
@@ -123,9 +133,14 @@ These hold for any load, any woodpile and any run of throws.
 - **The damage.** A pot is chipped just if a stick that has landed touched it while in the air. No
   move in the game mends a chipped or overheated pot. The page's own controls ask before they start a
   fresh firing in place of one that has had a stick thrown and has no score yet.
-- **The same throws.** Two firings of the same night, with the same wood, mark and swing for each throw,
-  have the same pots, woodpile, coins and stars once their sticks have burnt, whenever those were
-  thrown. A firing that's had back after a reload is made by the game's own moves, so all that's
+- **The stack.** Every pot stands wholly on a shelf, three at most to each, and at least 10 centimeters
+  clear of the others. The shelves, and the pots with their numbers, forms and orders, are the night's.
+  No stick can be held while stacking, and no pot moves once one has been thrown or the stoking has
+  stopped. Whether a pot may stand somewhere, and how far it slides, follow the four steps above.
+  Setting one down moves no other, and putting them back gives the night's own stack.
+- **The same throws.** Two firings of the same night and stack, with the same wood, mark and swing for
+  each throw, have the same pots, woodpile, coins and stars once their sticks have burnt, whenever those
+  were thrown. A firing that's had back after a reload is made by the game's own moves, so all that's
   proved here holds of it too.
 - **The draft.** Nothing travels downhill or comes in from the yard, and a place that's found to be
   sheltered gets half the heat and no ash.
@@ -137,16 +152,19 @@ These hold for any load, any woodpile and any run of throws.
 - **The ports.** A step to the next lane changes the port, whenever there's another one that way.
 - **The saved stars.** There's no score to save until the stoking has stopped and the last stick has
   burnt, and after that the firing doesn't change. Entering a score keeps the better of it and that
-  night's best, and leaves the other nights alone.
+  night's best, and leaves the other nights alone. A score is marked as restacked just if a pot is away
+  from its own place, and such a score never reaches the function that saves a night's own stars.
 - **The pots in the picture.** Each pot in the kiln is drawn from its own record as it stands. Glowing
   or cold, it's given a shape that sags just if it's overheated, and a chip just if it's chipped. The
-  colors that a cold pot is given come from its heat and ash alone, and are those of its finish.
+  colors that a cold pot is given come from its heat and ash alone, and are those of its finish. Only a
+  lifted pot is drawn away from its place. Every pot is given room for its gauges that overlaps no
+  other's.
 
 ### Where the proofs stop
 
 - A stick is checked against the pots at each step of its path, 120 times a second, with each pot
   taken as a cylinder. If it touched two at once, only the first in the load would be chipped, but
-  the tests find no two pots that close. The proof takes the height of the floor from the game's own
+  no stack has two pots that close. The proof takes the height of the floor from the game's own
   `ground`, which is only tested.
 - "No move in the game" means no method of `Play` or `Firing`, including any that's added later. No
   claim stops game.stet from putting back an old copy of a `Play`, as an undo would, or from calling
@@ -154,7 +172,11 @@ These hold for any load, any woodpile and any run of throws.
   ways, and find the damage still there and no stick returned.
 - That a replayed firing has just the throws that were kept, with none still in the air, is checked on
   every replay, and one that doesn't is refused. That a real firing is never refused is only tested.
-- The proofs of the picture end at the shape and the colors that are handed to the drawing code. They
+- That a night's own stack is sound is checked whenever a night begins, and tested for the five nights
+  and twelve random loads. A stack that's kept or started again is checked too, and refused if it isn't.
+  That a sound one is never refused is only tested.
+- No claim stops saved.stet from writing a night's own stars in some other function. None does today.
+- The proofs of the picture end at the shapes, colors and places that are handed to the drawing code. They
   don't say what that code puts on the canvas, or what's painted over it.
 - The claims about the page and its drawing assume that Stet's vars and views behave as its
   experimental model says.
@@ -164,13 +186,19 @@ These hold for any load, any woodpile and any run of throws.
 - The path that a stick takes, and how long that takes.
 - How much heat and ash a stick sends to each place, and which places are sheltered. Shelter is
   compared with a walk from the fire, for generated fires and places.
-- That every order can be filled. This is tried for each of the five nights, and for twelve random loads.
+- That every order can be filled at a night's own stack. This is tried for each of the five nights, and
+  for twelve random loads.
 - That the page saves the score when a night ends, and that the kiln then opens. The tests stop with a
   stick in the air, both one that wins a star and one that loses it, and play in two tabs at once.
 - That the page keeps each throw, and finds the same night or potluck again. Generated firings are
   played with and without replays, and compared. The page is reloaded with a stick in the air, during
   a swing, once the stoking has stopped, beside another tab, and with its storage spoiled or full.
   Waking a page by Back is imitated, and no test duplicates a tab.
+- That the page keeps the stack, opens a firing that was kept before pots could be moved, and shows a
+  restacked firing's stars in their own row.
+- Which pot a press picks, where a drag or the keys carry it, and each way of returning it. That the
+  buttons for stacking show without scrolling is tried on six phones, from 320 by 568 and 568 by 320 up.
+- Which places are in shade, on the cards and in the picture, and that gauges stay inside the picture.
 - That the browser asks before a firing that's under way is left, and that the news says to wait for
   dawn when no pot might fetch more.
 - Where the focus goes, which way the arrows aim in six shapes of window, and that the kiln, the
@@ -182,18 +210,20 @@ These hold for any load, any woodpile and any run of throws.
 - The rest of what the page shows and handles: the figures, the pointer, the keys and the settings.
   The tests check which sounds a throw calls for, but nobody has listened to them.
 
-Apart from the check on a replay, none of the rules is left to a check at run time.
+Apart from the checks on a replay and on the stack that a night begins with, none of the rules is left
+to a check at run time.
 
 ## The code
 
-It's all in site/src. `rules/` has the game itself, with no vars or views, and firing.stet there
-keeps the first three rules, which play.stet carries over to a night as it's played. logbook.stet has
-what a tab keeps of a firing, and replays it. `picture/` draws on the canvas, `sound/` makes the
-noises, `views/` has the rest of the page, and game.stet holds the state.
+It's all in site/src. `rules/` has the game itself, with no vars or views, and firing.stet there keeps
+the first three rules, which play.stet carries over to a night as it's played. stacking.stet says where
+a pot may stand. logbook.stet has what a tab keeps of a firing, and replays it. `picture/` draws on the
+canvas, `sound/` makes the noises, `views/` has the rest of the page, and game.stet holds the state.
 
 Of Stet's own parts, it uses the starter's look, icons, and the dialog, shortcuts and tooltips
-widgets. Three that might have fitted were left:
+widgets. Four that might have fitted were left:
 
 - extra/data_table, since the orders and the results are pictures in a row, with nothing to sort.
+- extra/sortable, since a pot is dragged to any place on a canvas, and not to a position in a list.
 - Tabs, since a night is chosen in a dialog, and the arrow keys are for aiming.
 - Toasts, since what a throw did is said in one line beside the kiln, where the player is looking.
