@@ -198,7 +198,8 @@ These hold for any load that starts out soundly stacked, any woodpile and any ru
   restacked firing's stars in their own row.
 - Which pot a press picks, where a drag or the keys carry it, and each way of returning it. That the
   buttons for stacking show without scrolling is tried on six phones, from 320 by 568 and 568 by 320 up.
-- Which places are in shade, on the cards and in the picture, and that gauges stay inside the picture.
+- Which places are in shade, on the cards and in the picture. That gauges fit the room that they're
+  given, and stay inside the picture. That a shelf's edges count as over it.
 - That the browser asks before a firing that's under way is left, and that the news says to wait for
   dawn when no pot might fetch more.
 - Where the focus goes, which way the arrows aim in six shapes of window, and that the kiln, the
@@ -221,9 +222,10 @@ a pot may stand. logbook.stet has what a tab keeps of a firing, and replays it. 
 canvas, `sound/` makes the noises, `views/` has the rest of the page, and game.stet holds the state.
 
 Of Stet's own parts, it uses the starter's look, icons, and the dialog, shortcuts and tooltips
-widgets. Four that might have fitted were left:
+widgets. Five that might have fitted were left:
 
 - extra/data_table, since the orders and the results are pictures in a row, with nothing to sort.
 - extra/sortable, since a pot is dragged to any place on a canvas, and not to a position in a list.
+- extra/gestures, since nothing is panned or zoomed, and a second finger has to be ignored.
 - Tabs, since a night is chosen in a dialog, and the arrow keys are for aiming.
 - Toasts, since what a throw did is said in one line beside the kiln, where the player is looking.

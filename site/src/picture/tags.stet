@@ -71,11 +71,7 @@ pub fn arrange(camera: Camera, pots: [Pot]) -> List<Tag> {
     invariant arranged.size == done and every i, tag in arranged { tag.pot == back_to_front[i] }
 
     var tag = Tag { pot, home: homes[pot], at: homes[pot], scale: min(camera.scale * 1.15, 1.0) }
-    while arranged.first_where(it => tag.overlaps(it)) is some(other) {
-      invariant tag.pot == pot
-
-      tag.at.y = other.bottom()
-    }
+    while arranged.first_where(it => tag.overlaps(it)) is some(other) { tag.at.y = other.bottom() }
 
     arranged.push(tag)
   }

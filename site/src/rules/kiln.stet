@@ -48,6 +48,11 @@ pub data Load { shelves: List<Shelf>, pots: List<Pot> }
 pub fn Load.places(self) -> List<Spot> { @pots.map(pot => pot.spot) }
 
 pub fn Load.with_pot_at(take self, moved: Int, spot: Spot) -> Load {
+  claim result.shelves == @shelves and result.pots.size == @pots.size
+  claim every i, pot in @pots {
+    result.pots[i] == (if i == moved { Pot { ..pot, spot } } else { pot })
+  }
+
   var load = self
   load.pots[moved].spot = spot
   load
