@@ -13,6 +13,13 @@ testing it needs Node 22.15 or later, and most of the page tests need Chromium.
     stet prove      # proves the claims
     stet release    # writes the site to site/dist
 
+## A question for the owner
+
+**What should happen when a pot is too wide for the other's place?** The ticket says that each of the two
+goes to where the other stood, but a jar in a cup's place can hang over the shelf's edge, or come within
+10 centimeters of a third pot. Rule 6 forbids both, so that drop is shown in red and refused: "Pot 5 is
+too wide for pot 1's place." Sliding the jar in would allow some of these, but not to where the cup stood.
+
 ## How to play
 
 Point between the shelves, press and hold, and let go as the ring crosses your mark. The gauges show
@@ -26,7 +33,8 @@ woodpile and the news are beside the kiln.
 
 Until you throw a stick or stop stoking, **Stack the kiln** lets you move the pots of any night or
 potluck. Drag them, or choose one with A and D, lift it with Space, carry it with the arrows, and set it
-down with Space. **Put them back** restores the night's own stack, and **Done** goes back to throwing.
+down with Space. Let one go on another, and the two change places. **Put them back** restores the
+night's own stack, and **Done** goes back to throwing.
 
 ## The rules that it keeps
 
@@ -40,6 +48,8 @@ down with Space. **Put them back** restores the night's own stack, and **Done** 
    others. Stacking never adds or loses a pot, or changes its number, form or order.
 7. Once a stick has been thrown, no pot moves for the rest of that firing.
 8. A restacked firing never changes a night's own stars.
+9. Changing places moves no third pot, and each of the two keeps its number, form and order.
+10. Letting go does what the carried pot showed that it would.
 
 Where the brief is silent, these were decided:
 
@@ -64,7 +74,7 @@ Where the brief is silent, these were decided:
 ### Stacking
 
 Nothing can be thrown while stacking, and shelves never move. A carried pot shows where it would stand,
-or that it would be refused. When it's let go, these apply in order:
+or that it would be refused. When it's let go, unless it's on another pot, these apply in order:
 
 1. It's refused if its middle isn't over a shelf, edges included.
 2. It's refused if three other pots are on that shelf.
@@ -95,6 +105,25 @@ Where the ticket was silent, these were decided:
   or by "Put them back", which doesn't end the stacking. The arrows don't carry it out of the kiln.
 - The shade and the cards follow a carried pot. "Behind pot 5" takes the place of "Needs heat".
 - Gauges that would cover others move down, and hang from their pot by a string.
+
+### Changing places
+
+A carried pot is on another if its middle is over a shelf and the two would overlap, before any sliding.
+Rims that only touch don't overlap. If it's on several, the one whose middle is nearest is taken, and on
+a tie the lowest number.
+
+- When it's let go there, each of the two goes to where the other stood, even on the same shelf or a full
+  one. The news says "Pots 1 and 5 changed places.", and the pot that was carried stays chosen.
+- While it's held there, the news says "Pot 5 would change places with pot 1." Both are drawn where they'd
+  stand, and the shade and the cards follow them. Carrying it further, or returning it, leaves the other
+  pot where it was.
+- A carried pot and its red cross show in front of other pots' gauges.
+- The advice, the stars, "Put them back" and a reload treat it as they do any other move.
+
+Where the ticket was silent, these were decided:
+
+- If changing places would break rule 6, neither pot moves, and no other pot that it's on is tried.
+- A carried pot is in front on any shelf, full or not, and in front of the other pots too.
 
 ### Reloading
 
