@@ -165,6 +165,41 @@ spec fn follows_the_steps(load: Load, moved: Int, shelf: Shelf, slid: Pot, found
   }
 }
 
+// The position in the load of the pot that the moved one would be on, with its middle here.
+pub fn pot_under(load: Load, moved: Int, spot: Spot) -> Int? {
+  require 0 <= moved < load.pots.size
+
+  // Of the pots that it's on, it's the nearest, and on a tie the lowest.
+  claim (result is none) == every i in 0..load.pots.size { not is_on(load, moved, spot, i) }
+  claim if result is some(found) {
+    0 <= found < load.pots.size and is_on(load, moved, spot, found) and every i, pot in load.pots {
+      if is_on(load, moved, spot, i) {
+        (apart_squared(spot, load.pots[found].spot), found) <= (apart_squared(spot, pot.spot), i)
+      }
+    }
+  }
+
+  if not load.shelves.any(it => it.covers(spot)) { return none }
+  distances = load.pots.map(it => (it.spot.x - spot.x).pow(2) + (it.spot.y - spot.y).pow(2))
+  radius = load.pots[moved].form.radius
+  List
+    .filled_by(load.pots.size, i => i)
+    .filter(i => i != moved and distances[i] < (radius + load.pots[i].form.radius).pow(2))
+    .min_by(i => (distances[i], i))
+}
+
+// Its middle is over a shelf, and the two overlap. Rims that only touch don't.
+spec fn is_on(load: Load, moved: Int, spot: Spot, other: Int) -> Bool {
+  touching = load.pots[moved].form.radius + load.pots[other].form.radius
+  other != moved
+    and (any shelf in load.shelves { shelf.covers(spot) })
+    and apart_squared(spot, load.pots[other].spot) < touching * touching
+}
+
+spec fn apart_squared(one: Spot, other: Spot) -> Int {
+  (one.x - other.x) * (one.x - other.x) + (one.y - other.y) * (one.y - other.y)
+}
+
 // Whether this place is straight uphill of a large pot, and near enough to be shaded while
 // stacking.
 fn shades(pot: Pot, spot: Spot) -> Bool {

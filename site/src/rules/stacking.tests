@@ -50,6 +50,33 @@ test "a stack isn't sound with a pot over an edge, a fourth on a shelf, or two t
   expect not is_sound(first_fire_with([(4, 380, 111), (3, 380, 230), (1, 380, 50)]))
 }
 
+fn number_under(load: Load, number: Int, x: Int, y: Int) -> Int? {
+  pot_under(load, number - 1, Spot { x, y }).map(it => it + 1)
+}
+
+test "a pot is on another if they overlap before any sliding, and its middle is over a shelf" {
+  expect number_under(first_fire, 4, 380, 121) is none
+  expect number_under(first_fire, 4, 380, 122) == some(2)
+  expect number_under(first_fire, 4, 400, 171) is none  // They touch here too, on the slant.
+  expect number_under(first_fire, 4, 400, 170) == some(2)
+  expect number_under(first_fire, 3, 934, 150) is none
+  expect number_under(first_fire, 3, 935, 150) == some(5)
+  expect number_under(first_fire, 2, 380, 150) is none
+
+  // The jar would only overlap the bottle once it had slid in.
+  expect number_under(first_fire, 5, 335, 150) is none
+}
+
+test "of several pots that it's on, the nearest is taken, and on a tie the lowest number" {
+  load = first_fire_with([(4, 380, 90), (3, 380, 210)])
+  for (y, under) in [(119, 4), (120, 2), (121, 2), (179, 2), (180, 2), (181, 3)] {
+    expect number_under(load, 5, 380, y) == some(under)
+  }
+
+  // The teapot's middle is nearer than the jar's, but the vase only overlaps the jar.
+  expect number_under(first_fire_with([(1, 980, 75)]), 4, 980, 110) == some(5)
+}
+
 // The ticket's four steps, with a ruler, and a slide of one centimeter at a time.
 fn slow_fit(load: Load, moved: Int, spot: Spot) -> Fit {
   [shelf] = load.shelves.filter(it => {
