@@ -57,3 +57,13 @@ pub fn Load.with_pot_at(take self, moved: Int, spot: Spot) -> Load {
   load.pots[moved].spot = spot
   load
 }
+
+pub fn Load.with_places_changed(self, one: Int, other: Int) -> Load {
+  // Each goes to where the other stood, with its own form and order, and no third pot moves.
+  claim result.shelves == @shelves and result.pots.size == @pots.size
+  claim result.pots[one] == Pot { ..@pots[one], spot: @pots[other].spot }
+  claim result.pots[other] == Pot { ..@pots[other], spot: @pots[one].spot }
+  claim every i, pot in @pots { i == one or i == other or result.pots[i] == pot }
+
+  @with_pot_at(one, @pots[other].spot).with_pot_at(other, @pots[one].spot)
+}

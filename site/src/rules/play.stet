@@ -7,7 +7,7 @@ import ./flight { Flight, Point, fly, hits }
 import ./kiln { Load, Pot, Spot }
 import ./market { Stars }
 import ./nights { Night }
-import ./stacking { Fit, Refusal, has_same_pots, is_well_stacked }
+import ./stacking { Fit, has_same_pots, is_well_stacked }
 
 // A press that's shorter than this is taken for a slip, and costs no stick.
 const shortest_hold = 0.2
@@ -49,8 +49,8 @@ pub type News = nothing | let_go_too_soon | landed(spot: Spot, before: List<Reco
 pub data Lift { grip: Grip, spot: Spot }
 
 // The stacking, while it goes on. `chosen` is a pot's position in the load, and only that pot can
-// be lifted. `refusal` is why it has just gone back.
-pub data Stacking { chosen: Int = 0, lift: Lift? = none, refusal: Refusal? = none }
+// be lifted. `outcome` is what became of it, if it has just been let go.
+pub data Stacking { chosen: Int = 0, lift: Lift? = none, outcome: Fit? = none }
 
 // `night` has the night's own stack, and `firing` has the pots where they now stand.
 pub type Play {
@@ -199,37 +199,48 @@ pub fn Play.next_fit(self) -> Fit? {
   stacking.fit(@firing.load, try @stacking?.chosen, try @lift()?.spot)
 }
 
-// The load as it's drawn, with a lifted pot where it would stand, or else where it's being held.
+// The load as it's drawn: as it would stand if a lifted pot were let go, or else with that pot
+// where it's being held.
 pub fn Play.shown_load(self) -> Load {
   claim has_same_pots(result, @firing.load)
   claim every i, pot in @firing.load.pots {
-    result.pots[i] == pot or (@lift() is not none and @stacking?.chosen == some(i))
+    result.pots[i] == pot
+      or (@lift() is not none and @stacking?.chosen == some(i))
+      or @next_fit() == some(:changes_places(i))
   }
 
   Stacking { chosen, lift: some(lift), .. } = @stacking else return @firing.load
-  @firing.load.with_pot_at(chosen, if @next_fit() is :stands(spot) { spot } else { lift.spot })
+  match stacking.fit(@firing.load, chosen, lift.spot) {
+    :stands(spot) => @firing.load.with_pot_at(chosen, spot)
+    :changes_places(other) => @firing.load.with_places_changed(chosen, other)
+    :refused(_) => @firing.load.with_pot_at(chosen, lift.spot)
+  }
 }
 
 pub fn Play.set_pot_down(edit self, grip: Grip) {
-  // The pot stands where the player was shown that it would, or else it goes back. No other moves.
-  claim if old @lift()?.grip == grip
-      and old @stacking is some(was)
-      and (old self).next_fit() is :stands(spot) {
-    @firing.load == (old @firing.load).with_pot_at(was.chosen, spot)
-  } else {
-    @firing == old @firing
+  // The pot stands in its new place, changes places with one other, or goes back. No third moves.
+  spec found = if old @lift()?.grip == grip { (old self).next_fit() } else { none }
+  claim match (old @stacking?.chosen, found) {
+    (some(chosen), some(:stands(spot))) =>
+      @firing.load == (old @firing.load).with_pot_at(chosen, spot)
+    (some(chosen), some(:changes_places(other))) =>
+      @firing.load == (old @firing.load).with_places_changed(chosen, other)
+    else => @firing == old @firing
+  }
+
+  // That's what the player was shown and is then told, and the same pot stays chosen.
+  claim if found is some(it) {
+    (it is :refused(_) or @firing.load == (old self).shown_load())
+      and @stacking?.outcome == found
+      and @stacking?.chosen == old @stacking?.chosen
+      and @lift() is none
   }
 
   chosen = @stacking?.chosen else return
   if @lift()?.grip != grip { return }
-  fit = @next_fit() else return
-  match fit {
-    :stands(spot) => {
-      @firing = Firing(@firing.load.with_pot_at(chosen, spot), @night.supply)
-      @stacking = Stacking { chosen }
-    }
-    :refused(refusal) => @stacking = Stacking { chosen, refusal }
-  }
+  outcome = @next_fit() else return
+  if outcome is not :refused(_) { @firing = Firing(@shown_load(), @night.supply) }
+  @stacking = Stacking { chosen, outcome }
 }
 
 pub fn Play.has_stick(self) -> Bool {

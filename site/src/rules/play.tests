@@ -152,11 +152,12 @@ test "nothing is thrown while stacking, even by a swing that had begun" {
 test "a load is restacked just while a pot is away from its own place" {
   var play = new_stacking()
   move_pot(edit play, 4, Spot { x: 280, y: 150 })
-  expect play.stacking?.refusal == some(:off_shelf) and not play.is_restacked()
+  expect play.stacking?.outcome == some(:refused(:off_shelf)) and not play.is_restacked()
   move_pot(edit play, 4, Spot { x: 140, y: 270 })
   expect play.firing.load.pots[4].spot == Spot { x: 164, y: 246 } and play.is_restacked()
   move_pot(edit play, 4, Spot { x: 980, y: 150 })
-  expect not play.is_restacked() and play.stacking?.refusal is none
+  expect not play.is_restacked()
+    and play.stacking?.outcome == some(:stands(Spot { x: 980, y: 150 }))
 }
 
 test "only what lifted a pot can carry it, set it down or back out, and no other can be chosen" {
@@ -169,4 +170,19 @@ test "only what lifted a pot can carry it, set it down or back out, and no other
   expect not play.is_restacked()
   play.set_pot_down(:pointer(1))
   expect play.firing.load == play.night.load.with_pot_at(0, Spot { x: 180, y: 60 })
+}
+
+test "two pots are shown as they'd stand, but only change places when the carried one is let go" {
+  var play = new_stacking()
+  own = play.night.load
+  changed = own.with_pot_at(0, Spot { x: 980, y: 150 }).with_pot_at(4, Spot { x: 180, y: 150 })
+  play.choose_pot(4)
+  play.lift_pot(:key)
+  play.carry_pot(:key, Spot { x: 190, y: 160 })
+  expect play.shown_load() == changed and play.firing.load == own
+  play.carry_pot(:key, Spot { x: 190, y: 240 })
+  expect play.shown_load() == own.with_pot_at(4, Spot { x: 190, y: 240 })
+  play.carry_pot(:key, Spot { x: 190, y: 160 })
+  play.set_pot_down(:key)
+  expect play.firing.load == changed and play.stacking?.chosen == some(4)
 }

@@ -107,12 +107,31 @@ pub fn restacked(own: Load, places: [Spot]) -> Load? {
   if is_sound(load) { load } else { none }
 }
 
-// `too_close` has the other pot's position in the load.
-pub type Refusal = off_shelf | shelf_full | too_close(pot: Int)
-pub type Fit = stands(Spot) | refused(Refusal)
+// These name pots by their positions in the load. `too_wide` is for two that can't change places.
+pub type Refusal = off_shelf | shelf_full | too_close(pot: Int) | too_wide(pot: Int, other: Int)
+pub type Fit = stands(Spot) | changes_places(other: Int) | refused(Refusal)
 
 // What becomes of the pot that has this position in the load, if it's let go with its middle here.
 pub fn fit(load: Load, moved: Int, spot: Spot) -> Fit {
+  require 0 <= moved < load.pots.size
+
+  // It changes places with the pot that it's on, just if the stack would still be sound.
+  claim match pot_under(load, moved, spot) {
+    none => result == fit_alone(load, moved, spot)
+    some(other) if is_sound(load.with_places_changed(moved, other)) =>
+      result == :changes_places(other)
+    some(other) =>
+      result == :refused(:too_wide(moved, other)) or result == :refused(:too_wide(other, moved))
+  }
+
+  other = pot_under(load, moved, spot) else return fit_alone(load, moved, spot)
+  if is_sound(load.with_places_changed(moved, other)) { return :changes_places(other) }
+  is_wider = load.pots[moved].form.radius > load.pots[other].form.radius
+  :refused(if is_wider { :too_wide(moved, other) } else { :too_wide(other, moved) })
+}
+
+// What becomes of one that's on no other pot.
+fn fit_alone(load: Load, moved: Int, spot: Spot) -> Fit {
   require 0 <= moved < load.pots.size
 
   // The four steps, in order. No place is on two shelves.
@@ -152,7 +171,7 @@ spec fn follows_the_steps(load: Load, moved: Int, shelf: Shelf, slid: Pot, found
   others = load.pots[..moved] + load.pots[moved + 1..]
   is_full = others.count(pot => shelf.covers(pot.spot)) >= 3
   match found {
-    :refused(:off_shelf) => false
+    :refused(:off_shelf) | :refused(:too_wide(_, _)) | :changes_places(_) => false
     :refused(:shelf_full) => is_full
     :refused(:too_close(named)) => not is_full
       and 0 <= named < load.pots.size

@@ -6,6 +6,8 @@ const first_fire = nights.season[0].load
 fn drop(load: Load, number: Int, x: Int, y: Int) -> Fit { fit(load, number - 1, Spot { x, y }) }
 fn stands(x: Int, y: Int) -> Fit { :stands(Spot { x, y }) }
 fn too_close_to(number: Int) -> Fit { :refused(:too_close(number - 1)) }
+fn changes_with(number: Int) -> Fit { :changes_places(number - 1) }
+fn too_wide(number: Int, other: Int) -> Fit { :refused(:too_wide(number - 1, other - 1)) }
 
 // First Fire with these pots at these places, whether or not they may stand there.
 fn first_fire_with(places: [(Int, Int, Int)]) -> Load {
@@ -31,14 +33,14 @@ test "rims have to be 10 centimeters apart after the slide, and the lowest numbe
 
   // The bottle is 45 from the shelf's edge, but the vase slides 15 toward it.
   expect drop(first_fire, 4, 335, 150) == too_close_to(2)
-  expect drop(first_fire_with([(1, 380, 200)]), 4, 380, 170) == too_close_to(1)
+  expect drop(first_fire_with([(1, 380, 220)]), 4, 380, 184) == too_close_to(1)
   expect drop(first_fire, 2, 381, 150) == stands(381, 150)
 }
 
 test "a shelf with three other pots is full, even where the pot would be too close as well" {
   load = first_fire_with([(4, 380, 111), (3, 380, 230)])
   expect drop(load, 1, 380, 50) == :refused(:shelf_full)
-  expect drop(load, 1, 380, 150) == :refused(:shelf_full)
+  expect drop(load, 1, 380, 181) == :refused(:shelf_full)
   expect drop(load, 3, 390, 240) == stands(390, 240)
 }
 
@@ -77,8 +79,66 @@ test "of several pots that it's on, the nearest is taken, and on a tie the lowes
   expect number_under(first_fire_with([(1, 980, 75)]), 4, 980, 110) == some(5)
 }
 
-// The ticket's four steps, with a ruler, and a slide of one centimeter at a time.
+test "a pot changes places with the one that it's on, even on the same shelf or a full one" {
+  expect drop(first_fire_with([(1, 380, 200)]), 4, 380, 170) == changes_with(2)
+  load = first_fire_with([(4, 380, 90), (3, 380, 210)])
+  expect drop(load, 1, 380, 150) == changes_with(2)
+  expect drop(load, 3, 380, 90) == changes_with(4)
+}
+
+test "two pots don't change places if either would be over an edge, or too close to a third" {
+  // The jar needs 29 centimeters to the edge, and 53 to the bottle.
+  for (x, y, is_room) in [
+    (164, 246, true), (163, 246, false), (380, 203, true), (380, 202, false),
+  ] {
+    load = first_fire_with([(1, x, y)])
+    expect drop(load, 5, x, y) == (if is_room { changes_with(1) } else { too_wide(5, 1) })
+    expect drop(load, 1, 980, 150) == (if is_room { changes_with(5) } else { too_wide(5, 1) })
+  }
+
+  // In the bottle's place, the teapot would be 7 centimeters from the vase.
+  expect drop(first_fire_with([(4, 380, 111), (3, 380, 230)]), 1, 380, 150) == too_wide(1, 2)
+
+  // The jar is on the vase as well, and would fit in its place.
+  load = first_fire_with([(1, 180, 50), (4, 180, 110)])
+  expect drop(load, 5, 180, 79) == too_wide(5, 1) and drop(load, 5, 180, 81) == changes_with(4)
+}
+
+fn apart(one: Spot, other: Spot) -> F64 {
+  F64((one.x - other.x).pow(2) + (one.y - other.y).pow(2)).sqrt()
+}
+
+fn slow_under(load: Load, moved: Int, spot: Spot) -> Int? {
+  var under: Int? = none, least = 1000.0
+  for i, pot in load.pots {
+    distance = apart(spot, pot.spot)
+    gap = distance - F64(pot.form.radius + load.pots[moved].form.radius)
+    if i != moved and gap < 0.0 and distance < least { (under, least) = (i, distance) }
+  }
+
+  under
+}
+
+// Each of the two has to be able to stand just where the other did, once that one has gone.
+fn slow_change(load: Load, moved: Int, under: Int) -> Fit {
+  for (pot, other) in [(moved, under), (under, moved)] {
+    var cleared = load
+    cleared.pots[other].spot = load.pots[pot].spot
+    place = load.pots[other].spot
+    if slow_steps(cleared, pot, place) != :stands(place) { return :refused(:too_wide(pot, other)) }
+  }
+
+  :changes_places(under)
+}
+
 fn slow_fit(load: Load, moved: Int, spot: Spot) -> Fit {
+  found = slow_steps(load, moved, spot)
+  if found == :refused(:off_shelf) { return found }
+  slow_change(load, moved, slow_under(load, moved, spot) else return found)
+}
+
+// The ticket's four steps, with a ruler, and a slide of one centimeter at a time.
+fn slow_steps(load: Load, moved: Int, spot: Spot) -> Fit {
   [shelf] = load.shelves.filter(it => {
     it.left <= spot.x <= it.right and it.near <= spot.y <= it.far
   }) else return :refused(:off_shelf)
@@ -92,8 +152,7 @@ fn slow_fit(load: Load, moved: Int, spot: Spot) -> Fit {
   while at.y - radius < shelf.near { at.y += 1 }
   while at.y + radius > shelf.far { at.y -= 1 }
   for i, other in load.pots {
-    apart = F64((at.x - other.spot.x).pow(2) + (at.y - other.spot.y).pow(2)).sqrt()
-    if i != moved and apart - F64(radius + other.form.radius) < 10.0 {
+    if i != moved and apart(at, other.spot) - F64(radius + other.form.radius) < 10.0 {
       return :refused(:too_close(i))
     }
   }
@@ -115,18 +174,29 @@ pub fn after_drops(own: Load, drops: [Drop]) -> Load {
     found = fit(load, moved, it.spot())
     expect found == slow_fit(load, moved, it.spot())
     if found is :stands(spot) { load.pots[moved].spot = spot }
+    if found is :changes_places(other) { load = load.with_places_changed(moved, other) }
   }
 
   load
 }
 
-test "any drops go as the four steps say, and leave a sound stack" (
+test "any drops go as the rules say, and leave a sound stack" (
   number: NightNumber,
   drops: List<Drop>,
 ) {
   load = after_drops(nights.season[number].load, drops)
   expect is_sound(load)
   nights.expect_sound_stacking(load)
+}
+
+test "so does dropping each pot on each of the others, after any drops" (
+  number: NightNumber,
+  drops: List<Drop>,
+) {
+  load = after_drops(nights.season[number].load, drops)
+  for moved in 0..load.pots.size {
+    for spot in load.places() { expect fit(load, moved, spot) == slow_fit(load, moved, spot) }
+  }
 }
 
 test "shade is as wide as a large pot and 500 centimeters long, edges included" {

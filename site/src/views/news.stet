@@ -27,11 +27,16 @@ fn describe(play: Play) -> Text {
 }
 
 fn describe_stacking(play: Play, now: Stacking) -> Text {
-  if now.refusal is some(refusal) { return explain(refusal) }
+  if now.outcome is :refused(refusal) { return explain(refusal) }
   number = now.chosen + 1
+  if now.outcome is :changes_places(other) {
+    return "Pots {min(number, other + 1)} and {max(number, other + 1)} changed places."
+  }
+
   match play.next_fit() {
     none => "Drag a pot to move it. Or choose with A and D, and lift pot {number} with Space."
     some(:stands(_)) => "Pot {number} can stand here."
+    some(:changes_places(other)) => "Pot {number} would change places with pot {other + 1}."
     some(:refused(_)) => "Pot {number} can't stand here."
   }
 }
@@ -41,6 +46,7 @@ fn explain(refusal: Refusal) -> Text {
     :off_shelf => "That's not on a shelf."
     :shelf_full => "That shelf is full."
     :too_close(pot) => "That's too close to pot {pot + 1}."
+    :too_wide(pot, other) => "Pot {pot + 1} is too wide for pot {other + 1}'s place."
   }
 }
 
