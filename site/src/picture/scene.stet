@@ -43,8 +43,15 @@ pub fn draw(pen: Pen, sheet: Pen, camera: Camera, play: Play) {
   vault.draw_near_end(pen, camera)
   pen.global_alpha = 1.0 - play.daylight()
   draw_fires(pen, camera, play)
-  stacking_guide.draw_mark(pen, camera, play)
+  stacking_guide.draw_arrow(pen, camera, play)
   draw_tags(pen, camera, play)
+
+  // A carried pot is drawn once more, so that no other pot's tag hides it.
+  if play.lift() is not none and play.stacking?.chosen is some(i) {
+    draw_pot(pen, camera, play.shown_load().pots[i], play.firing.records[i], play.daylight())
+    stacking_guide.draw_cross(pen, camera, play)
+  }
+
   pen.global_alpha = 1
   if next_flight is some(flight) { guide.draw(pen, camera, play, flight) }
   if play.throws.last() is some(throw) { stoker.draw_flying(pen, camera, throw, play.clock) }

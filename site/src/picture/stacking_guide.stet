@@ -63,12 +63,21 @@ fn draw_ring(pen: Pen, camera: Camera, pot: Pot, color: Str) {
   line(pen, outline, color, 2.5)
 }
 
-// This goes above the chosen pot, where a finger on the pot won't hide it. It's an
-// arrow, which is filled once the pot is lifted, or a cross if the pot would be refused.
-pub fn draw_mark(pen: Pen, camera: Camera, play: Play) {
-  pot = play.shown_load().pots[play.stacking?.chosen else return]
-  at = camera.foot_of(pot) - Pixel { y: F64(pot.form.height) * camera.scale + 14.0 }
-  if is_refused(play) { return guide.draw_cross(pen, at, alarm) }
+// The chosen pot's mark goes above it, where a finger on the pot won't hide it.
+fn mark_at(camera: Camera, play: Play) -> Pixel? {
+  pot = play.shown_load().pots[try play.stacking?.chosen]
+  camera.foot_of(pot) - Pixel { y: F64(pot.form.height) * camera.scale + 14.0 }
+}
+
+// The mark is a cross if the pot would be refused.
+pub fn draw_cross(pen: Pen, camera: Camera, play: Play) {
+  if is_refused(play) and mark_at(camera, play) is some(at) { guide.draw_cross(pen, at, alarm) }
+}
+
+// Otherwise it's an arrow, which is filled once the pot is lifted.
+pub fn draw_arrow(pen: Pen, camera: Camera, play: Play) {
+  if is_refused(play) { return }
+  at = mark_at(camera, play) else return
   corners =
     [(-7.0, -5.0), (7.0, -5.0), (0.0, 6.0), (-7.0, -5.0)].map(((x, y)) => at + Pixel { x, y })
   line(pen, corners, "rgb(0 0 0 / 0.5)", 4.5)

@@ -1,5 +1,8 @@
 import test_tabs { BrowserTab, TestColor, wait }
-import ../helpers { behind, open_night, pixel, press_keys, reload_with }
+import ../helpers {
+  behind, carry_pot, news, open_night, pixel, pixel_on_shelf, press_keys, reload_with,
+}
+import ./camera
 
 with test_tabs
 
@@ -55,4 +58,44 @@ test "a carried pot is drawn where it would stand, or with a red cross where it 
 
   // This is the top edge of its tag.
   expect color(tab, 930.0, 150.0, z: 2.0) == mark(tab, 930.0, 150.0)
+}
+
+// The colors at these offsets from the foot of a pot at this place, in the camera's pixels.
+fn colors_around(tab: BrowserTab, place: (Int, Int), offsets: [(F64, F64)]) -> List<TestColor> {
+  wait(300ms)
+  box = tab.bounding_box(helpers.kiln())
+  zoom = box.width / camera.fitting(box.width, box.height).width
+  (left, top) = pixel_on_shelf(tab, place)
+  offsets.map(((x, y)) => tab.color_at(helpers.kiln(), left + x * zoom, top + y * zoom))
+}
+
+// A gauge is darker than this, and its frame and its number are lighter.
+fn is_clay(found: TestColor) -> Bool { 100 < found.r < 170 and found.r > found.g > found.b }
+
+test "on a full shelf, a carried pot and its cross are in front of the other pots' gauges" {
+  set_time_limit(2m)
+  (width, scale) = each((1280, camera.side_on.scale), (390, camera.end_on.scale))
+  tab = open_night("First Fire")
+  tab.resize(width, 800, pixel_ratio: 2.0)
+  reload_with(tab, [(180, 150), (380, 150), (380, 210), (380, 90), (980, 150)])
+  tab.click("Stack the kiln")
+  body = [(-8.0, -8.0), (-8.0, -14.0), (0.0, -8.0), (0.0, -14.0), (0.0, -20.0), (5.0, -14.0)].map(
+    ((x, y)) => (x * scale, y * scale)
+  )
+  cross = [(0.0, 0.0), (-5.0, -3.2), (5.0, -3.2), (-5.0, 3.2), (5.0, 3.2)].map(
+    ((x, y)) => (x, y - 30.0 * scale - 14.0)
+  )
+  for place in [(380, 45), (340, 110)] {
+    carry_pot(tab, 1, place.0, place.1)
+    expect news(tab) == "Pot 1 can't stand here."
+    expect colors_around(tab, place, body).all(is_clay)
+    expect colors_around(tab, place, cross)
+      == List.filled(5, TestColor { r: 255, g: 93, b: 108, a: 255 })
+    tab.pointer_up()
+    expect news(tab) == "That shelf is full."
+  }
+
+  carry_pot(tab, 1, 380, 119)
+  expect news(tab) == "Pot 1 would change places with pot 4."
+  expect colors_around(tab, (380, 90), body).all(is_clay)
 }
