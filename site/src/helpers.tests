@@ -147,6 +147,10 @@ pub fn redness(tab: BrowserTab, x: F64, y: F64) -> Int {
   tab.color_at(kiln(), left, top).r
 }
 
+// Whether this is the color of a pot that has had no heat. A shelf or a gauge is darker, and a
+// gauge's frame is lighter.
+pub fn is_clay(found: TestColor) -> Bool { 115 < found.r < 170 and found.r > found.g > found.b }
+
 // The color in a PotPicture, this many centimeters to the right of the pot's foot and above it.
 pub fn color_on_pot(tab: BrowserTab, picture: Str, form: Form, right: F64, up: F64) -> TestColor {
   side = tab.bounding_box(picture).width

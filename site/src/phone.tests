@@ -1,5 +1,7 @@
 import test_tabs { BoundingBox, BrowserTab, css, open_blank_tab, wait }
-import ./helpers { advice, give_up, kiln, news, pick_night, pixel_on_shelf, places, sticks_left }
+import ./helpers {
+  advice, gauges, give_up, kiln, news, pick_night, pixel_on_shelf, places, sticks_left,
+}
 import ./picture/camera { side_on }
 import ./picture/ink { Pixel }
 import ./rules/flight { point_at }
@@ -169,4 +171,46 @@ test "a finger drags a pot to another shelf, but a tap or a canceled touch moves
 
   tab.tap("Done")
   expect advice(tab).starts_with("Your own stack.") and sticks_left(tab) == ["Pine 13", "Oak 7"]
+}
+
+test "a finger changes two cups round, but not if the touch is canceled or the page is reloaded" {
+  set_time_limit(2m)
+  tab = open_phone(390, 800)
+  tab.set_frame_rate(4)
+  tab.click("Steady hand")
+  pick_night(tab, "The Great Firing")
+  own = places(tab)
+  tab.tap("Stack the kiln")
+  hold_pot_4_on_7(tab)
+  tab.cancel_touch()
+  expect places(tab) == own and news(tab).starts_with("Drag a pot")
+  hold_pot_4_on_7(tab)
+  tab.reload()
+  tab.finger_up()
+  expect places(tab) == own and advice(tab) == nights.season[4].advice
+
+  tab.tap("Stack the kiln")
+  hold_pot_4_on_7(tab)
+  tab.finger_up()
+  expect news(tab) == "Pots 4 and 7 changed places."
+  tab.reload()
+  var changed = copy own
+  (changed[3], changed[6]) = ((780, 70), (380, 225))
+  expect places(tab) == changed and advice(tab).starts_with("Your own stack.")
+  orders = tab.texts(css(".order .heading strong"))
+  expect orders[3] == "Peach blush" and orders[6] == "Amber"
+
+  box = tab.bounding_box(kiln())
+  mark = camera.end_on.at(280.0, 225.0) * (box.width / camera.end_on.width)
+  tab.finger_down(kiln(), mark.x, mark.y)
+  tab.finger_up()
+  wait(1500ms)
+  expect gauges(tab, 7) == ["31", "4"] and gauges(tab, 4) == ["0", "0"]
+}
+
+fn hold_pot_4_on_7(tab: BrowserTab) {
+  (from, to) = (pixel_on_shelf(tab, (380, 225)), pixel_on_shelf(tab, (780, 70)))
+  tab.finger_down(kiln(), from.0, from.1)
+  tab.finger_move(kiln(), to.0, to.1)
+  expect news(tab) == "Pot 4 would change places with pot 7."
 }

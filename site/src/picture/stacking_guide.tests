@@ -1,6 +1,6 @@
 import test_tabs { BrowserTab, TestColor, wait }
 import ../helpers {
-  behind, carry_pot, news, open_night, pixel, pixel_on_shelf, press_keys, reload_with,
+  behind, carry_pot, is_clay, news, open_night, pixel, pixel_on_shelf, press_keys, reload_with,
 }
 import ./camera
 
@@ -68,9 +68,6 @@ fn colors_around(tab: BrowserTab, place: (Int, Int), offsets: [(F64, F64)]) -> L
   (left, top) = pixel_on_shelf(tab, place)
   offsets.map(((x, y)) => tab.color_at(helpers.kiln(), left + x * zoom, top + y * zoom))
 }
-
-// A gauge is darker than this, and its frame and its number are lighter.
-fn is_clay(found: TestColor) -> Bool { 100 < found.r < 170 and found.r > found.g > found.b }
 
 test "on a full shelf, a carried pot and its cross are in front of the other pots' gauges" {
   set_time_limit(2m)

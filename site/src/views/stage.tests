@@ -124,8 +124,9 @@ test "a dragged pot is returned by Escape, leaving the picture or the tab, or a 
   set_time_limit(2m)
   tab = open_stacking("First Fire")
   own = places(tab)
-  carry_pot(tab, 1, 180, 60)
-  expect news(tab) == "Pot 1 can stand here."
+  (x, y, shown) = each((180, 60, "can stand here"), (380, 150, "would change places with pot 2"))
+  carry_pot(tab, 1, x, y)
+  expect news(tab) == "Pot 1 {shown}."
   way = each(Return.all)
   match way {
     :escapes => tab.press("escape")
@@ -138,7 +139,7 @@ test "a dragged pot is returned by Escape, leaving the picture or the tab, or a 
     :puts_back => tab.press_in("Put them back", "enter")
   }
 
-  if way != :drags_off { point(tab, 180.0, 90.0) }
+  if way != :drags_off { point(tab, F64(x), F64(y + 30)) }
   tab.pointer_up()
   expect places(tab) == own and sticks_thrown(tab) == 0
   expect news(tab).starts_with(if way == :is_done { "Point between" } else { "Drag a pot" })
