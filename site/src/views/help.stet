@@ -53,6 +53,10 @@ pub view Help(on.close) {
           "night's own stack, and Done goes back to throwing."
         </p>
         <p>
+          "Let a pot go on another, and the two change places, even on a full shelf. They stay where "
+          "they were if one is too wide for the other's place."
+        </p>
+        <p>
           "Your own stack may leave no way to fill every order, and it earns stars in a row of its "
           "own. Starting the night again keeps it."
         </p>

@@ -50,3 +50,9 @@ test "the help lists every key, however narrow the window or large the zoom" {
     "Return a lifted pot",
   ]
 }
+
+test "the help says how two pots change places" {
+  tab = open_game()
+  tab.click("How to play")
+  expect tab.has_text(css(".help"), "Let a pot go on another, and the two change places")
+}
