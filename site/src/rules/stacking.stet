@@ -124,10 +124,39 @@ pub fn fit(load: Load, moved: Int, spot: Spot) -> Fit {
       result == :refused(:too_wide(moved, other)) or result == :refused(:too_wide(other, moved))
   }
 
+  // The pot that's said to be too wide is the wider, so two of the same width are never refused.
+  claim if is_sound(load) and result is :refused(:too_wide(wide, narrow)) {
+    load.pots[wide].form.radius > load.pots[narrow].form.radius
+  }
+
   other = pot_under(load, moved, spot) else return fit_alone(load, moved, spot)
+  proof same_widths_change_places(load, moved, other)
   if is_sound(load.with_places_changed(moved, other)) { return :changes_places(other) }
   is_wider = load.pots[moved].form.radius > load.pots[other].form.radius
   :refused(if is_wider { :too_wide(moved, other) } else { :too_wide(other, moved) })
+}
+
+// The same places are taken by pots of the same widths, so the stack is as sound as it was.
+proof fn same_widths_change_places(load: Load, one: Int, other: Int) {
+  require 0 <= one < load.pots.size and 0 <= other < load.pots.size and one != other
+  claim if is_sound(load) and load.pots[one].form.radius == load.pots[other].form.radius {
+    is_sound(load.with_places_changed(one, other))
+  }
+
+  if not is_sound(load) or load.pots[one].form.radius != load.pots[other].form.radius { return }
+  changed = load.with_places_changed(one, other)
+  prove every pot in changed.pots {
+    any shelf in load.shelves { is_wholly_on(shelf, pot) }
+  }
+
+  prove every shelf in load.shelves {
+    changed.pots.count(pot => shelf.covers(pot.spot))
+      == load.pots.count(pot => shelf.covers(pot.spot))
+  }
+
+  prove every i, a in changed.pots {
+    every j, b in changed.pots { i == j or are_clear(a, b) }
+  }
 }
 
 // What becomes of one that's on no other pot.
