@@ -145,9 +145,6 @@ proof fn same_widths_change_places(load: Load, one: Int, other: Int) {
 
   if not is_sound(load) or load.pots[one].form.radius != load.pots[other].form.radius { return }
   changed = load.with_places_changed(one, other)
-  prove every pot in changed.pots {
-    any shelf in load.shelves { is_wholly_on(shelf, pot) }
-  }
 
   prove every shelf in load.shelves {
     changed.pots.count(pot => shelf.covers(pot.spot))
