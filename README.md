@@ -165,8 +165,14 @@ These hold for any load that starts out soundly stacked, any woodpile and any ru
 - **The stack.** Every pot stands wholly on a shelf, three at most to each, and at least 10 centimeters
   clear of the others. The shelves, and the pots with their numbers, forms and orders, are the night's.
   No stick can be held while stacking, and no pot moves once one has been thrown or the stoking has
-  stopped. Whether a pot may stand somewhere, and how far it slides, follow the four steps above.
-  Setting one down moves no other, and putting them back gives the night's own stack.
+  stopped. For a pot that's on no other, whether it may stand somewhere, and how far it slides, follow
+  the four steps above, and setting it down moves no other. Putting them back gives the night's own stack.
+- **Changing places.** The pot that a carried one is on is found as described above. The two change
+  places just if the stack would still be sound, which it always is if they're of the same width. Each
+  then stands where the other did, with its own number, form and order, and no third pot moves.
+- **Letting go.** Setting a pot down leaves every pot where it was being drawn, unless it's refused, and
+  then none moves. Its outcome is the one that was forecast, and it stays chosen. Carrying or returning a
+  pot moves none.
 - **The same throws.** Two firings of the same night and stack, with the same wood, mark and swing for
   each throw, have the same pots, woodpile, coins and stars once their sticks have burnt, whenever those
   were thrown. A firing that's had back after a reload is made by the game's own moves, so all that's
@@ -186,8 +192,8 @@ These hold for any load that starts out soundly stacked, any woodpile and any ru
 - **The pots in the picture.** Each pot in the kiln is drawn from its own record as it stands. Glowing
   or cold, it's given a shape that sags just if it's overheated, and a chip just if it's chipped. The
   colors that a cold pot is given come from its heat and ash alone, and are those of its finish. Only a
-  lifted pot is drawn away from its place. Every pot is given room for its gauges that overlaps no
-  other's.
+  lifted pot, and one that it would change places with, are drawn away from their places. Every pot is
+  given room for its gauges that overlaps no other's.
 
 ### Where the proofs stop
 
@@ -227,6 +233,8 @@ These hold for any load that starts out soundly stacked, any woodpile and any ru
   restacked firing's stars in their own row.
 - Which pot a press picks, where a drag or the keys carry it, and each way of returning it. That the
   buttons for stacking show without scrolling is tried on six phones, from 320 by 568 and 568 by 320 up.
+- What the news says of a carried pot and of a drop, that a pot that would be refused is marked in red,
+  and that a carried pot and its cross are in front of other pots' gauges.
 - Which places are in shade, on the cards and in the picture. That gauges fit the room that they're
   given, and stay inside the picture. That a shelf's edges count as over it.
 - That the browser asks before a firing that's under way is left, and that the news says to wait for
@@ -240,15 +248,16 @@ These hold for any load that starts out soundly stacked, any woodpile and any ru
 - The rest of what the page shows and handles: the figures, the pointer, the keys and the settings.
   The tests check which sounds a throw calls for, but nobody has listened to them.
 
-Apart from the checks on a replay and on the stack that a night begins with, none of the rules is left
-to a check at run time.
+Apart from the checks on a replay, on the stack that a night begins with, and on the stack that changing
+places would leave, none of the rules is left to a check at run time.
 
 ## The code
 
 It's all in site/src. `rules/` has the game itself, with no vars or views, and firing.stet there keeps
 the first three rules, which play.stet carries over to a night as it's played. stacking.stet says where
-a pot may stand. logbook.stet has what a tab keeps of a firing, and replays it. `picture/` draws on the
-canvas, `sound/` makes the noises, `views/` has the rest of the page, and game.stet holds the state.
+a pot may stand, and when two change places. logbook.stet has what a tab keeps of a firing, and replays
+it. `picture/` draws on the canvas, `sound/` makes the noises, `views/` has the rest of the page, and
+game.stet holds the state.
 
 Of Stet's own parts, it uses the starter's look, icons, and the dialog, shortcuts and tooltips
 widgets. Five that might have fitted were left:
