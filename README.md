@@ -149,72 +149,74 @@ woodpile and burnt sticks, and each pot's heat, ash and chip.
 
 ## What's proved
 
-These hold for any load that starts out soundly stacked, any woodpile and any run of moves and throws.
+These hold for any woodpile, any run of moves and throws, and any load that starts out as rule 6 requires.
 
-- **The finish.** Two pots with the same heat and ash get the same finish, which is the one whose
-  ranges they're in on the chart in How to play. A pot's heat and ash are the sum of what each burnt
-  stick sent to it, counted once, and nothing else.
+- **The finish.** Two pots with the same heat and ash get the same finish, the one that the chart in How
+  to play gives. A pot's heat and ash are the sum of what each burnt stick sent to it, counted once.
 - **The sticks.** Each is on the pile, in the air or burnt, and none is lost or gained. Letting go of
   a stick that has been held long enough throws it, unless that wood has run out, another stick is in
-  the air or the stoking has stopped. The sticks that burn are just those that were thrown, each where
-  its path ends, and as soon as its time of flight is up. A burnt stick stays burnt. The kiln opens
-  a fixed time after the stoking stops, and never with a stick in the air.
-- **The damage.** A pot is chipped just if a stick that has landed touched it while in the air. No
-  move in the game mends a chipped or overheated pot. The page's own controls ask before they start a
-  fresh firing in place of one that has had a stick thrown and has no score yet.
+  the air or the stoking has stopped. Every thrown stick burns where its path ends, as soon as it gets
+  there, and stays burnt. No other stick burns. The kiln opens a fixed time after the stoking stops,
+  and never with a stick in the air.
+- **The damage.** A pot is chipped just if a stick touched it while that stick was off the ground. That
+  includes one that's dropping off a shelf, so it isn't proved that a stick never chips a pot that it
+  slides into. REVIEWS.md has a throw that does. No move in the game mends a chipped or overheated pot.
+- **Starting afresh.** Once a stick has been thrown, and until the night is scored, the page's buttons
+  ask before they replace the firing.
 - **The stack.** Every pot stands wholly on a shelf, three at most to each, and at least 10 centimeters
-  clear of the others. The shelves, and the pots with their numbers, forms and orders, are the night's.
-  No stick can be held while stacking, and no pot moves once one has been thrown or the stoking has
-  stopped. For a pot that's on no other, whether it may stand somewhere, and how far it slides, follow
-  the four steps above, and setting it down moves no other. Putting them back gives the night's own stack.
-- **Changing places.** The pot that a carried one is on is found as described above. The two change
-  places just if the stack would still be sound, which it always is if they're of the same width. Each
-  then stands where the other did, with its own number, form and order, and no third pot moves.
-- **Letting go.** Setting a pot down leaves every pot where it was being drawn, unless it's refused, and
-  then none moves. Its outcome is the one that was forecast, and it stays chosen. Carrying or returning a
-  pot moves none.
-- **The same throws.** Two firings of the same night and stack, with the same wood, mark and swing for
-  each throw, have the same pots, woodpile, coins and stars once their sticks have burnt, whenever those
-  were thrown. A firing that's had back after a reload is made by the game's own moves, so all that's
-  proved here holds of it too.
-- **The draft.** Nothing travels downhill or comes in from the yard, and a place that's found to be
-  sheltered gets half the heat and no ash.
+  clear of the others. Stacking changes no shelf, and no pot's number, form or order. No stick can be held
+  while stacking, and no pot moves once one has been thrown or the stoking has stopped. A pot that's let
+  go on no other follows the four steps under Stacking, and no other pot moves. Putting them back gives
+  the night's own stack.
+- **Changing places.** A carried pot is on the nearest one that it overlaps, or on a tie the lowest. The
+  two change places just if rule 6 would still hold, which it always does if they're of the same width.
+  Each then stands where the other did, with its own number, form and order, and no third pot moves.
+- **Letting go.** Setting a pot down has the outcome that was forecast, and that pot stays chosen. If it's
+  refused, no pot moves. Otherwise every pot stands where it was being drawn. Carrying or returning a pot
+  changes no pot's place.
+- **The same throws.** Take two firings of the same night and stack, with the same wood, mark and swing for
+  each throw. Once their sticks have burnt, they have the same pots, woodpile, coins and stars, however
+  long the player waited between throws. A reload plays the kept throws again, so this whole list holds
+  after one too. That the page keeps every throw, which rule 4 depends on, is only tested.
+- **The draft.** No heat or ash travels downhill or comes in from the yard. A sheltered place gets half
+  the heat and no ash. Which places are sheltered is only tested.
 - **The score.** Each pot fetches the price that How to play gives, and the takings are their sum. A
   night earns a star for 40% of the full takings, two for 70%, and three just when every pot is as
   ordered and none is chipped. An order that counts as lost can't be filled by more heat or ash.
-- **When to stop.** The count of pots that might fetch more is 0 just when no more heat or ash could
-  raise any pot's price. The page only asks "Stop stoking?" if there's such a pot, and wood on the pile.
-- **The ports.** A step to the next lane changes the port, whenever there's another one that way.
-- **The saved stars.** There's no score to save until the stoking has stopped and the last stick has
-  burnt, and after that the firing doesn't change. Entering a score keeps the better of it and that
-  night's best, and leaves the other nights alone. A score is marked as restacked just if a pot is away
-  from its own place, and such a score never reaches the function that saves a night's own stars.
-- **The pots in the picture.** Each pot in the kiln is drawn from its own record as it stands. Glowing
-  or cold, it's given a shape that sags just if it's overheated, and a chip just if it's chipped. The
-  colors that a cold pot is given come from its heat and ash alone, and are those of its finish. Only a
-  lifted pot, and one that it would change places with, are drawn away from their places. Every pot is
-  given room for its gauges that overlaps no other's.
+- **When to stop.** The game finds nothing left to gain just when no more heat or ash could raise any
+  pot's price. The page never asks "Stop stoking?" then, or when the pile is empty.
+- **The ports.** Moving the mark to the port above or below reaches that port, whenever there is one.
+- **The saved stars.** There's no score until the stoking has stopped and the last stick has burnt, and
+  after that the firing doesn't change. Saving a score keeps the better of it and that night's best, and
+  leaves the other nights alone. If any pot is away from its own place, the score isn't saved as the
+  night's own.
+- **The pots in the picture.** Each pot in the kiln is drawn with its own heat, ash and chip as they now
+  are. It sags just if it's overheated, and shows a chip just if it's chipped. A cold pot has the colors
+  of its finish, which come from its heat and ash alone. Only a lifted pot, and one that it would change
+  places with, are drawn away from their places. Every pot is given a place for its gauges.
 
 ### Where the proofs stop
 
-- A stick is checked against the pots at each step of its path, 120 times a second, with each pot
-  taken as a cylinder. If it touched two at once, only the first in the load would be chipped, but
-  no stack has two pots that close. The proof takes the height of the floor from the game's own
-  `ground`, which is only tested.
-- "No move in the game" means no method of `Play` or `Firing`, including any that's added later. No
-  claim stops game.stet from putting back an old copy of a `Play`, as an undo would, or from calling
-  `first_play` again. Tests work the controls that there are today, and back out of a throw in six
+- The rules for stacking and for changing places are proved for any pot at any place. That the game
+  applies them to the carried pot, at the place that it was carried to, is only tested.
+- The proofs rely on the game's own answers to three questions, which are only tested: whether a place is
+  over a shelf, whether it's inside the kiln, and how high the ground is there.
+- A stick is checked against the pots 120 times a second, with each pot taken as a cylinder. If it
+  touched two at once, only the lower number would be chipped, but no stack has two pots that close.
+- The proofs cover the moves of a firing, including any that's added later. They wouldn't stop a new
+  control from putting back an earlier copy of the firing, as an undo would, or from saving a night's own
+  stars in some other way. None does today. Tests work today's controls, and back out of a throw in six
   ways, and find the damage still there and no stick returned.
-- That a replayed firing has just the throws that were kept, with none still in the air, is checked on
-  every replay, and one that doesn't is refused. That a real firing is never refused is only tested.
-- That a night's own stack is sound is checked whenever a night begins, and tested for the five nights
-  and twelve random loads. A stack that's kept or started again is checked too, and refused if it isn't.
-  That a sound one is never refused is only tested.
-- No claim stops saved.stet from writing a night's own stars in some other function. None does today.
+- Some rules hold because they're checked every time:
+  - A firing that's reloaded is refused unless playing it again gives just the throws that were kept. That
+    a real firing is never refused is only tested.
+  - Rule 6 is checked when a night begins, when a stack is reloaded or started again, and before two pots
+    change places. That the nights' own stacks pass is tested for all five and for twelve random loads.
+    That a good stack is never refused on a reload or a fresh start is only tested.
+  - A pot's gauges are moved down until they're found to cover no other's. That check is only tested.
 - The proofs of the picture end at the shapes, colors and places that are handed to the drawing code. They
   don't say what that code puts on the canvas, or what's painted over it.
-- The claims about the page and its drawing assume that Stet's vars and views behave as its
-  experimental model says.
+- The proofs about the page and its drawing assume that Stet's experimental pages behave as documented.
 
 ## What's only tested
 
@@ -235,8 +237,8 @@ These hold for any load that starts out soundly stacked, any woodpile and any ru
   buttons for stacking show without scrolling is tried on six phones, from 320 by 568 and 568 by 320 up.
 - What the news says of a carried pot and of a drop, that a pot that would be refused is marked in red,
   and that a carried pot and its cross are in front of other pots' gauges.
-- Which places are in shade, on the cards and in the picture. That gauges fit the room that they're
-  given, and stay inside the picture. That a shelf's edges count as over it.
+- Which places are in shade, on the cards and in the picture. That no pot's gauges cover another's, and
+  that they stay inside the picture.
 - That the browser asks before a firing that's under way is left, and that the news says to wait for
   dawn when no pot might fetch more.
 - Where the focus goes, which way the arrows aim in six shapes of window, and that the kiln, the
@@ -247,9 +249,6 @@ These hold for any load that starts out soundly stacked, any woodpile and any ru
   stick from the air to its ember.
 - The rest of what the page shows and handles: the figures, the pointer, the keys and the settings.
   The tests check which sounds a throw calls for, but nobody has listened to them.
-
-Apart from the checks on a replay, on the stack that a night begins with, and on the stack that changing
-places would leave, none of the rules is left to a check at run time.
 
 ## The code
 
