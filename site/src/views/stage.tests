@@ -1,8 +1,9 @@
 import test_tabs { BrowserTab, css, wait }
 import ../helpers {
-  carry_pot, give_up, kiln, move_pot, news, open_game, open_night, open_stacking, pixel,
+  advice, carry_pot, give_up, kiln, move_pot, news, open_game, open_night, open_stacking, pixel,
   pixel_on_shelf, places, point, sticks_left, sticks_thrown,
 }
+import ../rules/nights
 
 with test_tabs
 
@@ -116,6 +117,44 @@ test "a pot goes as far as it's dragged, by whatever part, and a click that wobb
   tab.point_at(kiln(), to_x + 0.925, to_y - 0.155)
   tab.pointer_up()
   expect places(tab)[4] == (781, 200)
+}
+
+test "in a low window that's scrolled down, a click only chooses a pot, and a drag finds its place" {
+  set_time_limit(2m)
+  tab = open_night("First Fire")
+  tab.resize(1280, 600)
+  tab.click("Stack the kiln")
+  tab.scroll_by(kiln(), 0.0, 2000.0)
+  wait(1s)
+  picture = tab.bounding_box(kiln())
+  expect tab.bounding_box(css(".top")).y < 0.0
+  (x, y) = in_window(tab, (380, 150))
+  (to_x, to_y) = in_window(tab, (380, 220))
+  point_in_window(tab, x, y)
+  tab.pointer_down()
+  point_in_window(tab, x + 1.0, y)
+  tab.pointer_up()
+  expect places(tab)[1] == (380, 150) and advice(tab) == nights.season[0].advice
+  expect news(tab).ends_with("lift pot 2 with Space.") and tab.bounding_box(kiln()) == picture
+  point_in_window(tab, x, y)
+  tab.pointer_down()
+  point_in_window(tab, to_x, to_y)
+  tab.pointer_up()
+  expect places(tab)[1] == (380, 220)
+  tab.press("d")
+  expect news(tab).ends_with("lift pot 3 with Space.")
+}
+
+// Where in the window the middle of a pot that stands at this place now shows.
+fn in_window(tab: BrowserTab, place: (Int, Int)) -> (F64, F64) {
+  (box, (x, y)) = (tab.bounding_box(kiln()), pixel_on_shelf(tab, place))
+  (box.x + x, box.y + y)
+}
+
+// A real mouse goes to a place in the window, and doesn't follow the picture if that has moved.
+fn point_in_window(tab: BrowserTab, x: F64, y: F64) {
+  box = tab.bounding_box(kiln())
+  tab.point_at(kiln(), x - box.x, y - box.y)
 }
 
 type Return = escapes | drags_off | leaves_tab | is_done | puts_back
