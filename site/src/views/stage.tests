@@ -1,4 +1,4 @@
-import test_tabs { BrowserTab, css, wait }
+import test_tabs { BoundingBox, BrowserTab, css, wait }
 import ../helpers {
   advice, carry_pot, give_up, kiln, move_pot, news, open_game, open_night, open_stacking, pixel,
   pixel_on_shelf, places, point, sticks_left, sticks_thrown,
@@ -143,6 +143,75 @@ test "in a low window that's scrolled down, a click only chooses a pot, and a dr
   expect places(tab)[1] == (380, 220)
   tab.press("d")
   expect news(tab).ends_with("lift pot 3 with Space.")
+}
+
+// Where the kiln is in the window. Any press that scrolls the page changes this.
+fn expect_kiln_at(tab: BrowserTab, picture: BoundingBox) {
+  wait(250ms)
+  expect tab.bounding_box(kiln()) == picture
+}
+
+test "however a window is scrolled, no press on the kiln moves the picture, or a pot that isn't dragged" {
+  set_time_limit(2m)
+  (width, height) = each((1280, 600), (560, 500), (500, 300), (844, 390), (390, 800))
+  scroll = each(60.0, 2000.0)
+  tab = open_night("First Fire")
+  tab.resize(width, height)
+  tab.click("Stack the kiln")
+  own = places(tab)
+  var picture = scroll_with_focus_elsewhere(tab, scroll)
+  (x, y) = in_window(tab, own[0])
+
+  // A click, a drop that's refused, and a pot that's held over the jar each change what the page
+  // says.
+  for to in [(181, 150), (280, 150), (980, 150)] {
+    (to_x, to_y) = in_window(tab, to)
+    point_in_window(tab, x, y)
+    tab.pointer_down()
+    expect_kiln_at(tab, picture)
+    point_in_window(tab, to_x, to_y)
+    expect_kiln_at(tab, picture)
+    if to == own[4] { tab.press("escape") }
+    tab.pointer_up()
+    expect_kiln_at(tab, picture)
+    expect places(tab) == own
+  }
+
+  // So does a throw.
+  tab.click("Done")
+  picture = scroll_with_focus_elsewhere(tab, scroll)
+  (left, top) = in_window(tab, (80, 150))
+  point_in_window(tab, left, top)
+  tab.pointer_down()
+  tab.pointer_up()
+  for _ in 0..5 { expect_kiln_at(tab, picture) }
+  expect sticks_thrown(tab) == 1
+}
+
+// Scrolls this far down from the top, and returns where the kiln then is.
+fn scroll_with_focus_elsewhere(tab: BrowserTab, distance: F64) -> BoundingBox {
+  tab.click("Mute")
+  tab.scroll_by(css(".top"), 0.0, distance)
+  wait(1s)
+  tab.bounding_box(kiln())
+}
+
+test "a click moves no pot, even if the page is scrolled between the press and the release" {
+  set_time_limit(2m)
+  (width, height) = each((1280, 600), (390, 800))
+  tab = open_night("First Fire")
+  tab.resize(width, height)
+  tab.click("Stack the kiln")
+  own = places(tab)
+  (x, y) = in_window(tab, own[1])
+  point_in_window(tab, x, y)
+  tab.pointer_down()
+  tab.scroll_by(kiln(), 0.0, 20.0)
+  wait(1s)
+  expect tab.bounding_box(css(".top")).y == -20.0
+  point_in_window(tab, x + 1.0, y)
+  tab.pointer_up()
+  expect places(tab) == own and news(tab).ends_with("lift pot 2 with Space.")
 }
 
 // Where in the window the middle of a pot that stands at this place now shows.
