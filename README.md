@@ -50,6 +50,7 @@ night's own stack, and **Done** goes back to throwing.
 8. A restacked firing never changes a night's own stars.
 9. Changing places moves no third pot, and each of the two keeps its number, form and order.
 10. Letting go does what the carried pot showed that it would.
+11. A click without a drag moves no pot, in any window, however it's scrolled.
 
 Where the brief is silent, these were decided:
 
@@ -62,6 +63,8 @@ Where the brief is silent, these were decided:
   earns nothing.
 - The page says to wait for dawn once no pot's price can rise. A raw pot's still can, even if its
   order is lost. Until then it asks before it stops, unless the pile is empty.
+- A press on the kiln never scrolls the page. So the page gets no shorter after one, until the window
+  changes its size, the kiln opens or another night is chosen.
 - The second half of a double click on a button throws nothing, even if it lands on the kiln.
 - The kiln gets the focus whenever a night begins, and after "Keep stoking" or "Back to the kiln", or
   Escape in their place. The key press that worked the button throws nothing. Closing the list of
@@ -100,7 +103,8 @@ A refused pot goes back, and the news says why.
 Where the ticket was silent, these were decided:
 
 - A pot is dragged by any part of it, or by its gauges, so one that's hidden behind a jar can still be
-  moved. It goes as far as the pointer does. A press chooses it, and is a click until it moves 5 pixels.
+  moved. It goes as far as the pointer does. A press chooses it, and is a click until it moves 5 pixels
+  in the window. Scrolling isn't a drag.
 - Only what lifted a pot can carry it or set it down. It's also returned when the kiln loses the focus,
   or by "Put them back", which doesn't end the stacking. The arrows don't carry it out of the kiln.
 - The shade and the cards follow a carried pot. "Behind pot 5" takes the place of "Needs heat".
@@ -235,6 +239,8 @@ These hold for any woodpile, any run of moves and throws, and any load that star
   restacked firing's stars in their own row.
 - Which pot a press picks, where a drag or the keys carry it, and each way of returning it. That the
   buttons for stacking show without scrolling is tried on six phones, from 320 by 568 and 568 by 320 up.
+- That a press on the kiln doesn't scroll the page, in four windows that are scrolled part way and to the
+  bottom, and that a click moves no pot.
 - What the news says of a carried pot and of a drop, that a pot that would be refused is marked in red,
   and that a carried pot and its cross are in front of other pots' gauges.
 - Which places are in shade, on the cards and in the picture. That no pot's gauges cover another's, and

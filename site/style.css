@@ -76,6 +76,12 @@ body { background: var(--night); }
   .news { text-align: start; }
 }
 
+/* In a narrow window the news would push the woodpile off the page, so it goes below that. */
+@media (width < 44rem) {
+  .yard { flex-direction: column-reverse; align-items: stretch; gap: 0.3rem; }
+  .choices { justify-content: end; }
+}
+
 /* A phone that's held sideways has no room below the picture either, so the woodpile goes beside it. */
 @media (width >= 34rem) and (height < 30rem) {
   .scene { display: grid; grid-template: auto 1fr / minmax(0, calc((100svh - 5.5rem) * 1280 / 600)) 11.5rem; justify-content: center; align-items: start; max-width: none; }
@@ -96,7 +102,6 @@ body { background: var(--night); }
   .tonight h2 { display: inline; margin-right: 0.4rem; font-size: 1.05rem; }
   .tonight p { display: inline; }
   #kiln { width: min(100%, max(15rem, (100svh - 12.5rem) * 420 / 600)); aspect-ratio: 420 / 600; margin: auto; }
-  .yard { flex-direction: column-reverse; align-items: stretch; gap: 0.3rem; }
   .choices { flex-direction: row-reverse; align-items: stretch; }
   /* With two buttons beside the woodpile, each label takes two lines. */
   .choices:has(> button + button) > button { flex: 0 0 4rem; padding: 0.2rem; line-height: 1.2; white-space: normal; }

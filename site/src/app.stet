@@ -7,6 +7,7 @@ import ./rules/play { Play }
 import ./views/dawn { Dawn }
 import ./views/news { News }
 import ./views/orders { Orders }
+import ./views/page_height
 import ./views/stage { Stage }
 import ./views/top_bar { TopBar }
 import ./views/woodpile { Woodpile }
@@ -20,7 +21,12 @@ claim before game.start(_, _) {
 claim never uses Play.new except [game.start, game.first_play]
 
 view Page() {
-  <main class="dark game" on.keydown={keys.press(event)} on.keyup={keys.release(event)}>
+  <main
+    class="dark game"
+    style.min-height="{page_height.least}px"
+    on.keydown={keys.press(event)}
+    on.keyup={keys.release(event)}
+  >
     <TopBar/>
     if game.play.is_kiln_open() { <Dawn/> } else { <Stoking/> }
     <dialog.ConfirmDialog/>

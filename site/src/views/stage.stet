@@ -7,6 +7,7 @@ import ../picture/ink { Pixel }
 import ../picture/picking
 import ../rules/flight { Point, point_at }
 import ../rules/play { Grip }
+import ./page_height
 
 fn animate(canvas: HTMLCanvasElement) {
   var easel = Easel.on(canvas) else return
@@ -44,8 +45,9 @@ fn follow(event: PointerEvent) {
 const reach = 12.0
 const click_wander = 5.0
 
-// How a pot was picked up. `offset` goes from the floor under the pointer to the pot's middle, so
-// that the pot doesn't jump, whatever part of it was pressed.
+// How a pot was picked up. `x` and `y` are in the window, so that scrolling isn't taken for a drag.
+// `offset` goes from the floor under the pointer to the pot's middle, so that the pot doesn't jump,
+// whatever part of it was pressed.
 data Pickup { id: Int, x: F64, y: F64, offset: Point, is_drag: Bool = false }
 
 var pickup: Pickup? = none
@@ -57,15 +59,18 @@ fn pick_up(event: PointerEvent) {
   pot = picking.pot_at(camera, pots, Pixel { x: event.x, y: event.y } * zoom, reach * zoom)
     else return
   offset = point_at(pots[pot].spot) - floor_under(event)
-  @pickup = Pickup { id: event.id, x: event.x, y: event.y, offset }
+  @pickup = Pickup { id: event.id, x: event.client_x, y: event.client_y, offset }
   game.choose_pot(pot)
   game.lift_pot(:pointer(event.id))
-  game.focus_kiln()
+
+  // `game.focus_kiln` would scroll the whole of the kiln into view.
+  document.element("canvas#kiln").focus(prevent_scroll: true)
 }
 
 fn drag(event: PointerEvent) {
   began = @pickup else return
-  is_drag = began.is_drag or (event.x - began.x).hypot(event.y - began.y) > click_wander
+  wander = (event.client_x - began.x).hypot(event.client_y - began.y)
+  is_drag = began.is_drag or wander > click_wander
   if event.id != began.id or not is_drag { return }
   @pickup = Pickup { ..began, is_drag }
   game.carry_pot(:pointer(event.id), (floor_under(event) + began.offset).spot())
@@ -98,6 +103,7 @@ fn is_second_half(event: PointerEvent) -> Bool {
 
 fn press(event: PointerEvent) {
   if event.button != 0 or is_second_half(event) { return }
+  page_height.hold()
   if game.is_stacking { return pick_up(event) }
   follow(event)
   game.grab(:pointer(event.id))

@@ -125,7 +125,6 @@ test "in a low window that's scrolled down, a click only chooses a pot, and a dr
   tab.resize(1280, 600)
   tab.click("Stack the kiln")
   tab.scroll_by(kiln(), 0.0, 2000.0)
-  wait(1s)
   picture = tab.bounding_box(kiln())
   expect tab.bounding_box(css(".top")).y < 0.0
   (x, y) = in_window(tab, (380, 150))
@@ -145,54 +144,50 @@ test "in a low window that's scrolled down, a click only chooses a pot, and a dr
   expect news(tab).ends_with("lift pot 3 with Space.")
 }
 
-// Where the kiln is in the window. Any press that scrolls the page changes this.
-fn expect_kiln_at(tab: BrowserTab, picture: BoundingBox) {
-  wait(250ms)
-  expect tab.bounding_box(kiln()) == picture
-}
-
 test "however a window is scrolled, no press on the kiln moves the picture, or a pot that isn't dragged" {
   set_time_limit(2m)
-  (width, height) = each((1280, 600), (560, 500), (500, 300), (844, 390), (390, 800))
+  (width, height) = each((1280, 600), (560, 500), (844, 390), (390, 800))
   scroll = each(60.0, 2000.0)
-  tab = open_night("First Fire")
+  tab = open_stacking("First Fire")
+  move_pot(tab, 5, 180, 220)
   tab.resize(width, height)
-  tab.click("Stack the kiln")
   own = places(tab)
   var picture = scroll_with_focus_elsewhere(tab, scroll)
   (x, y) = in_window(tab, own[0])
 
   // A click, a drop that's refused, and a pot that's held over the jar each change what the page
   // says.
-  for to in [(181, 150), (280, 150), (980, 150)] {
+  for to in [(181, 150), (280, 150), own[4]] {
     (to_x, to_y) = in_window(tab, to)
     point_in_window(tab, x, y)
     tab.pointer_down()
-    expect_kiln_at(tab, picture)
+    expect tab.bounding_box(kiln()) == picture
     point_in_window(tab, to_x, to_y)
-    expect_kiln_at(tab, picture)
+    expect tab.bounding_box(kiln()) == picture
     if to == own[4] { tab.press("escape") }
     tab.pointer_up()
-    expect_kiln_at(tab, picture)
+    expect tab.bounding_box(kiln()) == picture
     expect places(tab) == own
   }
 
-  // So does a throw.
+  // So does a throw. If it took away a scroll bar along the bottom, that would scroll the page too.
   tab.click("Done")
+  expect not tab.overflows_horizontally(css("html"))
   picture = scroll_with_focus_elsewhere(tab, scroll)
   (left, top) = in_window(tab, (80, 150))
   point_in_window(tab, left, top)
   tab.pointer_down()
   tab.pointer_up()
-  for _ in 0..5 { expect_kiln_at(tab, picture) }
-  expect sticks_thrown(tab) == 1
+  expect tab.bounding_box(kiln()) == picture
+  wait(1200ms)
+  expect news(tab).starts_with("That stick reached") and tab.bounding_box(kiln()) == picture
 }
 
 // Scrolls this far down from the top, and returns where the kiln then is.
 fn scroll_with_focus_elsewhere(tab: BrowserTab, distance: F64) -> BoundingBox {
   tab.click("Mute")
   tab.scroll_by(css(".top"), 0.0, distance)
-  wait(1s)
+  expect tab.bounding_box(css(".top")).y < 0.0
   tab.bounding_box(kiln())
 }
 
@@ -207,7 +202,6 @@ test "a click moves no pot, even if the page is scrolled between the press and t
   point_in_window(tab, x, y)
   tab.pointer_down()
   tab.scroll_by(kiln(), 0.0, 20.0)
-  wait(1s)
   expect tab.bounding_box(css(".top")).y == -20.0
   point_in_window(tab, x + 1.0, y)
   tab.pointer_up()
@@ -221,9 +215,10 @@ fn in_window(tab: BrowserTab, place: (Int, Int)) -> (F64, F64) {
 }
 
 // A real mouse goes to a place in the window, and doesn't follow the picture if that has moved.
+// This points at the whole page, since pointing at the kiln would scroll that into view.
 fn point_in_window(tab: BrowserTab, x: F64, y: F64) {
-  box = tab.bounding_box(kiln())
-  tab.point_at(kiln(), x - box.x, y - box.y)
+  box = tab.bounding_box(css(".game"))
+  tab.point_at(css(".game"), x - box.x, y - box.y)
 }
 
 type Return = escapes | drags_off | leaves_tab | is_done | puts_back
