@@ -132,6 +132,28 @@ test "every way to the kiln gives it the focus and throws nothing, and then Spac
   expect tab.count(css("dialog")) == 0 and sticks_thrown(tab) == gone + 1
 }
 
+test "after a double click on Done, Space throws the wood that was chosen" {
+  set_time_limit(2m)
+  (night, width, height) = each(
+    ("First Fire", 1280, 800),
+    ("First Fire", 390, 800),
+    ("First Fire", 844, 390),
+    ("First Fire", 1280, 600),
+    ("Falling Ash", 1280, 800),
+  )
+
+  tab = open_night(night)
+  tab.resize(width, height)
+  tab.click("Stack the kiln")
+  tab.double_click("Done")
+  hold_space(tab, 0s)
+  if night == "First Fire" {
+    expect sticks_left(tab) == ["Pine 10"] and first_pot(tab) == ["31", "4"]
+  } else {
+    expect sticks_left(tab) == ["Pine 10", "Oak 4"]
+  }
+}
+
 test "a button that's reached by Tab from the kiln still answers Space" {
   set_time_limit(2m)
   tab = open_game()
