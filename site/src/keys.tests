@@ -87,11 +87,12 @@ test "Space throws after a night is chosen by keyboard, and after the help is cl
 }
 
 type Stage = fresh | under_way | at_dawn
-type Way = click | enter | space
+type Way = click | double_click | enter | space
 
 // Holds a key down until it repeats, as someone who's slow to let go would.
 fn work(tab: BrowserTab, button: Str, way: Way) {
   if way == :click { return tab.click(button) }
+  if way == :double_click { return tab.double_click(button) }
   tab.focus(button)
   tab.key_down(way.name)
   tab.key_repeat(way.name)
@@ -104,6 +105,7 @@ const ways_to_the_kiln: List<(Stage, List<Text>, Int)> = [
   (:fresh, ["Nights", "Potluck"], 0),
   (:fresh, ["Start this night again"], 0),
   (:fresh, ["Stack the kiln", "Done"], 0),
+  (:fresh, ["Pine, 11 left"], 0),
   (:under_way, ["Nights", "Tight Pack", "Abandon"], 0),
   (:under_way, ["Nights", "Tight Pack", "Keep stoking"], 1),
   (:under_way, ["Start this night again", "Abandon"], 0),
@@ -126,7 +128,11 @@ test "every way to the kiln gives it the focus and throws nothing, and then Spac
   tab.focus(kiln())
   if stage != :fresh { hold_space(tab, 0s) }
   if stage == :at_dawn { give_up(tab) }
-  for button in buttons { work(tab, button, way) }
+  for i, button in buttons {
+    // Only the last of them leads to the kiln.
+    work(tab, button, if way == :double_click and i + 1 < buttons.size { :click } else { way })
+  }
+
   expect tab.is_focused(kiln()) and sticks_thrown(tab) == gone
   tab.press("space")
   expect tab.count(css("dialog")) == 0 and sticks_thrown(tab) == gone + 1
