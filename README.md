@@ -69,6 +69,7 @@ Where the brief is silent, these were decided:
 - The kiln gets the focus whenever a night begins, and after "Keep stoking" or "Back to the kiln", or
   Escape in their place. The key press that worked the button throws nothing. Closing the list of
   nights without choosing one goes back to its button, and any button that has the focus answers Space.
+  Wherever one click on a button gives the kiln the focus, so does a double click.
 - Leaving a night while the kiln cools doesn't ask first, since its stars are already saved.
 - A stick that touches two pots at once needs no rule, so long as no load stacks them that close.
 - No proof need stop a new control from undoing a throw. That's left to tests and review.

@@ -87,6 +87,12 @@ var last_click_elsewhere: Click? = none
 // A dialog keeps its clicks from the page around it, so they're heard on their way in.
 task hear_clicks {
   document.on_pointerup(event => note_click(event), capture: true)
+  document.on_mousedown(event => keep_focus(event), capture: true)
+}
+
+// Once a click has given the kiln the focus, the rest of a double click doesn't take it away.
+fn keep_focus(event: MouseEvent) {
+  if event.detail > 1 and document.active_element?.id == "kiln" { event.prevent_default() }
 }
 
 fn note_click(event: browser.PointerEvent) {
