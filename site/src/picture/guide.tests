@@ -1,5 +1,8 @@
-import test_tabs { BrowserTab, TestColor, wait }
-import ../helpers { open_game, pick_night, pixel, point }
+import test_tabs { BrowserTab, TestColor, css, wait }
+import ../helpers {
+  gauges, is_chipped, move_pot, news, open_game, open_stacking, pick_night, pixel, places, point,
+  throw_at,
+}
 import ../rules/aim
 import ../rules/nights
 
@@ -37,8 +40,41 @@ test "the ring is red where the stick would stop after chipping a pot" {
   pick_night(tab, "Tight Pack")
   point(tab, 280.0, 290.0)
   wait(100ms)
-  toss = aim.straight_at(kiln.Spot { x: 280, y: 290 })
-  rest = flight.fly(:pine, toss, nights.season[3].load).path.last() else panic("It has no path.")
+  expect is_alarm(ring_after(tab, kiln.Spot { x: 280, y: 290 }, nights.season[3].load))
+}
+
+// The color at the left edge of a ring that lies where a throw at this mark would stop.
+fn ring_after(tab: BrowserTab, mark: kiln.Spot, load: kiln.Load) -> TestColor {
+  rest = flight.fly(:pine, aim.straight_at(mark), load).path.last() else panic("It has no path.")
   at = camera.side_on.see(rest)
-  expect is_alarm(tab.color_at(helpers.kiln(), at.x - 18.0, at.y))
+  tab.color_at(helpers.kiln(), at.x - 18.0, at.y)
+}
+
+test "a stick that slides into a pot and drops off the shelf chips nothing, and its ring isn't red" {
+  set_time_limit(2m)
+  tab = open_stacking("First Fire")
+  move_pot(tab, 1, 135, 200)
+  move_pot(tab, 5, 935, 150)
+  expect places(tab)[0] == (152, 200) and places(tab)[4] == (964, 150)
+  load = nights.season[0].load.with_pot_at(0, kiln.Spot { x: 152, y: 200 })
+  tab.click("Done")
+  wait(500ms)
+  point(tab, 144.0, 236.0)
+  wait(300ms)
+  ring = ring_after(tab, kiln.Spot { x: 144, y: 236 }, load)
+  throw_at(tab, [(144, 236)])
+  expect news(tab) == "That stick reached pots 1, 2 and 3." and gauges(tab, 1) == ["35", "1"]
+  expect is_chalk(ring)
+  throw_at(tab, [(944, 186)])
+  expect news(tab) == "That stick reached pot 5." and gauges(tab, 5) == ["35", "2"]
+  tab.reload()
+  expect tab.count(css(".chip-note")) == 0
+
+  // This one flies into the same pot.
+  point(tab, 160.0, 270.0)
+  wait(300ms)
+  expect is_alarm(ring_after(tab, kiln.Spot { x: 160, y: 270 }, load))
+  throw_at(tab, [(160, 270)])
+  expect news(tab) == "That stick reached pots 1, 2 and 3. It chipped pot 1."
+  expect gauges(tab, 1) == ["57", "2"] and is_chipped(tab, 1)
 }
