@@ -52,15 +52,19 @@ pub type Flight {
     @landing.chipped.has(pot) == @knocks.any(it => it.chipped == some(pot))
   }
 
-// Whether a stick that takes this path flies into the pot that has this position in the load.
+// Whether a stick that takes this path flies into the pot that has this position in the load. It
+// does if it's off the ground when it first touches that pot, whatever it does afterward.
 pub spec fn hits(path: [Point], pot: Int, load: Load) -> Bool {
-  any step in 0..path.size - 1 { hits_at(path[step], pot, load) }
+  any step in 0..path.size - 1 {
+    touches_at(path[step], pot, load)
+      and path[step].z > ground(path[step].spot(), load)
+      and every earlier in 0..step { not touches_at(path[earlier], pot, load) }
+  }
 }
 
 // Pots are never stacked so close that a stick touches two at once, but the first would take it.
-spec fn hits_at(point: Point, pot: Int, load: Load) -> Bool {
+spec fn touches_at(point: Point, pot: Int, load: Load) -> Bool {
   0 <= pot < load.pots.size
-    and point.z > ground(point.spot(), load)
     and is_against(point, load.pots[pot])
     and every earlier in 0..pot { not is_against(point, load.pots[earlier]) }
 }
