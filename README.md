@@ -51,13 +51,14 @@ night's own stack, and **Done** goes back to throwing.
 9. Changing places moves no third pot, and each of the two keeps its number, form and order.
 10. Letting go does what the carried pot showed that it would.
 11. A click without a drag moves no pot, in any window, however it's scrolled.
+12. A stick chips a pot just if it's off the ground when it first touches it.
 
 Where the brief is silent, these were decided:
 
 - A stick that falls in the yard burns there, and reaches no pot.
 - You may stop early. Sticks that were never thrown stay on the pile, and one in the air still burns.
-- A stick chips a pot that it hits in flight, and not one that it slides into. A chip halves the
-  pot's price, and doesn't change its finish.
+- A stick that slides into a pot doesn't chip it, even if it then drops off the shelf. The ring's red
+  warning follows the same rule. A chip halves the pot's price, and doesn't change its finish.
 - A heat of 100 overheats a pot, which slumps and is worth nothing.
 - A night is scored once the stoking has stopped and the last stick has burnt. One that's abandoned
   earns nothing.
@@ -163,9 +164,8 @@ These hold for any woodpile, any run of moves and throws, and any load that star
   the air or the stoking has stopped. Every thrown stick burns where its path ends, as soon as it gets
   there, and stays burnt. No other stick burns. The kiln opens a fixed time after the stoking stops,
   and never with a stick in the air.
-- **The damage.** A pot is chipped just if a stick touched it while that stick was off the ground. That
-  includes one that's dropping off a shelf, so it isn't proved that a stick never chips a pot that it
-  slides into. REVIEWS.md has a throw that does. No move in the game mends a chipped or overheated pot.
+- **The damage.** A pot is chipped just if a stick was off the ground when it first touched that pot.
+  No move in the game mends a chipped or overheated pot.
 - **Starting afresh.** Once a stick has been thrown, and until the night is scored, the page's buttons
   ask before they replace the firing.
 - **The stack.** Every pot stands wholly on a shelf, three at most to each, and at least 10 centimeters

@@ -89,14 +89,21 @@ pub fn fly(wood: Wood, toss: Toss, load: Load) -> Flight {
   }
 
   var body = launch(toss), path = [hand(toss.port)].list(), knocks = List<Knock>()
+  var touched = List<Int>()
   while not body.is_still(load) and path.size < longest_flight {
     invariant path.size > 0 and identical(body.at, path[path.size - 1])
     invariant every pot: Int {
       knocks.any(it => it.chipped == some(pot)) == hits(path, pot, load)
     }
 
-    if body.glance_off_pots(load) is some(pot) and body.is_airborne(load) {
-      knocks.push(Knock { step: path.size, chipped: pot })
+    invariant every pot: Int {
+      touched.has(pot) == any step in 0..path.size - 1 { touches_at(path[step], pot, load) }
+    }
+
+    // A stick may touch a pot for several steps, and the first decides.
+    if body.glance_off_pots(load) is some(pot) and not touched.has(pot) {
+      touched.push(pot)
+      if body.is_airborne(load) { knocks.push(Knock { step: path.size, chipped: pot }) }
     }
 
     if body.bounce_off_walls(load) { knocks.push(Knock { step: path.size }) }
@@ -104,23 +111,8 @@ pub fn fly(wood: Wood, toss: Toss, load: Load) -> Flight {
     path.push(body.at)
   }
 
-  knocks = without_repeats(knocks)
   stick = Stick { wood, spot: body.at.spot() }
   Flight { path, knocks, landing: Landing { stick, chipped: knocks.filter_map(it => it.chipped) } }
-}
-
-// A stick may touch a pot for several steps, which is one knock.
-fn without_repeats(knocks: [Knock]) -> List<Knock> {
-  claim every pot: Int {
-    result.any(it => it.chipped == some(pot)) == knocks.any(it => it.chipped == some(pot))
-  }
-
-  var kept = List<Knock>()
-  for knock in knocks {
-    if knock.chipped is none or not kept.any(it => it.chipped == knock.chipped) { kept.push(knock) }
-  }
-
-  kept
 }
 
 // The height of whatever is underfoot: the floor, a shelf, a port's sill, or a wall.
