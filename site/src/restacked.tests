@@ -1,8 +1,9 @@
 // Stacking the kiln, and firing a load that the player has restacked.
-import test_tabs { BrowserTab, css, wait }
+import test_tabs { BrowserTab, TestColor, css, wait }
 import ./helpers {
-  advice, behind, gauges, give_up, is_chipped, kiln, move_pot, news, open_game, open_night,
-  open_stacking, pick_night, places, point, press_keys, reload_with, sticks_left, throw_at, title,
+  advice, behind, gauges, give_up, is_chipped, is_clay, kiln, move_pot, news, open_game, open_night,
+  open_stacking, pick_night, pixel_on_shelf, places, point, press_keys, reload_with, sticks_left,
+  throw_at, title,
 }
 import ./picture/camera
 import ./picture/ink { Pixel }
@@ -69,6 +70,65 @@ test "a pot is refused if it's too close or the shelf is full, and a full shelf'
   expect places(tab) == [(180, 150), (380, 150), (380, 230), (380, 111), (980, 150)]
   move_pot(tab, 3, 390, 240)
   expect places(tab)[2] == (390, 240) and are_gauges_readable(tab)
+}
+
+// The pixel of the canvas that's this many of the camera's from the foot of a pot at this place.
+fn beside_foot(tab: BrowserTab, place: (Int, Int), right: F64, down: F64) -> (F64, F64) {
+  box = tab.bounding_box(kiln())
+  zoom = box.width / camera.fitting(box.width, box.height).width
+  (x, y) = pixel_on_shelf(tab, place)
+  (x + right * zoom, y + down * zoom)
+}
+
+fn color_beside_foot(tab: BrowserTab, place: (Int, Int), right: F64, down: F64) -> TestColor {
+  (x, y) = beside_foot(tab, place, right, down)
+  tab.color_at(kiln(), x, y)
+}
+
+fn click_beside_foot(tab: BrowserTab, place: (Int, Int), right: F64, down: F64) {
+  (x, y) = beside_foot(tab, place, right, down)
+  tab.point_at(kiln(), x, y)
+  tab.pointer_down()
+  tab.pointer_up()
+}
+
+// Whether Falling Ash's cup shows at its own place, from its foot to its rim.
+fn is_cup_showing(tab: BrowserTab) -> Bool {
+  wait(300ms)
+  [-3.0, -9.0, -15.6, -24.0].all(down => is_clay(color_beside_foot(tab, (380, 220), -3.0, down)))
+}
+
+test "gauges that would hide the pot in front hang below it, and each pot can be chosen" {
+  set_time_limit(2m)
+  tab = open_stacking("Falling Ash")
+  move_pot(tab, 2, 380, 260)
+  expect is_cup_showing(tab)
+  click_beside_foot(tab, (380, 220), 0.0, -15.6)
+  expect news(tab).ends_with("lift pot 3 with Space.")
+
+  // The cup keeps its own gauges at its foot, and the bottle's string goes past them.
+  expect color_beside_foot(tab, (380, 260), 0.0, 31.0).b > 120
+  click_beside_foot(tab, (380, 220), 14.0, 40.0)
+  expect news(tab).ends_with("lift pot 2 with Space.")
+  click_beside_foot(tab, (380, 220), 0.0, 17.0)
+  expect news(tab).ends_with("lift pot 3 with Space.")
+  tab.click("Done")
+  expect is_cup_showing(tab)
+}
+
+test "three pots in a row all show with their gauges, which go back to their feet with the pots" {
+  set_time_limit(2m)
+  (width, scale) = each((1280, camera.side_on.scale), (390, camera.end_on.scale))
+  tab = open_stacking("First Fire")
+  tab.resize(width, 800, pixel_ratio: 2.0)
+  for (pot, y) in [(4, 260), (3, 215), (2, 170)] { move_pot(tab, pot, 380, y) }
+  expect are_gauges_readable(tab)
+  for (y, height) in [(260, 44.0), (215, 22.0), (170, 42.0)] {
+    expect is_clay(color_beside_foot(tab, (380, y), -2.0, -height / 2.0 * scale))
+  }
+
+  tab.click("Put them back")
+  expect places(tab) == own_places and are_gauges_readable(tab)
 }
 
 test "a stick chips the pot that now stands in its lane, and not the one that did" {
