@@ -62,6 +62,10 @@ pub fn Camera.foot_of(self, pot: Pot) -> Pixel {
   @see(point_at(pot.spot, z: F64(kiln.shelf_height)))
 }
 
+pub fn Camera.half_way_up(self, pot: Pot) -> Pixel {
+  @foot_of(pot) - Pixel { y: F64(pot.form.height) / 2.0 * @scale }
+}
+
 // The point on the floor that shows at this pixel.
 pub fn Camera.floor_under(self, pixel: Pixel) -> Point {
   offset = pixel - @origin

@@ -64,6 +64,11 @@ pub fn arrange(camera: Camera, pots: [Pot]) -> List<Tag> {
     every other in result[..i] { not tag.overlaps(other) }
   }
 
+  // Nor does any hide a pot.
+  claim every tag in result {
+    every pot in pots { not tag.covers(camera.half_way_up(pot)) }
+  }
+
   homes = pots.map(pot => camera.foot_of(pot) + Pixel { y: 6.0 * camera.scale })
   var arranged = List<Tag>()
   back_to_front = List.filled_by(pots.size, i => i).sorted_by(i => homes[i].y.to_int_clamped())

@@ -13,6 +13,11 @@ test "at a night's own stack, every tag is at its pot's foot" {
 }
 
 // With its border, a tag is drawn a little over 67 by 22.
+fn is_drawn_over(at: Pixel, scale: F64, pixel: Pixel) -> Bool {
+  inside = (pixel - at) / scale
+  inside.x.abs() <= 33.6 and 0.0 <= inside.y <= 22.2
+}
+
 fn expect_readable(load: Load) {
   for camera in [side_on, end_on] {
     arranged = arrange(camera, load.pots)
@@ -22,11 +27,22 @@ fn expect_readable(load: Load) {
         apart = (tag.at - other.at) / tag.scale
         expect apart.x.abs() >= 67.2 or apart.y.abs() >= 22.2
       }
+
+      for pot in load.pots {
+        foot = camera.at(F64(pot.spot.x), F64(pot.spot.y), z: 10.0)
+        middle = foot - Pixel { y: F64(pot.form.height) * camera.scale / 2.0 }
+        expect not is_drawn_over(tag.at, tag.scale, middle)
+
+        // A pot's foot bulges up to 3 centimeters below its middle.
+        if is_drawn_over(tag.home, tag.scale, middle) {
+          expect tag.at.y - 1.0 > foot.y + 3.0 * camera.scale
+        }
+      }
     }
   }
 }
 
-test "in any stack, the tags are apart and in the picture" (
+test "in any stack, the tags are apart, hide no pot, and are in the picture" (
   number: NightNumber,
   drops: List<Drop>,
 ) {
