@@ -95,7 +95,9 @@ A refused pot goes back, and the news says why.
 - While stacking, the floor is shaded straight uphill of each large pot, as wide as the pot and for 500
   centimeters from its middle. If a pot's middle is in shade, edges included, its card names the large
   pot that's furthest uphill. That's only a guide, since real shelter depends on where each stick lands.
-- In any stack, no pot's gauges cover another's.
+- In any stack, no pot's gauges cover another's, and they're all inside the picture.
+- While stacking or stoking, gauges that would cover the point half way up another pot move down until
+  they're clear of that pot, and hang by their string. At a night's own stack, none have to move.
 - A load is restacked if any pot is away from its own place. It's fired by the same rules, but there
   may be no way to fill every order, and its advice and its dawn say "Your own stack".
 - Its best stars go in a second row in the list of nights, "Your stack", shown once it has a star.
@@ -110,7 +112,10 @@ Where the ticket was silent, these were decided:
 - Only what lifted a pot can carry it or set it down. It's also returned when the kiln loses the focus,
   or by "Put them back", which doesn't end the stacking. The arrows don't carry it out of the kiln.
 - The shade and the cards follow a carried pot. "Behind pot 5" takes the place of "Needs heat".
-- Gauges that would cover others move down, and hang from their pot by a string.
+- Gauges that would cover others move down too. Those that can't stay at their pot's foot without hiding
+  another pot give way to all the rest, so that they don't take that pot's foot and look like its own.
+- For the point half way up, a pot that has slumped counts at its full height.
+- On an upright phone, a crowded stack can leave no room below. Those gauges then hang to one side.
 
 ### Changing places
 
@@ -218,7 +223,8 @@ These hold for any woodpile, any run of moves and throws, and any load that star
   - Rule 6 is checked when a night begins, when a stack is reloaded or started again, and before two pots
     change places. That the nights' own stacks pass is tested for all five and for twelve random loads.
     That a good stack is never refused on a reload or a fresh start is only tested.
-  - A pot's gauges are moved down until they're found to cover no other's. That check is only tested.
+  - A pot's gauges are moved down until they're found to cover no other's, nor the point half way up any
+    pot. Those two checks are only tested.
 - The proofs of the picture end at the shapes, colors and places that are handed to the drawing code. They
   don't say what that code puts on the canvas, or what's painted over it.
 - The proofs about the page and its drawing assume that Stet's experimental pages behave as documented.
@@ -244,8 +250,8 @@ These hold for any woodpile, any run of moves and throws, and any load that star
   bottom, and that a click moves no pot.
 - What the news says of a carried pot and of a drop, that a pot that would be refused is marked in red,
   and that a carried pot and its cross are in front of other pots' gauges.
-- Which places are in shade, on the cards and in the picture. That no pot's gauges cover another's, and
-  that they stay inside the picture.
+- Which places are in shade, on the cards and in the picture. That no pot's gauges cover another's or
+  hide a pot, and that they stay inside the picture.
 - That the browser asks before a firing that's under way is left, and that the news says to wait for
   dawn when no pot might fetch more.
 - Where the focus goes, which way the arrows aim in six shapes of window, and that the kiln, the

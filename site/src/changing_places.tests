@@ -97,9 +97,7 @@ test "by keyboard, a pot is carried onto another and past it, and only changes p
   expect news(tab) == "Pot 2 would change places with pot 3." and reaches(tab, (380, 80), 12.0)
   for _ in 0..6 { tab.press("up") }
   expect news(tab) == "Pot 2 can stand here."
-
-  // The bottle's tag hangs over all but the top of the cup.
-  expect reaches(tab, (380, 220), 20.0) and not reaches(tab, (380, 80), 12.0)
+  expect reaches(tab, (380, 220), 12.0) and not reaches(tab, (380, 80), 12.0)
   press_keys(tab, "down down")
   expect news(tab) == "Pot 2 would change places with pot 3."
   tab.press("escape")

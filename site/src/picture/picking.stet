@@ -9,7 +9,7 @@ import ./tags
 // The position in the load of the pot that shows at this pixel, or else of the nearest within
 // reach. A pot's tag counts as the pot, so one that's hidden behind a jar can still be picked.
 pub fn pot_at(camera: Camera, pots: [Pot], pixel: Pixel, reach: F64) -> Int? {
-  back_to_front = tags.arrange(camera, pots)
+  back_to_front = tags.arrange(camera, pots).sorted_by(it => (it.home.y.to_int_clamped(), it.pot))
   if back_to_front.first_where(tag => tag.covers(pixel)) is some(tag) { return tag.pot }
   var nearest: Int? = none, least_gap = reach
   for _, tag in reverse back_to_front {

@@ -34,7 +34,7 @@ const height = 21.0
 const margin = 2.0
 
 // Where the tag of the pot that has this position in the load goes. `at` is the middle of its top
-// edge, and `home` is where that would be with no other tag in the way.
+// edge, and `home` is where that would be with nothing in the way.
 pub data Tag { pot: Int, home: Pixel, at: Pixel, scale: F64 }
 
 fn Tag.left(self) -> F64 { @at.x - (width + margin) / 2.0 * @scale }
@@ -52,7 +52,18 @@ fn Tag.overlaps(self, other: Tag) -> Bool {
     and other.at.y < @bottom()
 }
 
-// Each tag goes at its pot's foot, or as little below that as will clear the tags behind it.
+// Of the pots that this tag would hide, the one that's furthest in front.
+fn Tag.hidden_pot(self, camera: Camera, pots: [Pot]) -> Pot? {
+  hidden = pots.filter(pot => @covers(camera.half_way_up(pot)))
+  hidden.max_by(pot => camera.foot_of(pot).y.to_int_clamped())
+}
+
+fn home_of(camera: Camera, pot: Pot) -> Pixel {
+  camera.foot_of(pot) + Pixel { y: 6.0 * camera.scale }
+}
+
+// Each tag goes at its pot's foot, or as little below that as will clear the tags that were placed
+// before it, and any pot that it would hide.
 pub fn arrange(camera: Camera, pots: [Pot]) -> List<Tag> {
   // Every pot has a tag, and no tag covers another.
   claim result.size == pots.size
@@ -69,19 +80,52 @@ pub fn arrange(camera: Camera, pots: [Pot]) -> List<Tag> {
     every pot in pots { not tag.covers(camera.half_way_up(pot)) }
   }
 
-  homes = pots.map(pot => camera.foot_of(pot) + Pixel { y: 6.0 * camera.scale })
+  at_home = List.filled_by(pots.size, pot => {
+    home = home_of(camera, pots[pot])
+    Tag { pot, home, at: home, scale: min(camera.scale * 1.15, 1.0) }
+  })
+
+  // They go from back to front. But one that hides a pot comes last, or it would take the place at
+  // that pot's foot, and look like that pot's.
+  in_turn = at_home.sorted_by(tag => {
+    (tag.hidden_pot(camera, pots) is not none, tag.home.y.to_int_clamped())
+  })
+
   var arranged = List<Tag>()
-  back_to_front = List.filled_by(pots.size, i => i).sorted_by(i => homes[i].y.to_int_clamped())
-  for done, pot in back_to_front {
-    invariant arranged.size == done and every i, tag in arranged { tag.pot == back_to_front[i] }
+  for done, tag in in_turn {
+    invariant arranged.size == done and every i, it in arranged { it.pot == in_turn[i].pot }
 
-    var tag = Tag { pot, home: homes[pot], at: homes[pot], scale: min(camera.scale * 1.15, 1.0) }
-    while arranged.first_where(it => tag.overlaps(it)) is some(other) { tag.at.y = other.bottom() }
-
-    arranged.push(tag)
+    arranged.push(tag.hung(camera, pots, arranged))
   }
 
   arranged
+}
+
+// A tag hangs straight down. If that would leave the picture, it hangs further toward the middle.
+fn Tag.hung(self, camera: Camera, pots: [Pot], others: [Tag]) -> Tag {
+  step = (width + margin) * @scale * (if @at.x < camera.width / 2.0 { 1.0 } else { -1.0 })
+  below_pots = @lowered(camera, pots, []).at
+  for column in 0..3 {
+    at = below_pots + Pixel { x: step * F64(column) }
+    tag = Tag { ..self, at }.lowered(camera, pots, others)
+    if tag.bottom() <= camera.height { return tag }
+  }
+
+  // Its pot is being carried off the bottom of the picture.
+  @lowered(camera, pots, others)
+}
+
+fn Tag.lowered(take self, camera: Camera, pots: [Pot], others: [Tag]) -> Tag {
+  var tag = self
+  loop {
+    if tag.hidden_pot(camera, pots) is some(hidden) {
+      tag.at.y = home_of(camera, hidden).y
+    } else if others.first_where(it => tag.overlaps(it)) is some(other) {
+      tag.at.y = other.bottom()
+    } else {
+      return tag
+    }
+  }
 }
 
 // A tag that had to move hangs from its pot by a string.

@@ -22,7 +22,9 @@ fn expect_readable(load: Load) {
   for camera in [side_on, end_on] {
     arranged = arrange(camera, load.pots)
     for i, tag in arranged {
-      expect tag.at.x == tag.home.x and tag.at.y + 22.2 * tag.scale < camera.height
+      expect tag.at.y + 22.2 * tag.scale < camera.height
+      expect 33.6 * tag.scale < tag.at.x < camera.width - 33.6 * tag.scale
+      expect tag.at.x == tag.home.x or arranged.any(it => it.at.y + 46.0 * it.scale > camera.height)
       for other in arranged[..i] {
         apart = (tag.at - other.at) / tag.scale
         expect apart.x.abs() >= 67.2 or apart.y.abs() >= 22.2
@@ -58,5 +60,19 @@ test "so they are with all of Tight Pack's pots crowded onto its three lowest sh
   var load = nights.season[3].load
   for i, (x, y) in spots { load.pots[i].spot = Spot { x, y } }
   expect stacking.is_sound(load)
+  expect_readable(load)
+}
+
+// A search for the lowest tag found these stacks of In the Lee. In the second, a tag has to go two
+// columns to the side.
+const crowded_stacks: List<List<(Int, Int)>> = [
+  [(553, 106), (147, 110), (175, 166), (203, 111), (601, 141), (398, 130), (347, 124), (552, 159)],
+  [(602, 145), (347, 112), (394, 137), (208, 60), (554, 140), (186, 112), (349, 76), (149, 66)],
+]
+
+test "a tag that has no room below hangs to one side, and stays in the picture" {
+  var load = nights.season[2].load
+  for i, (x, y) in crowded_stacks[each(0..2)] { load.pots[i].spot = Spot { x, y } }
+  expect stacking.is_sound(load) and arrange(end_on, load.pots).any(tag => tag.at.x != tag.home.x)
   expect_readable(load)
 }
