@@ -1,0 +1,95 @@
+#!/usr/bin/env python3
+"""Restarts Chromium's graphics under the built page, which a page test has no way to do."""
+import os
+import sys
+
+sys.dont_write_bytecode = True
+import chromium
+
+# The game's time stands still unless `passFrames` moves it, so that two pictures can be compared exactly.
+WATCH = """
+  const nextFrame = requestAnimationFrame.bind(window);
+  let now = 0;
+  window.requestAnimationFrame = then => nextFrame(() => then(now));
+  window.passFrames = async (count, milliseconds) => {
+    for (let i = 0; i < count; i++) {
+      now += milliseconds;
+      await new Promise(nextFrame);
+    }
+  };
+
+  window.handedBack = new Set();
+  document.addEventListener('contextrestored', event => handedBack.add(event.target), true);
+  window.canvases = () => [...document.querySelectorAll('canvas')];
+"""
+
+
+def open_game(width, height, is_phone=False):
+    return chromium.open_tab(os.environ["SITE"], width, height, is_phone, WATCH)
+
+
+def wait(tab, seconds):
+    tab.run(f"passFrames({seconds * 4}, 250)")
+
+
+def throw_at(tab, x, y):
+    """Presses where this place on the floor shows, as camera.stet has it."""
+    box = tab.run("kiln.getBoundingClientRect().toJSON()")
+    if tab.is_phone:
+        zoom, left, top = box["width"] / 420, 268 + 0.05 * x - 0.83 * y, 556 - 0.41 * x - 0.03 * y
+    else:
+        zoom, left, top = box["width"] / 1280, 92 + 0.925 * x + 0.36 * y, 514 - 0.155 * x - 0.68 * y
+    tab.press_at(box["x"] + left * zoom, box["y"] + top * zoom)
+    wait(tab, 2)
+
+
+def pictures(tab):
+    tab.run("passFrames(3, 0)")
+    return tab.run("canvases().map(it => it.toDataURL())")
+
+
+def restart_graphics(tab, canvas_count):
+    """Expects every canvas to be as it was, a few frames after the browser has handed them back."""
+    before = pictures(tab)
+    assert len(before) == canvas_count, len(before)
+    tab.run("handedBack.clear()")
+    tab.call("Browser.crashGpuProcess")
+    tab.wait_for("canvases().every(it => handedBack.has(it))")
+    changed = [i for i, picture in enumerate(pictures(tab)) if picture != before[i]]
+    assert not changed, f"Of {canvas_count} canvases, these aren't as they were: {changed}"
+
+
+def test_the_kiln_and_the_cards(*window):
+    with open_game(*window) as tab:
+        tab.click("Steady hand")
+        throw_at(tab, 80, 150)
+        for heat, ash, pile in [("62", "8", "Pine 9"), ("93", "12", "Pine 8")]:
+            restart_graphics(tab, 6)
+            throw_at(tab, 80, 150)
+            assert tab.texts(".order:first-child .reading b") == [heat, ash]
+            assert tab.texts(".wood strong") == [pile]
+
+
+def test_the_chart_and_the_dawn():
+    with open_game(1280, 800) as tab:
+        tab.click("Steady hand")
+        for x in [80, 80, 80, 280]:
+            throw_at(tab, x, 150)
+        tab.click("Wait for dawn")
+        tab.click("Stop")
+        wait(tab, 6)
+        tab.click("How to play")
+        restart_graphics(tab, 8 + 5)
+        tab.click("Back to the kiln")
+        assert tab.texts(".dawn h3")[:2] == ["Fire red", "Amber"]
+        assert tab.texts(".takings b") == ["20 of 50 coins"]
+        assert len(tab.texts(".dawn .earned")) == 1
+
+
+if chromium.find() is None:
+    with open(os.environ["SKIP_FILE"], "w") as reason:
+        reason.write("It needs Chromium.")
+else:
+    test_the_kiln_and_the_cards(1920, 1080)
+    test_the_kiln_and_the_cards(390, 800, True)
+    test_the_chart_and_the_dawn()
