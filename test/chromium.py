@@ -36,10 +36,7 @@ def open_tab(site, width, height, is_phone, first_script):
         tab = Tab(profile, is_phone)
         try:
             tab.attach()
-            tab.call(
-                "Emulation.setDeviceMetricsOverride",
-                width=width, height=height, deviceScaleFactor=2 if is_phone else 1, mobile=is_phone,
-            )
+            tab.resize(width, height)
             tab.call("Emulation.setTouchEmulationEnabled", enabled=is_phone)
             tab.call("Page.enable")
             tab.call("Page.addScriptToEvaluateOnNewDocument", source=first_script)
@@ -61,7 +58,7 @@ class Tab:
         ends = [fcntl.fcntl(end, fcntl.F_DUPFD, 5) for end in (commands, replies)]
         self.browser = subprocess.Popen(
             [find(), "--headless", "--no-sandbox", "--disable-gpu", "--remote-debugging-pipe",
-             f"--user-data-dir={profile}"],
+             "--disable-gpu-process-crash-limit", f"--user-data-dir={profile}"],
             preexec_fn=lambda: (os.dup2(ends[0], 3), os.dup2(ends[1], 4)),
             close_fds=False,
             stderr=subprocess.DEVNULL,
@@ -92,6 +89,12 @@ class Tab:
             self.unread += more
         message, self.unread = self.unread.split(b"\0", 1)
         return json.loads(message)
+
+    def resize(self, width, height):
+        self.call(
+            "Emulation.setDeviceMetricsOverride",
+            width=width, height=height, deviceScaleFactor=2 if self.is_phone else 1, mobile=self.is_phone,
+        )
 
     def run(self, script):
         reply = self.call("Runtime.evaluate", expression=script, returnByValue=True, awaitPromise=True)

@@ -18,8 +18,9 @@ WATCH = """
     }
   };
 
-  window.handedBack = new Set();
-  document.addEventListener('contextrestored', event => handedBack.add(event.target), true);
+  window.wiped = new Map();
+  document.addEventListener('contextlost', event => wiped.set(event.target, 'away'), true);
+  document.addEventListener('contextrestored', event => wiped.set(event.target, 'back'), true);
   window.canvases = () => [...document.querySelectorAll('canvas')];
 """
 
@@ -32,7 +33,7 @@ def wait(tab, seconds):
     tab.run(f"passFrames({seconds * 4}, 250)")
 
 
-def throw_at(tab, x, y):
+def throw_at(tab, x, y, seconds=2):
     """Presses where this place on the floor shows, as camera.stet has it."""
     box = tab.run("kiln.getBoundingClientRect().toJSON()")
     if tab.is_phone:
@@ -40,7 +41,7 @@ def throw_at(tab, x, y):
     else:
         zoom, left, top = box["width"] / 1280, 92 + 0.925 * x + 0.36 * y, 514 - 0.155 * x - 0.68 * y
     tab.press_at(box["x"] + left * zoom, box["y"] + top * zoom)
-    wait(tab, 2)
+    wait(tab, seconds)
 
 
 def pictures(tab):
@@ -48,15 +49,25 @@ def pictures(tab):
     return tab.run("canvases().map(it => it.toDataURL())")
 
 
-def restart_graphics(tab, canvas_count):
+def restart_graphics(tab, meanwhile=lambda: None):
+    tab.run("wiped.clear()")
+    tab.call("Browser.crashGpuProcess")
+    tab.wait_for("canvases().every(it => wiped.has(it))")
+    meanwhile()
+    tab.wait_for("canvases().every(it => wiped.get(it) != 'away')")
+
+
+def expect_same(pictures, wanted, when):
+    changed = [i for i, (one, other) in enumerate(zip(pictures, wanted, strict=True)) if one != other]
+    assert not changed, f"{when}: of {len(wanted)} canvases, these are wrong: {changed}"
+
+
+def expect_redrawn(tab, canvas_count):
     """Expects every canvas to be as it was, a few frames after the browser has handed them back."""
     before = pictures(tab)
     assert len(before) == canvas_count, len(before)
-    tab.run("handedBack.clear()")
-    tab.call("Browser.crashGpuProcess")
-    tab.wait_for("canvases().every(it => handedBack.has(it))")
-    changed = [i for i, picture in enumerate(pictures(tab)) if picture != before[i]]
-    assert not changed, f"Of {canvas_count} canvases, these aren't as they were: {changed}"
+    restart_graphics(tab)
+    expect_same(pictures(tab), before, "After a restart")
 
 
 def test_the_kiln_and_the_cards(*window):
@@ -64,7 +75,7 @@ def test_the_kiln_and_the_cards(*window):
         tab.click("Steady hand")
         throw_at(tab, 80, 150)
         for heat, ash, pile in [("62", "8", "Pine 9"), ("93", "12", "Pine 8")]:
-            restart_graphics(tab, 6)
+            expect_redrawn(tab, 6)
             throw_at(tab, 80, 150)
             assert tab.texts(".order:first-child .reading b") == [heat, ash]
             assert tab.texts(".wood strong") == [pile]
@@ -79,17 +90,51 @@ def test_the_chart_and_the_dawn():
         tab.click("Stop")
         wait(tab, 6)
         tab.click("How to play")
-        restart_graphics(tab, 8 + 5)
+        expect_redrawn(tab, 8 + 5)
         tab.click("Back to the kiln")
         assert tab.texts(".dawn h3")[:2] == ["Fire red", "Amber"]
         assert tab.texts(".takings b") == ["20 of 50 coins"]
         assert len(tab.texts(".dawn .earned")) == 1
 
 
+# A night that goes through every screen.
+STEPS = {
+    "stacking": lambda tab: tab.click("Stack the kiln"),
+    "stoking": lambda tab: tab.click("Done"),
+    "a stick in the air": lambda tab: throw_at(tab, 80, 150, seconds=0.25),
+    "a fire": lambda tab: wait(tab, 1),
+    "a smaller window": lambda tab: tab.resize(900, 600),
+    "an ember": lambda tab: wait(tab, 2),
+    "the help": lambda tab: tab.click("How to play"),
+    "more sticks": lambda tab: [tab.click("Back to the kiln"), *(throw_at(tab, x, 150) for x in [80, 80, 280])],
+    "first light": lambda tab: [tab.click("Wait for dawn"), tab.click("Stop"), wait(tab, 3)],
+    "dawn": lambda tab: wait(tab, 3),
+    "the nights": lambda tab: tab.click("Nights"),
+    "another night": lambda tab: tab.click("The Great Firing"),
+}
+
+
+def record(tab):
+    return tab.texts("main"), tab.run("[{ ...sessionStorage }, { ...localStorage }]")
+
+
+def test_a_night_goes_just_as_it_does_with_no_restarts():
+    with open_game(1280, 800) as calm, open_game(1280, 800) as tab:
+        calm.click("Steady hand")
+        tab.click("Steady hand")
+        for name, step in STEPS.items():
+            step(calm)
+            pictures(tab)
+            restart_graphics(tab, meanwhile=lambda: step(tab))
+            expect_same(pictures(tab), pictures(calm), f"With {name}")
+            assert record(tab) == record(calm), name
+
+
 if chromium.find() is None:
     with open(os.environ["SKIP_FILE"], "w") as reason:
         reason.write("It needs Chromium.")
 else:
+    test_a_night_goes_just_as_it_does_with_no_restarts()
     test_the_kiln_and_the_cards(1920, 1080)
     test_the_kiln_and_the_cards(390, 800, True)
     test_the_chart_and_the_dawn()
