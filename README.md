@@ -6,10 +6,11 @@ heat and ash uphill. At dawn the pots come out, colored by what reached them. Th
 to play, and then any number of random loads.
 
 It's a web page written in Stet, with no server. **Stet's pages are experimental.** Running and
-testing it needs Node 22.15 or later, and most of the page tests need Chromium.
+testing it needs Node 22.15 or later, and most of the page tests need Chromium. The script in test/ needs
+Chromium too, and Python 3.10 or later.
 
     stet run        # serves it at http://127.0.0.1:8080
-    stet test       # runs the tests
+    stet test       # runs the tests, and with --scripts the one in test/ too
     stet prove      # proves the claims
     stet release    # writes the site to site/dist
 
@@ -52,6 +53,7 @@ night's own stack, and **Done** goes back to throwing.
 10. Letting go does what the carried pot showed that it would.
 11. A click without a drag moves no pot, in any window, however it's scrolled.
 12. A stick chips a pot just if it's off the ground when it first touches it.
+13. Redrawing the picture changes no pot, stick or star.
 
 Where the brief is silent, these were decided:
 
@@ -74,6 +76,8 @@ Where the brief is silent, these were decided:
 - Leaving a night while the kiln cools doesn't ask first, since its stars are already saved.
 - A stick that touches two pots at once needs no rule, so long as no load stacks them that close.
 - No proof need stop a new control from undoing a throw. That's left to tests and review.
+- If the browser restarts its graphics, every picture is drawn again as it was, with no reload, as soon as
+  the browser hands it back.
 - The browser keeps each night's best stars, and the settings, for all of its tabs.
 
 ### Stacking
@@ -260,6 +264,9 @@ These hold for any woodpile, any run of moves and throws, and any load that star
 - The pixels. The tests read back each finish's colors on the chart, on every night's orders, and at
   dawn on whole and chipped pots. They follow a chip and a sag from the night to the sale, and a
   stick from the air to its ember.
+- That the pictures come back after a graphics restart, and that it changes nothing in the game. A script
+  restarts Chromium's graphics at each step of a night, and compares every canvas, the page's text and
+  what's saved with those of a night that had no restart. It counts frames, and not seconds.
 - The rest of what the page shows and handles: the figures, the pointer, the keys and the settings.
   The tests check which sounds a throw calls for, but nobody has listened to them.
 

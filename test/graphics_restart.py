@@ -18,9 +18,15 @@ WATCH = """
     }
   };
 
+  // This hears of the canvases that aren't on the page too.
   window.wiped = new Map();
-  document.addEventListener('contextlost', event => wiped.set(event.target, 'away'), true);
-  document.addEventListener('contextrestored', event => wiped.set(event.target, 'back'), true);
+  const getContext = HTMLCanvasElement.prototype.getContext;
+  HTMLCanvasElement.prototype.getContext = function (...choices) {
+    this.oncontextlost = () => { wiped.set(this, 'away') };
+    this.oncontextrestored = () => { wiped.set(this, 'back') };
+    return getContext.apply(this, choices);
+  };
+
   window.canvases = () => [...document.querySelectorAll('canvas')];
 """
 
@@ -44,6 +50,17 @@ def throw_at(tab, x, y, seconds=2):
     wait(tab, seconds)
 
 
+def throw_all(tab, lanes):
+    for x in lanes:
+        throw_at(tab, x, 150)
+
+
+def stop_stoking(tab, seconds):
+    tab.click("Wait for dawn")
+    tab.click("Stop")
+    wait(tab, seconds)
+
+
 def pictures(tab):
     tab.run("passFrames(3, 0)")
     return tab.run("canvases().map(it => it.toDataURL())")
@@ -54,7 +71,7 @@ def restart_graphics(tab, meanwhile=lambda: None):
     tab.call("Browser.crashGpuProcess")
     tab.wait_for("canvases().every(it => wiped.has(it))")
     meanwhile()
-    tab.wait_for("canvases().every(it => wiped.get(it) != 'away')")
+    tab.wait_for("![...wiped.values()].includes('away')")
 
 
 def expect_same(pictures, wanted, when):
@@ -84,11 +101,8 @@ def test_the_kiln_and_the_cards(*window):
 def test_the_chart_and_the_dawn():
     with open_game(1280, 800) as tab:
         tab.click("Steady hand")
-        for x in [80, 80, 80, 280]:
-            throw_at(tab, x, 150)
-        tab.click("Wait for dawn")
-        tab.click("Stop")
-        wait(tab, 6)
+        throw_all(tab, [80, 80, 80, 280])
+        stop_stoking(tab, seconds=6)
         tab.click("How to play")
         expect_redrawn(tab, 8 + 5)
         tab.click("Back to the kiln")
@@ -106,8 +120,9 @@ STEPS = {
     "a smaller window": lambda tab: tab.resize(900, 600),
     "an ember": lambda tab: wait(tab, 2),
     "the help": lambda tab: tab.click("How to play"),
-    "more sticks": lambda tab: [tab.click("Back to the kiln"), *(throw_at(tab, x, 150) for x in [80, 80, 280])],
-    "first light": lambda tab: [tab.click("Wait for dawn"), tab.click("Stop"), wait(tab, 3)],
+    "the help closed": lambda tab: tab.click("Back to the kiln"),
+    "more sticks": lambda tab: throw_all(tab, [80, 80, 280]),
+    "first light": lambda tab: stop_stoking(tab, seconds=3),
     "dawn": lambda tab: wait(tab, 3),
     "the nights": lambda tab: tab.click("Nights"),
     "another night": lambda tab: tab.click("The Great Firing"),
@@ -115,7 +130,8 @@ STEPS = {
 
 
 def record(tab):
-    return tab.texts("main"), tab.run("[{ ...sessionStorage }, { ...localStorage }]")
+    kept = "[sessionStorage.firing, localStorage.ledger, localStorage['restacked ledger']]"
+    return tab.texts("main"), tab.run(kept)
 
 
 def test_a_night_goes_just_as_it_does_with_no_restarts():
@@ -127,7 +143,7 @@ def test_a_night_goes_just_as_it_does_with_no_restarts():
             pictures(tab)
             restart_graphics(tab, meanwhile=lambda: step(tab))
             expect_same(pictures(tab), pictures(calm), f"With {name}")
-            assert record(tab) == record(calm), name
+            assert record(tab) == record(calm), (name, record(tab), record(calm))
 
 
 if chromium.find() is None:

@@ -6,6 +6,10 @@ import ./ink { Pen }
 import ./plume
 import ./scene
 
+// When the browser restarts its graphics, it hands each canvas back blank, with its pen reset. This
+// counts those that the easel has had back.
+var wipes = 0
+
 pub type Easel {
   pen: Pen,
   backdrop: Pen,
@@ -14,21 +18,26 @@ pub type Easel {
   camera: Camera = side_on,
   width: Int = 0,
   daylight: F64 = 0.0,
+  wipes_seen: Int = 0,
 }
 
 pub fn Easel.on(canvas: HTMLCanvasElement) -> Easel? {
   pen = try canvas.get_context("2d")
   backdrop = try document.create_element("canvas").get_context("2d")
+
+  // The sheet needs no care, since it's painted afresh whenever it's used.
+  for it in [pen, backdrop] { it.canvas.on_contextrestored(_ => @wipes += 1) }
   Easel { pen, backdrop, sheet: try plume.new_sheet() }
 }
 
-// Paints the backdrop again if the canvas has changed its size or shape, or the light has changed.
+// Paints the backdrop again if the canvas has changed its size or shape, the light has changed, or
+// either canvas has been wiped.
 pub fn Easel.prepare(edit self, daylight: F64) {
   shown_width = F64(@pen.canvas.client_width)
   camera = fitting(shown_width, F64(@pen.canvas.client_height))
   width = (shown_width * min(window.device_pixel_ratio, 2.0)).to_int_clamped(1, 4000)
-  if (width, camera, daylight) == (@width, @camera, @daylight) { return }
-  (@width, @camera, @daylight) = (width, camera, daylight)
+  if (width, camera, daylight, easel.wipes) == (@width, @camera, @daylight, @wipes_seen) { return }
+  (@width, @camera, @daylight, @wipes_seen) = (width, camera, daylight, easel.wipes)
   for pen in [@pen, @backdrop] { resize(pen, camera, width) }
   scene.draw_backdrop(@backdrop, camera, daylight)
 }

@@ -16,6 +16,12 @@ fn paint(canvas: HTMLCanvasElement, form: Form, record: Record) {
   placed(pen, Pixel { x: side / 2.0, y: side * 0.9 }, scale, () => glaze.draw(pen, form, record))
 }
 
+// When the browser restarts its graphics, it hands the canvas back blank.
+fn keep_painted(canvas: HTMLCanvasElement, form: Form, record: Record) {
+  paint(canvas, form, record)
+  canvas.on_contextrestored(_ => paint(canvas, form, record))
+}
+
 // The canvas has `pixels` each way, which should be about twice the size that it's shown at.
 pub view PotPicture(form: Form, record: Record, pixels: Int) {
   <canvas
@@ -23,6 +29,6 @@ pub view PotPicture(form: Form, record: Record, pixels: Int) {
     width={pixels}
     height={pixels}
     aria-hidden="true"
-    on.mount={paint(element, form, record)}
+    on.mount={keep_painted(element, form, record)}
   ></canvas>
 }
