@@ -14,13 +14,6 @@ Chromium too, and Python 3.10 or later.
     stet prove      # proves the claims
     stet release    # writes the site to site/dist
 
-## A question for the owner
-
-**What should happen when a pot is too wide for the other's place?** The ticket says that each of the two
-goes to where the other stood, but a jar in a cup's place can hang over the shelf's edge, or come within
-10 centimeters of a third pot. Rule 6 forbids both, so that drop is shown in red and refused: "Pot 5 is
-too wide for pot 1's place." Sliding the jar in would allow some of these, but not to where the cup stood.
-
 ## How to play
 
 Point between the shelves, press and hold, and let go as the ring crosses your mark. The gauges show
@@ -30,7 +23,7 @@ ashy. To back out of a throw, let go outside the picture. **Steady hand** takes 
 By keyboard, the arrows aim, A and D change the port, Space throws, Escape backs out, and W changes
 the wood. On a phone that's held upright, the kiln climbs up the screen, and the arrows turn with it:
 up aims uphill, down downhill, left further in and right nearer. On one that's held sideways, the
-woodpile and the news are beside the kiln.
+woodpile and the news are beside the kiln. **A, D and W need a keyboard layout that types those letters.**
 
 Until you throw a stick or stop stoking, **Stack the kiln** lets you move the pots of any night or
 potluck. Drag them, or choose one with A and D, lift it with Space, carry it with the arrows, and set it
@@ -90,7 +83,7 @@ or that it would be refused. When it's let go, unless it's on another pot, these
 3. It slides in just far enough to stand wholly on the shelf.
 4. It's refused if its rim is then under 10 centimeters from another's. The lowest such pot is named.
 
-A refused pot goes back, and the news says why.
+A refused pot goes back, and the news says why. On the smallest phones, the news may be below the window.
 
 - A click without a drag moves nothing. Escape, a canceled touch, letting go outside the picture, or
   "Done" returns a lifted pot.
@@ -106,7 +99,8 @@ A refused pot goes back, and the news says why.
   may be no way to fill every order, and its advice and its dawn say "Your own stack".
 - Its best stars go in a second row in the list of nights, "Your stack", shown once it has a star.
 - "Start this night again" and "Fire this load again" keep the stack, and allow more stacking. Nights,
-  "Next night" and "New potluck" give the night's own. Stacking alone never makes the page ask first.
+  "Next night" and "New potluck" give the night's own, even if the current night is chosen in Nights.
+  Stacking alone never makes the page ask first.
 
 Where the ticket was silent, these were decided:
 
@@ -134,10 +128,9 @@ a tie the lowest number.
   pot where it was.
 - A carried pot and its red cross show in front of other pots' gauges.
 - The advice, the stars, "Put them back" and a reload treat it as they do any other move.
-
-Where the ticket was silent, these were decided:
-
-- If changing places would break rule 6, neither pot moves, and no other pot that it's on is tried.
+- If changing places would break rule 6, neither pot moves, and no other pot that it's on is tried. So a
+  pot that's too wide for the other's place is refused, and doesn't slide: "Pot 5 is too wide for pot 1's
+  place."
 - A carried pot is in front on any shelf, full or not, and in front of the other pots too.
 
 ### Reloading
@@ -153,11 +146,14 @@ woodpile and burnt sticks, and each pot's heat, ash and chip.
 - A new tab opens on the first night that has no stars in either row. So does one whose kept firing
   can't be read, or couldn't have been stacked or played. Stars and settings are unharmed.
 - A firing or a star that was kept before pots could be moved belongs to the night's own stack.
+- **A firing that was kept before a change to the rules is played again under the new ones.** So a chip
+  from a stick that only slid into its pot is gone after a reload, despite rule 4.
 - The chosen wood is kept too. The mark goes back to the first port, and a dawn comes at once, with no
   bells.
 - A page that's woken by Back catches up with what the tab has played since.
 - If the browser has no room to keep a throw, the tab forgets the whole firing, so that a reload can't
-  go back to an earlier part of it. The game goes on, and a reload opens as a new tab would.
+  go back to an earlier part of it. The game goes on, and a reload opens as a new tab would. A star that
+  there's no room for shows until a reload. Neither gives a warning.
 - **Closing the tab loses its firing,** so the browser asks before one that's under way is left. It
   can't tell that from a reload, and asks then too.
 - **A duplicated tab is a separate firing.** It starts as a copy, and neither tab sees the other's throws.
