@@ -183,6 +183,21 @@ test "however a window is scrolled, no press on the kiln moves the picture, or a
   expect news(tab).starts_with("That stick reached") and tab.bounding_box(kiln()) == picture
 }
 
+test "on an upright phone, the shorter advice after a drop neither moves the picture nor scrolls" {
+  set_time_limit(2m)
+  tab = open_stacking("First Fire")
+  tab.resize(430, 700)
+  picture = scroll_with_focus_elsewhere(tab, each(60.0, 2000.0))
+  top = tab.bounding_box(css(".top"))
+  (from, to) = (in_window(tab, (180, 150)), in_window(tab, (180, 220)))
+  point_in_window(tab, from.0, from.1)
+  tab.pointer_down()
+  point_in_window(tab, to.0, to.1)
+  tab.pointer_up()
+  expect places(tab)[0] == (180, 220) and advice(tab).starts_with("Your own stack.")
+  expect tab.bounding_box(kiln()) == picture and tab.bounding_box(css(".top")) == top
+}
+
 // Scrolls this far down from the top, and returns where the kiln then is.
 fn scroll_with_focus_elsewhere(tab: BrowserTab, distance: F64) -> BoundingBox {
   tab.click("Mute")
