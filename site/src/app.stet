@@ -23,7 +23,7 @@ claim never uses Play.new except [game.start, game.first_play]
 view Page() {
   <main
     class="dark game"
-    style.min-height="{page_height.least}px"
+    style.min-height="{page_height.least.whole}px"
     on.keydown={keys.press(event)}
     on.keyup={keys.release(event)}
   >
@@ -36,7 +36,11 @@ view Page() {
 
 view Stoking() {
   <div class="scene">
-    <hgroup class="tonight" class.gone={game.play.daylight() > 0.0}>
+    <hgroup
+      class="tonight"
+      class.gone={game.play.daylight() > 0.0}
+      style.min-height="{page_height.least.tonight}px"
+    >
       <h2>{game.play.night.title}</h2>
       <p>{game.play.advice()}</p>
     </hgroup>

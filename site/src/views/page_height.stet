@@ -2,22 +2,28 @@
 //
 // A press changes the news, the buttons and the cards. If they then took less room, a page that's
 // scrolled to the bottom would have to scroll back, and the picture would move under the pointer.
+// So it would if the advice above it lost a line.
 import page
 import ../game
 
-// In pixels. The page is at least as tall as it was at the last press.
-pub var least = 0.0
+// In pixels. The whole page, and the night's title and advice, are at least as tall as they were at
+// the last press.
+pub data Heights { whole: F64 = 0.0, tonight: F64 = 0.0 }
+
+pub var least = Heights {}
 
 pub fn hold() {
-  if page.rect(".game") is some(box) { @least = box.height }
+  if page.rect(".game") is some(whole) and page.rect(".tonight") is some(tonight) {
+    @least = Heights { whole: whole.height, tonight: tonight.height }
+  }
 }
 
-// Another night, a dawn or another window has a height of its own.
+// Another night, a dawn or another window has heights of its own.
 task let_go {
   restart on game.play.night, game.play.is_kiln_open()
 
   loop {
-    @least = 0.0
+    @least = Heights {}
     await Window.wait_for(["resize"])
   }
 }
