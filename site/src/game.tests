@@ -1,7 +1,7 @@
 import test_tabs { BrowserTab, css, wait }
 import ./helpers {
-  gauges, is_chipped, kiln, open_game, open_night, pick_night, point, sticks_left, swing, throw_at,
-  title,
+  gauges, is_chipped, kiln, news, open_game, open_night, pick_night, point, sticks_left, swing,
+  throw_at, title,
 }
 
 with test_tabs
@@ -173,4 +173,16 @@ test "a page that's behind the tab's firing catches up with it" {
   // No step wakes a page, but a write under the same key in shared storage is heard the same way.
   tabs[0].store(:local, "firing", "")
   expect sticks_left(tabs[0]) == ["Pine 9", "Oak 8"] and is_chipped(tabs[0], 8)
+}
+
+test "a reload keeps the news, and puts the mark back at the first port" {
+  set_time_limit(2m)
+  tab = open_night("First Fire")
+  throw_at(tab, [(880, 150)])
+  tab.reload()
+  expect news(tab) == "That stick reached pot 5."
+  tab.press("space")
+  wait(1200ms)
+  expect news(tab) == "That stick reached pots 1, 2 and 3." and sticks_left(tab) == ["Pine 9"]
+  expect gauges(tab, 1) == ["31", "4"] and gauges(tab, 5) == ["31", "4"]
 }

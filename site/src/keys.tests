@@ -138,6 +138,26 @@ test "every way to the kiln gives it the focus and throws nothing, and then Spac
   expect tab.count(css("dialog")) == 0 and sticks_thrown(tab) == gone + 1
 }
 
+test "Escape from a question gives the kiln the focus, and closing Nights gives it to that button" {
+  set_time_limit(2m)
+  tab = open_night("First Fire")
+  expect tab.is_focused(kiln())
+  hold_space(tab, 0s)
+  tab.click("Wait for dawn")
+  tab.press("escape")
+  expect tab.is_focused(kiln())
+  hold_space(tab, 0s)
+  expect sticks_left(tab) == ["Pine 9"] and gauges(tab, 1) == ["62", "8"]
+  tab.click("Start this night again")
+  tab.press("escape")
+  expect tab.is_focused(kiln()) and sticks_left(tab) == ["Pine 9"]
+  tab.click("Nights")
+  tab.click("Close")
+  expect tab.is_focused("Nights") and tab.count(css(".nights")) == 0
+  hold_space(tab, 0s)
+  expect tab.count(css(".nights")) == 1 and sticks_thrown(tab) == 2
+}
+
 test "after a double click on Done, Space throws the wood that was chosen" {
   set_time_limit(2m)
   (night, width, height) = each(

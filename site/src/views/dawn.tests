@@ -1,6 +1,7 @@
 import test_tabs { css, role, wait }
 import ../helpers {
-  give_up, kiln, news, open_game, pick_night, point, sleep_until_dawn, sticks_left, swing, throw_at,
+  give_up, kiln, news, open_game, open_night, pick_night, point, sleep_until_dawn, sticks_left,
+  swing, throw_at,
 }
 import ../rules/nights
 
@@ -148,4 +149,13 @@ test "a sale gives the order, any chip and the price as separate things, filled 
     "As ordered · Chipped · 5 coins",
     "Wanted Sesame · 0 coins",
   ]
+}
+
+test "the last night's dawn offers a potluck, and no next night" {
+  set_time_limit(2m)
+  tab = open_night("The Great Firing")
+  give_up(tab)
+  expect tab.texts(css(".takings"))
+    == ["0 of 10 pots came out as ordered. You made 0 of 100 coins."]
+  expect tab.texts(css(".dawn button")) == ["Fire this load again", "New potluck"]
 }

@@ -110,6 +110,16 @@ test "two tabs that play at once each keep the other's stars" {
   expect tabs[1].stored(:local, "ledger") == some(`{"best":{"First Fire":1,"Falling Ash":0}}`)
 }
 
+test "a new tab opens the last night while it has no star, and the first once every night has one" {
+  set_time_limit(2m)
+  tab = open_game()
+  four_nights = `{"best":{"First Fire":1,"Falling Ash":1,"In the Lee":1,"Tight Pack":1}}`
+  tab.store(:local, "ledger", four_nights)
+  expect title(open_game()) == "The Great Firing"
+  tab.store(:local, "restacked ledger", `{"best":{"The Great Firing":1}}`)
+  expect title(open_game()) == "First Fire"
+}
+
 test "a saved ledger that makes no sense is ignored" {
   tab = open_game()
   tab.store(:local, "ledger", `{"best":{"First Fire":99}}`)

@@ -1,8 +1,10 @@
 import test_tabs { BoundingBox, BrowserTab, css, wait }
 import ../helpers {
-  advice, carry_pot, give_up, kiln, move_pot, news, open_game, open_night, open_stacking, pixel,
-  pixel_on_shelf, places, point, sticks_left, sticks_thrown,
+  advice, carry_pot, gauges, give_up, kiln, move_pot, news, open_game, open_night, open_stacking,
+  pixel, pixel_on_shelf, places, point, sticks_left, sticks_thrown, throw_at,
 }
+import ../rules/aim
+import ../rules/kiln as plan { Spot }
 import ../rules/nights
 
 with test_tabs
@@ -288,4 +290,48 @@ test "a double click on a button doesn't undo it, or put the pots back" {
   expect tab.is_visible("Stack the kiln") and tab.count(css("dialog")) == 0
   tab.double_click("Stack the kiln")
   expect tab.is_visible("Done") and places(tab)[0] == (180, 60)
+}
+
+test "a right click throws nothing, and a stick that rests on a port's sill counts as outside" {
+  set_time_limit(2m)
+  tab = open_night("First Fire")
+  tab.right_click(kiln())
+  wait(1200ms)
+  expect sticks_left(tab) == ["Pine 11"]
+  throw_at(tab, [(45, 20)])
+  expect news(tab) == "That stick fell outside, and burns there for nothing."
+  expect sticks_left(tab) == ["Pine 10"] and tab.texts(css(".reading b")) == List.filled(10, "0")
+
+  // Only a sill is 12 centimeters high.
+  thrown = flight.fly(:pine, aim.straight_at(Spot { x: 45, y: 20 }), nights.season[0].load)
+  expect thrown.path.last()?.z == some(12.0)
+}
+
+test "a click throws nothing while the last stick is still in the air" {
+  set_time_limit(2m)
+  tab = open_night("First Fire")
+  point(tab, 80.0, 150.0)
+  tab.pointer_down()
+  tab.pointer_up()
+  wait(250ms)
+  throw_at(tab, [(280, 150)])
+  wait(1200ms)
+  expect sticks_left(tab) == ["Pine 10"]
+  expect gauges(tab, 1) == ["31", "4"] and gauges(tab, 2) == ["14", "8"]
+}
+
+test "a drag that starts on the bare floor lifts no pot, and throws nothing" {
+  set_time_limit(2m)
+  tab = open_stacking("First Fire")
+  own = places(tab)
+  prompt = "Drag a pot to move it. Or choose with A and D, and lift pot 2 with Space."
+  tab.press("d")
+  point(tab, 280.0, 150.0)
+  tab.pointer_down()
+  point(tab, 380.0, 230.0)
+  expect news(tab) == prompt
+  tab.pointer_up()
+  expect news(tab) == prompt and places(tab) == own and advice(tab) == nights.season[0].advice
+  tab.click("Done")
+  expect sticks_left(tab) == ["Pine 11"]
 }
