@@ -1,6 +1,7 @@
 import test_tabs { BrowserTab, css, wait }
 import ./helpers {
-  give_up, kiln, news, open_game, pick_night, pixel, point, redness, sticks_left, swing, throw_at,
+  cards_and_pile, give_up, kiln, news, open_game, open_night, open_steady, pick_night, pixel, point,
+  redness, sticks_left, swing, throw_at,
 }
 
 with test_tabs
@@ -111,40 +112,36 @@ test "the floor behind a big jar stays dark, while the floor beside it is lit" {
   expect redness(tab, 480.0, 205.0) < 70 and redness(tab, 480.0, 272.0) > 75
 }
 
-// Each pot's progress, each gauge's reading and the woodpile, a frame from now.
-fn standing(tab: BrowserTab) -> List<Text> {
+fn cards_a_frame_later(tab: BrowserTab) -> List<Text> {
   wait(250ms)
-  tab.texts(css(".progress")) + tab.texts(css(".reading b")) + sticks_left(tab)
+  cards_and_pile(tab)
 }
 
 test "no control mends a pot or gives back a stick, short of abandoning the firing" {
   set_time_limit(2m)
-  tab = open_game()
-  tab.set_frame_rate(4)
-  tab.click("Steady hand")
-  pick_night(tab, "Tight Pack")
+  tab = open_night("Tight Pack")
   throw_at(tab, [(880, 290)])
   expect news(tab).ends_with("It chipped pot 8.")
   throw_at(tab, [(100, 120), (100, 120), (100, 120), (100, 120)])
-  before = standing(tab)
+  before = cards_a_frame_later(tab)
   expect before[0] == "Overheated" and before[7].ends_with(", chipped") and before.has("Pine 5")
   for control in [
     "Steady hand", "Mute", "Oak, 8 left", "How to play", "Back to the kiln", "Nights", "Close",
     "Start this night again", "Keep stoking", "Wait for dawn", "Keep stoking",
   ] {
     tab.click(control)
-    expect standing(tab) == before
+    expect cards_a_frame_later(tab) == before
   }
 
   for key in ["w", "escape", "backspace", "ctrl+z"] {
     tab.press_in(kiln(), key)
-    expect standing(tab) == before
+    expect cards_a_frame_later(tab) == before
   }
 
   tab.hide()
   tab.show()
   tab.resize(390, 800)
-  expect standing(tab) == before
+  expect cards_a_frame_later(tab) == before
 }
 
 type Retreat = drags_off | touch_slides_off | touch_is_canceled | escapes | leaves_tab | opens_help
@@ -175,22 +172,19 @@ fn take_stick_and(tab: BrowserTab, retreat: Retreat) {
 test "backing out of a throw, in any way, doesn't undo the one before it" {
   set_time_limit(2m)
   retreat = each(Retreat.all)
-  tab = open_game()
-  tab.set_frame_rate(4)
-  tab.click("Steady hand")
-  pick_night(tab, "Tight Pack")
+  tab = open_night("Tight Pack")
   throw_at(tab, [(880, 290)])
-  chipped = standing(tab)
+  chipped = cards_a_frame_later(tab)
   expect chipped[7].ends_with(", chipped") and chipped.has("Pine 9")
   take_stick_and(tab, retreat)
-  expect standing(tab) == chipped
+  expect cards_a_frame_later(tab) == chipped
 
   // The fourth of these overheats the first pot.
   throw_at(tab, List.filled(4, (100, 120)))
-  overheated = standing(tab)
+  overheated = cards_a_frame_later(tab)
   expect overheated[0] == "Overheated" and overheated.has("Pine 5")
   take_stick_and(tab, retreat)
-  expect standing(tab) == overheated
+  expect cards_a_frame_later(tab) == overheated
 }
 
 test "clicking and pressing keys at random breaks nothing" {
@@ -202,9 +196,7 @@ test "clicking and pressing keys at random breaks nothing" {
 
 test "the browser asks before a firing that's under way is left, and not when there's nothing to lose" {
   set_time_limit(2m)
-  tab = open_game()
-  tab.set_frame_rate(4)
-  tab.click("Steady hand")
+  tab = open_steady()
   tab.reload()
   expect tab.browser_messages() == []
   throw_at(tab, [(80, 150)])

@@ -1,14 +1,12 @@
 // Letting one pot go on another, by mouse and by keyboard. phone.tests does it by finger.
 import test_tabs { BrowserTab, css, wait }
 import ./helpers {
-  advice, behind, carry_pot, is_clay, kiln, move_pot, news, open_night, open_stacking,
+  advice, behind, carry_pot, is_clay, kiln, move_pot, news, open_night, open_stacking, own_places,
   pixel_on_shelf, places, press_keys, throw_at,
 }
 import ./rules/nights
 
 with test_tabs
-
-const own_places = [(180, 150), (380, 150), (580, 230), (780, 90), (980, 150)]
 
 // Whether a pot that's drawn at this place reaches this many centimeters above the shelf.
 fn reaches(tab: BrowserTab, place: (Int, Int), height: F64) -> Bool {

@@ -1,7 +1,7 @@
 import test_tabs { BrowserTab, css, wait }
 import ./helpers {
-  gauges, is_chipped, kiln, news, open_game, open_night, pick_night, point, sticks_left, swing,
-  throw_at, title,
+  cards_and_pile, gauges, is_chipped, kiln, news, open_game, open_night, pick_night, point,
+  sticks_left, swing, throw_at, title,
 }
 
 with test_tabs
@@ -78,29 +78,24 @@ test "a night gets its stars, though the page was reloaded with the deciding sti
   expect tab.stored(:local, "ledger") == some(`{"best":{"First Fire":1}}`)
 }
 
-// Each pot with its order, its gauges and its progress, and the woodpile.
-fn standing(tab: BrowserTab) -> List<Text> {
-  tab.texts(css(".order .heading, .reading b, .progress")) + sticks_left(tab)
-}
-
 test "a potluck is had back, and each tab keeps its own firing" {
   set_time_limit(2m)
   tab = open_night("Potluck")
-  fresh = standing(tab)
+  fresh = cards_and_pile(tab)
   throw_at(tab, [(80, 150)])
-  before = standing(tab)
+  before = cards_and_pile(tab)
   tab.reload()
-  expect title(tab) == "Potluck" and standing(tab) == before and before != fresh
+  expect title(tab) == "Potluck" and cards_and_pile(tab) == before and before != fresh
   other = open_game()
   expect title(other) == "First Fire" and sticks_left(other) == ["Pine 11"]
   throw_at(other, [(80, 150)])
-  expect standing(tab) == before
+  expect cards_and_pile(tab) == before
   for either in [tab, other] { either.reload() }
-  expect standing(tab) == before and sticks_left(other) == ["Pine 10"]
+  expect cards_and_pile(tab) == before and sticks_left(other) == ["Pine 10"]
   tab.click("Start this night again")
   tab.click("Abandon")
   tab.reload()
-  expect standing(tab) == fresh
+  expect cards_and_pile(tab) == fresh
 }
 
 test "a timed throw and the chosen wood are kept, and a swing that wasn't let go costs nothing" {
@@ -109,12 +104,12 @@ test "a timed throw and the chosen wood are kept, and a swing that wasn't let go
   pick_night(tab, "Falling Ash")
   swing(tab, 80.0, 150.0, 650ms)
   tab.click("Oak, 4 left")
-  before = standing(tab)
+  before = cards_and_pile(tab)
   tab.key_down("space")
   wait(750ms)
   tab.reload()
   tab.key_up("space")
-  expect standing(tab) == before and sticks_left(tab) == ["Pine 10", "Oak 4"]
+  expect cards_and_pile(tab) == before and sticks_left(tab) == ["Pine 10", "Oak 4"]
   expect tab.attribute("Oak, 4 left", "aria-pressed") == some("true")
 }
 
@@ -165,8 +160,7 @@ test "if a throw can't be kept, a reload doesn't go back to before it" {
 // Back can wake a page that the browser had set aside, after the tab has played on in a later one.
 test "a page that's behind the tab's firing catches up with it" {
   set_time_limit(2m)
-  tabs = [open_night("Tight Pack"), open_game()]
-  pick_night(tabs[1], "Tight Pack")
+  tabs = [open_night("Tight Pack"), open_night("Tight Pack")]
   throw_at(tabs[1], [(880, 290)])
   tabs[0].store(:session, "firing", tabs[1].stored(:session, "firing") else panic("It's not kept."))
 

@@ -17,6 +17,15 @@ pub fn open_game() -> BrowserTab {
   tab
 }
 
+pub fn open_phone(width: Int, height: Int) -> BrowserTab {
+  tab = open_blank_tab()
+  tab.add_touch_screen()
+  tab.resize(width, height)
+  tab.set_frame_rate(20)
+  tab.visit("/")
+  tab
+}
+
 // The pixel at which a place on the floor shows, in a window of the usual size.
 pub fn pixel(x: F64, y: F64) -> (F64, F64) {
   (92.0 + 0.925 * x + 0.36 * y, 514.0 - 0.155 * x - 0.68 * y)
@@ -59,13 +68,27 @@ pub fn pick_night(tab: BrowserTab, name: Str) {
   tab.click(name)
 }
 
-pub fn open_night(name: Str) -> BrowserTab {
-  tab = open_game()
+// Tabs share their settings, so another may have turned it on already.
+pub fn turn_on_steady_hand(tab: BrowserTab) {
+  if tab.attribute("Steady hand", "aria-pressed") == some("false") { tab.click("Steady hand") }
+}
+
+// With a steady hand there's no swing to time, so four frames a second are enough.
+pub fn open_steady(phone: (Int, Int)? = none) -> BrowserTab {
+  tab = if phone is some((width, height)) { open_phone(width, height) } else { open_game() }
   tab.set_frame_rate(4)
-  tab.click("Steady hand")
+  turn_on_steady_hand(tab)
+  tab
+}
+
+pub fn open_night(name: Str, phone: (Int, Int)? = none) -> BrowserTab {
+  tab = open_steady(phone: phone)
   pick_night(tab, name)
   tab
 }
+
+// First Fire's own stack. It's written out on purpose, so that a slip in nights.stet shows.
+pub const own_places = [(180, 150), (380, 150), (580, 230), (780, 90), (980, 150)]
 
 fn kept_logbook(tab: BrowserTab) -> Logbook {
   json.decode<Logbook>(tab.stored(:session, "firing") else panic("Nothing was kept."))
@@ -140,6 +163,11 @@ pub fn title(tab: BrowserTab) -> Text { tab.texts(css(".tonight h2")).join("") }
 pub fn news(tab: BrowserTab) -> Text { tab.texts(css(".news")).join("") }
 pub fn sticks_left(tab: BrowserTab) -> List<Text> { tab.texts(css(".wood strong")) }
 pub fn sticks_thrown(tab: BrowserTab) -> Int { tab.count(css(".sticks .spent")) }
+
+// Each pot's progress, then each pot's order and gauges, and then the woodpile.
+pub fn cards_and_pile(tab: BrowserTab) -> List<Text> {
+  tab.texts(css(".progress")) + tab.texts(css(".order .heading, .reading b")) + sticks_left(tab)
+}
 
 // How red the picture is at a place on the floor.
 pub fn redness(tab: BrowserTab, x: F64, y: F64) -> Int {

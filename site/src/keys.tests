@@ -1,7 +1,7 @@
 import test_tabs { BrowserTab, css, wait }
 import ./helpers {
-  gauges, give_up, kiln, news, open_game, open_night, pick_night, places, press_keys, sticks_left,
-  sticks_thrown,
+  gauges, give_up, kiln, news, open_game, open_night, open_stacking, open_steady, pick_night,
+  places, press_keys, sticks_left, sticks_thrown, turn_on_steady_hand,
 }
 import ./picture/camera
 import ./picture/ink { Pixel }
@@ -68,22 +68,20 @@ test "A goes to the port below, even from the foot of the second port's reach" {
   expect tab.texts(css(".heat .gain")) == ["+31", "+14"]
 }
 
-fn first_pot(tab: BrowserTab) -> List<Text> { tab.texts(css(".order:first-child .reading b")) }
-
 test "Space throws after a night is chosen by keyboard, and after the help is closed" {
   set_time_limit(2m)
   tab = open_game()
-  tab.click("Steady hand")
+  turn_on_steady_hand(tab)
   tab.press_in("Nights", "enter")
   tab.press_in("First Fire", "space")
   expect sticks_left(tab) == ["Pine 11"]
   hold_space(tab, 0s)
   expect tab.count(css("dialog")) == 0
-  expect sticks_left(tab) == ["Pine 10"] and first_pot(tab) == ["31", "4"]
+  expect sticks_left(tab) == ["Pine 10"] and gauges(tab, 1) == ["31", "4"]
   tab.press_in("How to play", "space")
   tab.press_in("Back to the kiln", "space")
   hold_space(tab, 0s)
-  expect sticks_left(tab) == ["Pine 9"] and first_pot(tab) == ["62", "8"]
+  expect sticks_left(tab) == ["Pine 9"] and gauges(tab, 1) == ["62", "8"]
 }
 
 type Stage = fresh | under_way | at_dawn
@@ -122,9 +120,7 @@ test "every way to the kiln gives it the focus and throws nothing, and then Spac
   set_time_limit(3m)
   (stage, buttons, gone) = ways_to_the_kiln[each(0..ways_to_the_kiln.size)]
   way = each(Way.all)
-  tab = open_game()
-  tab.set_frame_rate(4)
-  tab.click("Steady hand")
+  tab = open_steady()
   tab.focus(kiln())
   if stage != :fresh { hold_space(tab, 0s) }
   if stage == :at_dawn { give_up(tab) }
@@ -174,7 +170,7 @@ test "after a double click on Done, Space throws the wood that was chosen" {
   tab.double_click("Done")
   hold_space(tab, 0s)
   if night == "First Fire" {
-    expect sticks_left(tab) == ["Pine 10"] and first_pot(tab) == ["31", "4"]
+    expect sticks_left(tab) == ["Pine 10"] and gauges(tab, 1) == ["31", "4"]
   } else {
     expect sticks_left(tab) == ["Pine 10", "Oak 4"]
   }
@@ -182,9 +178,7 @@ test "after a double click on Done, Space throws the wood that was chosen" {
 
 test "a button that's reached by Tab from the kiln still answers Space" {
   set_time_limit(2m)
-  tab = open_game()
-  tab.click("Steady hand")
-  pick_night(tab, "Tight Pack")
+  tab = open_night("Tight Pack")
   tab.press("tab")
   tab.press("space")
   expect tab.is_visible("Stop stoking?") and sticks_thrown(tab) == 0
@@ -195,10 +189,10 @@ test "the up arrow aims uphill in an upright window, and further in from the sid
   (width, heat, ash) = each((390, "33", "3"), (1280, "30", "4"))
   tab = open_game()
   tab.resize(width, 800)
-  tab.click("Steady hand")
+  turn_on_steady_hand(tab)
   for _ in 0..2 { tab.press("up") }
   hold_space(tab, 0s)
-  expect first_pot(tab) == [heat, ash]
+  expect gauges(tab, 1) == [heat, ash]
 }
 
 // The arrow that points most nearly this way on the screen, as it's pressed and as it's written.
@@ -255,8 +249,7 @@ test "a pot is chosen, carried and set down by keyboard alone, and the arrows tu
 
 test "A and D go round the pots unless one is lifted, and the arrows only carry one that is" {
   set_time_limit(2m)
-  tab = open_night("First Fire")
-  tab.click("Stack the kiln")
+  tab = open_stacking("First Fire")
   press_keys(tab, "up a")
   expect news(tab).ends_with("lift pot 5 with Space.")
   press_keys(tab, "d space d d right right right right")

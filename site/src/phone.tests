@@ -1,6 +1,7 @@
-import test_tabs { BoundingBox, BrowserTab, css, open_blank_tab, wait }
+import test_tabs { BoundingBox, BrowserTab, css, wait }
 import ./helpers {
-  advice, gauges, give_up, kiln, news, pick_night, pixel_on_shelf, places, sticks_left,
+  advice, gauges, give_up, kiln, news, open_night, open_phone, open_steady, pick_night,
+  pixel_on_shelf, places, sticks_left,
 }
 import ./picture/camera { side_on }
 import ./picture/ink { Pixel }
@@ -9,15 +10,6 @@ import ./rules/kiln as plan { Load }
 import ./rules/nights
 
 with test_tabs
-
-fn open_phone(width: Int, height: Int) -> BrowserTab {
-  tab = open_blank_tab()
-  tab.add_touch_screen()
-  tab.resize(width, height)
-  tab.set_frame_rate(20)
-  tab.visit("/")
-  tab
-}
 
 test "on a phone the kiln climbs up the screen, and a finger throws at the place it touches" {
   tab = open_phone(390, 800)
@@ -55,9 +47,7 @@ fn is_in_window(box: BoundingBox, width: Int, height: Int) -> Bool {
 const controls = "#kiln, .wood, .choices > button, .news"
 
 test "on a phone held sideways, the woodpile shows beside the whole kiln, and a tap chooses oak" {
-  tab = open_phone(844, 390)
-  tab.click("Steady hand")
-  pick_night(tab, "The Great Firing")
+  tab = open_night("The Great Firing", phone: (844, 390))
   boxes = tab.bounding_boxes(css(controls))
   expect boxes.size == 6 and boxes.all(box => is_in_window(box, 844, 390))
   tab.tap("Oak, 7 left")
@@ -107,9 +97,7 @@ test "in any wide window, the kiln and its controls show at once, and nothing co
     (1280, 800),
   )
 
-  tab = open_phone(width, height)
-  tab.set_frame_rate(4)
-  tab.click("Steady hand")
+  tab = open_steady(phone: (width, height))
   for night in nights.season {
     pick_night(tab, night.title)
     expect_all_in_sight(tab, night.load, width, height)
@@ -150,10 +138,7 @@ test "on any phone, the buttons for stacking show without scrolling, and cover n
 test "a finger drags a pot to another shelf, but a tap or a canceled touch moves nothing" {
   set_time_limit(2m)
   (width, height) = each((390, 800), (844, 390))
-  tab = open_phone(width, height)
-  tab.set_frame_rate(4)
-  tab.click("Steady hand")
-  pick_night(tab, "The Great Firing")
+  tab = open_night("The Great Firing", phone: (width, height))
   expect is_in_window(tab.bounding_box("Stack the kiln"), width, height)
   tab.tap("Stack the kiln")
   (from, to) = (pixel_on_shelf(tab, (780, 70)), pixel_on_shelf(tab, (380, 150)))
@@ -175,10 +160,7 @@ test "a finger drags a pot to another shelf, but a tap or a canceled touch moves
 
 test "a finger changes two cups round, but not if the touch is canceled or the page is reloaded" {
   set_time_limit(2m)
-  tab = open_phone(390, 800)
-  tab.set_frame_rate(4)
-  tab.click("Steady hand")
-  pick_night(tab, "The Great Firing")
+  tab = open_night("The Great Firing", phone: (390, 800))
   own = places(tab)
   tab.tap("Stack the kiln")
   hold_pot_4_on_7(tab)

@@ -2,8 +2,8 @@
 import test_tabs { BrowserTab, TestColor, css, wait }
 import ./helpers {
   advice, behind, gauges, give_up, is_chipped, is_clay, kiln, move_pot, news, open_game, open_night,
-  open_stacking, pick_night, pixel_on_shelf, places, point, press_keys, reload_with, sticks_left,
-  throw_at, title,
+  open_stacking, own_places, pick_night, pixel_on_shelf, places, point, press_keys, reload_with,
+  sticks_left, throw_at, title,
 }
 import ./picture/camera
 import ./picture/ink { Pixel }
@@ -13,7 +13,6 @@ import ./rules/nights
 
 with test_tabs
 
-const own_places = [(180, 150), (380, 150), (580, 230), (780, 90), (980, 150)]
 const moved_places = [(180, 120), (380, 150), (580, 230), (780, 90), (980, 150)]
 const restacked_advice = "Your own stack. There may be no way to fill every order."
 

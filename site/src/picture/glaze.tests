@@ -1,5 +1,5 @@
 import test_tabs { BrowserTab, css }
-import ../helpers { color_on_pot, open_game, pick_night, sleep_until_dawn, throw_at }
+import ../helpers { color_on_pot, open_game, open_night, pick_night, sleep_until_dawn, throw_at }
 import ../rules/nights
 
 // The average color of the pot in a PotPicture.
@@ -55,10 +55,7 @@ test "each order's picture has the colors of its finish, whatever the pot's form
 
 test "at dawn each pot has the colors of the finish that it got, chipped or not" with test_tabs {
   set_time_limit(3m)
-  tab = open_game()
-  tab.set_frame_rate(4)
-  tab.click("Steady hand")
-  pick_night(tab, "Tight Pack")
+  tab = open_night("Tight Pack")
 
   // The three spare sticks each chip a pot, and their ash turns the urn to Ash frost.
   throw_at(tab, nights.solutions[3].pine + [(880, 290)])

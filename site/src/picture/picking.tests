@@ -1,10 +1,10 @@
 import ../rules/kiln { Spot }
-import ../rules/nights
-import ../rules/stacking { Drop, NightNumber, after_drops }
+import ../rules/nights { NightNumber }
+import ../rules/stacking { Drop, after_checked_drops }
 import ./camera { end_on, side_on }
 
 test "in any stack, every pot can be picked by its tag" (number: NightNumber, drops: List<Drop>) {
-  pots = after_drops(nights.season[number].load, drops).pots
+  pots = after_checked_drops(nights.season[number].load, drops).pots
   for camera in [side_on, end_on] {
     for tag in tags.arrange(camera, pots) {
       expect pot_at(camera, pots, tag.at + Pixel { y: 10.0 }, 12.0) == some(tag.pot)

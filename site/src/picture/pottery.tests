@@ -1,15 +1,7 @@
 import test_tabs { BrowserTab, TestColor, css, wait }
-import ../helpers { color_on_pot, open_game, pick_night, point, throw_at }
+import ../helpers { color_on_pot, open_game, open_night, point, throw_at }
 
 with test_tabs
-
-fn open_tight_pack() -> BrowserTab {
-  tab = open_game()
-  tab.set_frame_rate(4)
-  tab.click("Steady hand")
-  pick_night(tab, "Tight Pack")
-  tab
-}
 
 // Stops stoking, and waits until it's light, with the pots still in the kiln.
 fn wait_for_first_light(tab: BrowserTab) {
@@ -23,7 +15,7 @@ fn is_flake(color: TestColor) -> Bool { color.r > 245 and color.g > 230 and colo
 
 test "a chip shows from when its stick lands until the pots are sold" {
   set_time_limit(2m)
-  tab = open_tight_pack()
+  tab = open_night("Tight Pack")
   point(tab, 880.0, 290.0)
   wait(500ms)
 
@@ -51,7 +43,7 @@ fn vase_shoulder(tab: BrowserTab) -> TestColor { tab.color_at(helpers.kiln(), 45
 
 test "a pot sags when it overheats, keeps its chip, and is still sagging at dawn" {
   set_time_limit(2m)
-  tab = open_tight_pack()
+  tab = open_night("Tight Pack")
   throw_at(tab, [(280, 290), (100, 250), (100, 250), (100, 250), (100, 250)])
   wait(3s)
   expect tab.texts(css(".heat .reading"))[1] == "Heat 96 +24" and vase_neck(tab).g > 170

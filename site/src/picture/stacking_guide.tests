@@ -1,6 +1,7 @@
 import test_tabs { BrowserTab, TestColor, wait }
 import ../helpers {
-  behind, carry_pot, is_clay, news, open_night, pixel, pixel_on_shelf, press_keys, reload_with,
+  behind, carry_pot, is_clay, news, open_night, open_stacking, pixel, pixel_on_shelf, press_keys,
+  reload_with,
 }
 import ./camera
 
@@ -47,8 +48,7 @@ fn mark(tab: BrowserTab, x: F64, y: F64) -> TestColor {
 
 test "a carried pot is drawn where it would stand, or with a red cross where it would be refused" {
   set_time_limit(2m)
-  tab = open_night("First Fire")
-  tab.click("Stack the kiln")
+  tab = open_stacking("First Fire")
   press_keys(tab, "a space left left left left")
   expect mark(tab, 964.0, 150.0) == TestColor { r: 255, g: 244, b: 220, a: 255 }
   expect color(tab, 940.0, 150.0, z: 55.0).g > 100 and color(tab, 1008.0, 150.0, z: 55.0).g < 100

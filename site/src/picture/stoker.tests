@@ -1,5 +1,5 @@
 import test_tabs { BrowserTab, TestColor, css, wait }
-import ../helpers { open_game, point }
+import ../helpers { open_game, point, turn_on_steady_hand }
 import ../rules/aim
 import ../rules/kiln { Spot }
 import ../rules/nights
@@ -19,7 +19,7 @@ test "a stick is seen along its path until it burns, and its ember stays where i
     with test_tabs {
   set_time_limit(2m)
   tab = open_game()
-  tab.click("Steady hand")
+  turn_on_steady_hand(tab)
   path = flight.fly(:pine, aim.straight_at(Spot { x: 480, y: 250 }), nights.season[0].load).path
   rest = path[path.size - 1]
   point(tab, 480.0, 250.0)

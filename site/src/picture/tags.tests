@@ -1,7 +1,7 @@
 import ../rules/kiln { Load, Spot }
-import ../rules/nights
+import ../rules/nights { NightNumber }
 import ../rules/potluck
-import ../rules/stacking { Drop, NightNumber, after_drops }
+import ../rules/stacking { Drop, after_checked_drops }
 import ./camera { end_on, side_on }
 
 test "at a night's own stack, every tag is at its pot's foot" {
@@ -48,10 +48,10 @@ test "in any stack, the tags are apart, hide no pot, and are in the picture" (
   number: NightNumber,
   drops: List<Drop>,
 ) {
-  expect_readable(after_drops(nights.season[number].load, drops))
+  expect_readable(after_checked_drops(nights.season[number].load, drops))
 }
 
-test "so they are with all of Tight Pack's pots crowded onto its three lowest shelves" {
+test "with Tight Pack crowded at its foot, the tags are apart, hide no pot, and are in the picture" {
   spots = [
     (147, 188), (190, 185), (253, 218), (364, 141), (300, 214), (352, 50), (270, 262), (400, 80),
     (160, 145),

@@ -1,5 +1,6 @@
 import ./flight { Point }
-import ./stacking { Drop, after_drops }
+import ./nights { NightNumber }
+import ./stacking { Drop, after_checked_drops }
 
 const tight_pack = nights.season[3]
 
@@ -17,7 +18,7 @@ fn take_turn(edit play: Play, turn: Turn) {
 fn reloaded(play: Play) -> Play { Logbook.of(play).replay() else panic("The firing was lost.") }
 
 fn expect_reloads_change_nothing(night: Night, turns: [Turn], stops: Bool, drops: [Drop] = []) {
-  load = after_drops(night.load, drops)
+  load = after_checked_drops(night.load, drops)
   var straight = Play(night)
   straight.restack(load.places())
   var broken = reloaded(straight)
@@ -38,8 +39,6 @@ fn expect_reloads_change_nothing(night: Night, turns: [Turn], stops: Bool, drops
   }
 }
 
-type NightNumber = Int where 0 <= it < nights.season.size
-
 test "any throws give the same firing, with or without reloads while they're in the air" (
   number: NightNumber,
   turns: List<Turn>,
@@ -48,7 +47,7 @@ test "any throws give the same firing, with or without reloads while they're in 
   expect_reloads_change_nothing(nights.season[number], turns, stops)
 }
 
-test "so do any throws at a load that has been restacked" (
+test "any throws at a restacked load give the same firing, with or without reloads" (
   number: NightNumber,
   drops: List<Drop>,
   turns: List<Turn>,

@@ -3,7 +3,7 @@ import ./draft { Wood }
 import ./firing { Firing }
 import ./flight { Toss, fly }
 import ./market
-import ./stacking { Drop, after_drops }
+import ./stacking { Drop, after_checked_drops }
 
 // For each night, the throws of one perfect firing.
 pub const solutions: List<Solution> = [
@@ -98,7 +98,7 @@ test "a throw to the far end of a blocked lane chips the pot that stands there, 
   expect fly(:pine, aim.straight_at(Spot { x, y: 290 }), night.load).landing.chipped == [pot]
 }
 
-type NightNumber = Int where 0 <= it < season.size
+pub type NightNumber = Int where 0 <= it < season.size
 type UpToThousand = Int where 0 <= it <= 1000
 
 test "on any night, any swing at any mark leaves the stick at rest, and never inside a wall" (
@@ -110,14 +110,14 @@ test "on any night, any swing at any mark leaves the stick at rest, and never in
   expect_to_rest(season[number].load, x, y, hundredths)
 }
 
-test "and so it does, however the pots have been restacked" (
+test "in any stack, any swing at any mark leaves the stick at rest, and never inside a wall" (
   number: NightNumber,
   drops: List<Drop>,
   x: UpToThousand,
   y: u8,
   hundredths: UpToThousand,
 ) {
-  expect_to_rest(after_drops(season[number].load, drops), x, y, hundredths)
+  expect_to_rest(after_checked_drops(season[number].load, drops), x, y, hundredths)
 }
 
 fn expect_to_rest(load: Load, x: Int, y: u8, hundredths: Int) {

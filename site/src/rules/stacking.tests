@@ -1,4 +1,4 @@
-import ./nights
+import ./nights { NightNumber }
 
 const first_fire = nights.season[0].load
 
@@ -160,14 +160,13 @@ fn slow_steps(load: Load, moved: Int, spot: Spot) -> Fit {
   :stands(at)
 }
 
-pub type NightNumber = Int where 0 <= it < nights.season.size
-
 // A pot is let go somewhere in the lower half of the kiln, so that the shelves there get crowded.
 pub data Drop { pot: u8, x: u8, y: u8 }
 
 pub fn Drop.spot(self) -> Spot { Spot { x: 130 + Int(@x) * 3 / 2, y: 25 + Int(@y) } }
 
-pub fn after_drops(own: Load, drops: [Drop]) -> Load {
+// The load after these drops. The test fails unless each goes just as the slow model says.
+pub fn after_checked_drops(own: Load, drops: [Drop]) -> Load {
   var load = own
   for it in drops {
     moved = Int(it.pot) % load.pots.size
@@ -184,16 +183,16 @@ test "any drops go as the rules say, and leave a sound stack" (
   number: NightNumber,
   drops: List<Drop>,
 ) {
-  load = after_drops(nights.season[number].load, drops)
+  load = after_checked_drops(nights.season[number].load, drops)
   expect is_sound(load)
   nights.expect_sound_stacking(load)
 }
 
-test "so does dropping each pot on each of the others, after any drops" (
+test "in any stack, dropping each pot on each of the others goes as the rules say" (
   number: NightNumber,
   drops: List<Drop>,
 ) {
-  load = after_drops(nights.season[number].load, drops)
+  load = after_checked_drops(nights.season[number].load, drops)
   for moved in 0..load.pots.size {
     for spot in load.places() { expect fit(load, moved, spot) == slow_fit(load, moved, spot) }
   }

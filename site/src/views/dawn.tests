@@ -1,6 +1,6 @@
 import test_tabs { css, role, wait }
 import ../helpers {
-  give_up, kiln, news, open_game, open_night, pick_night, point, sleep_until_dawn, sticks_left,
+  give_up, kiln, news, open_game, open_night, open_steady, point, sleep_until_dawn, sticks_left,
   swing, throw_at,
 }
 import ../rules/nights
@@ -65,9 +65,7 @@ test "someone who thinks better of stopping can go on stoking" {
 
 test "a perfect firing earns three stars, and needn't use all the wood" {
   set_time_limit(2m)
-  tab = open_game()
-  tab.set_frame_rate(4)
-  tab.click("Steady hand")
+  tab = open_steady()
   throw_at(tab, nights.solutions[0].pine)
   expect news(tab).ends_with("No order needs more wood, so wait for dawn.")
   tab.click("Wait for dawn")
@@ -78,10 +76,7 @@ test "a perfect firing earns three stars, and needn't use all the wood" {
 
 test "a pot that's hit stays chipped until dawn, and fetches half" {
   set_time_limit(2m)
-  tab = open_game()
-  tab.set_frame_rate(4)
-  tab.click("Steady hand")
-  pick_night(tab, "Tight Pack")
+  tab = open_night("Tight Pack")
   throw_at(tab, [(280, 290)])
   expect news(tab).ends_with("It chipped pot 2.")
   throw_at(tab, [(250, 180), (250, 180), (250, 180)])
@@ -97,10 +92,7 @@ test "a pot that's hit stays chipped until dawn, and fetches half" {
 
 test "the player isn't told to stop while a raw pot could still earn a star" {
   set_time_limit(3m)
-  tab = open_game()
-  tab.set_frame_rate(4)
-  tab.click("Steady hand")
-  pick_night(tab, "Falling Ash")
+  tab = open_night("Falling Ash")
   throw_at(tab, [(80, 100), (80, 150), (280, 200), (480, 150), (480, 250)])
   throw_at(tab, [(680, 50), (680, 100), (880, 150), (880, 250)])
   tab.click("Oak, 4 left")
@@ -121,9 +113,7 @@ test "the player isn't told to stop while a raw pot could still earn a star" {
 
 test "with the last stick in the air, waiting for dawn asks nothing, and that stick still burns" {
   set_time_limit(2m)
-  tab = open_game()
-  tab.set_frame_rate(4)
-  tab.click("Steady hand")
+  tab = open_steady()
   throw_at(tab, List.filled(10, (80, 150)))
   point(tab, 880.0, 150.0)
   tab.pointer_down()
@@ -136,10 +126,7 @@ test "with the last stick in the air, waiting for dawn asks nothing, and that st
 
 test "a sale gives the order, any chip and the price as separate things, filled or not" {
   set_time_limit(2m)
-  tab = open_game()
-  tab.set_frame_rate(4)
-  tab.click("Steady hand")
-  pick_night(tab, "Tight Pack")
+  tab = open_night("Tight Pack")
   throw_at(tab, [(80, 120), (80, 120), (280, 290), (880, 290), (680, 200), (680, 200), (660, 200)])
   give_up(tab)
   sales = tab.texts(css(".sale"))

@@ -1,6 +1,7 @@
 import test_tabs { BrowserTab, css, wait }
 import ../helpers {
-  give_up, open_game, pick_night, point, sleep_until_dawn, sticks_left, swing, throw_at, title,
+  give_up, open_game, open_steady, pick_night, point, sleep_until_dawn, sticks_left, swing,
+  throw_at, title, turn_on_steady_hand,
 }
 import ../rules/nights
 
@@ -60,9 +61,7 @@ test "a night's best stars outlast a worse firing and a reload, and a new tab op
 
 test "the stick that's in the air when the player stops counts toward the saved stars" {
   set_time_limit(2m)
-  tab = open_game()
-  tab.set_frame_rate(4)
-  tab.click("Steady hand")
+  tab = open_steady()
   throw_at(tab, nights.solutions[0].pine[..8])
   stop_with_stick_flying(tab, 880.0, 150.0)
   expect stars_earned(tab) == [0, 0, 0]
@@ -74,9 +73,7 @@ test "the stick that's in the air when the player stops counts toward the saved 
 
 test "a last stick that spoils a pot costs its star, though the player stopped while it flew" {
   set_time_limit(2m)
-  tab = open_game()
-  tab.set_frame_rate(4)
-  tab.click("Steady hand")
+  tab = open_steady()
 
   // Two pots are as ordered, until one more stick overheats the first.
   throw_at(tab, [(80, 150), (80, 150), (80, 150), (280, 150)])
@@ -87,9 +84,7 @@ test "a last stick that spoils a pot costs its star, though the player stopped w
 
 test "a firing that's abandoned earns nothing" {
   set_time_limit(2m)
-  tab = open_game()
-  tab.set_frame_rate(4)
-  tab.click("Steady hand")
+  tab = open_steady()
   throw_at(tab, nights.solutions[0].pine[..4])
   pick_night(tab, "Falling Ash")
   tab.click("Abandon")
@@ -101,7 +96,7 @@ test "two tabs that play at once each keep the other's stars" {
   tabs = [open_game(), open_game()]
   pick_night(tabs[1], "Falling Ash")
   for tab in tabs { tab.set_frame_rate(4) }
-  tabs[0].click("Steady hand")
+  turn_on_steady_hand(tabs[0])
   throw_at(tabs[0], nights.solutions[0].pine[..4])
   for tab in tabs { tab.click("Wait for dawn") }
   for tab in tabs { tab.click("Stop") }

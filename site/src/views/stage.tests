@@ -1,7 +1,7 @@
 import test_tabs { BoundingBox, BrowserTab, css, wait }
 import ../helpers {
   advice, carry_pot, gauges, give_up, kiln, move_pot, news, open_game, open_night, open_stacking,
-  pixel, pixel_on_shelf, places, point, sticks_left, sticks_thrown, throw_at,
+  pixel, pixel_on_shelf, places, point, sticks_left, sticks_thrown, throw_at, turn_on_steady_hand,
 }
 import ../rules/aim
 import ../rules/kiln as plan { Spot }
@@ -11,7 +11,7 @@ with test_tabs
 
 test "a double click on a night's name doesn't throw a stick at what was behind it" {
   tab = open_game()
-  tab.click("Steady hand")
+  turn_on_steady_hand(tab)
   tab.click("Nights")
   tab.double_click("Tight Pack")
   wait(1s)
@@ -42,7 +42,7 @@ test "where a button gives way to the kiln, a second press throws only if it's m
 
   is_finger = each(false, true)
   tab = open_game()
-  tab.click("Steady hand")
+  turn_on_steady_hand(tab)
   if opener is some(name) { tab.click(name) } else { give_up(tab) }
   box = tab.bounding_box(button)
   (x, y) = (box.x + box.width / 2.0, box.y + box.height / 2.0)
