@@ -1,8 +1,9 @@
 import test_tabs { BrowserTab, css, wait }
 import ./helpers {
-  cards_and_pile, give_up, kiln, news, open_game, open_night, open_steady, pick_night, pixel, point,
-  redness, sticks_left, swing, throw_at,
+  cards_and_pile, give_up, kiln, mouse_to, news, open_game, open_night, open_steady, pick_night,
+  pixel, point, redness, slide_to, sticks_left, swing, throw_at, touch,
 }
+import ./picture/ink { Pixel }
 
 with test_tabs
 
@@ -49,8 +50,7 @@ test "a swing that's dragged off the picture, or interrupted, throws nothing" {
   tab.point_at(kiln(), 200.0, 640.0)
   tab.pointer_up()
 
-  (x, y) = pixel(80.0, 150.0)
-  tab.finger_down(kiln(), x, y)
+  touch(tab, pixel(80.0, 150.0))
   wait(750ms)
   tab.cancel_touch()
   wait(1s)
@@ -70,8 +70,7 @@ test "a swing is dropped when the player goes to another tab" {
 
 test "a second finger doesn't move the aim, or throw" {
   tab = open_game()
-  (x, y) = pixel(880.0, 150.0)
-  tab.finger_down(kiln(), x, y)
+  touch(tab, pixel(880.0, 150.0))
   wait(400ms)
   tab.finger_down(kiln(), 220.0, 400.0, finger: 2)
   tab.finger_up(finger: 2)
@@ -147,13 +146,14 @@ test "no control mends a pot or gives back a stick, short of abandoning the firi
 type Retreat = drags_off | touch_slides_off | touch_is_canceled | escapes | leaves_tab | opens_help
 
 fn take_stick_and(tab: BrowserTab, retreat: Retreat) {
-  (x, y) = pixel(80.0, 150.0)
+  at = pixel(80.0, 150.0)
+  below = Pixel { ..at, y: 640.0 }
   is_finger = retreat is :touch_slides_off | :touch_is_canceled
-  point(tab, 80.0, 150.0)
-  if is_finger { tab.finger_down(kiln(), x, y) } else { tab.pointer_down() }
+  mouse_to(tab, at)
+  if is_finger { touch(tab, at) } else { tab.pointer_down() }
   match retreat {
-    :drags_off => tab.point_at(kiln(), x, 640.0)
-    :touch_slides_off => tab.finger_move(kiln(), x, 640.0)
+    :drags_off => mouse_to(tab, below)
+    :touch_slides_off => slide_to(tab, below)
     :touch_is_canceled => return tab.cancel_touch()
     :escapes => tab.press("escape")
     :leaves_tab => {

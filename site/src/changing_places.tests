@@ -1,8 +1,8 @@
 // Letting one pot go on another, by mouse and by keyboard. phone.tests does it by finger.
 import test_tabs { BrowserTab, css, wait }
 import ./helpers {
-  advice, behind, carry_pot, is_clay, kiln, move_pot, news, open_night, open_stacking, own_places,
-  pixel_on_shelf, places, press_keys, throw_at,
+  advice, behind, carry_pot, color_at, foot_at, is_clay, mouse_to, move_pot, news, open_night,
+  open_stacking, own_places, places, press_keys, throw_at,
 }
 import ./rules/nights
 
@@ -11,8 +11,7 @@ with test_tabs
 // Whether a pot that's drawn at this place reaches this many centimeters above the shelf.
 fn reaches(tab: BrowserTab, place: (Int, Int), height: F64) -> Bool {
   wait(300ms)
-  (left, top) = pixel_on_shelf(tab, place)
-  is_clay(tab.color_at(kiln(), left - 2.0, top - height * 1.2))
+  is_clay(color_at(tab, foot_at(tab, place, right: -2.0, down: -height * 1.2)))
 }
 
 test "a jar that's held on a teapot is shown in its place, and is fired there once it's let go" {
@@ -76,8 +75,7 @@ test "on a full shelf, a pot changes places with the nearest, from that shelf or
   expect news(tab) == "That shelf is full."
   carry_pot(tab, 1, 380, 119)
   expect news(tab) == "Pot 1 would change places with pot 4."
-  (left, top) = pixel_on_shelf(tab, (380, 120))
-  tab.point_at(kiln(), left, top)
+  mouse_to(tab, foot_at(tab, (380, 120)))
   tab.pointer_up()
   expect news(tab) == "Pots 1 and 2 changed places."
   expect places(tab) == [(380, 150), (180, 150), (380, 210), (380, 90), (980, 150)]

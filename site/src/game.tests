@@ -1,7 +1,7 @@
-import test_tabs { BrowserTab, css, wait }
+import test_tabs { css, wait }
 import ./helpers {
-  cards_and_pile, gauges, is_chipped, kiln, news, open_game, open_night, pick_night, point,
-  sticks_left, swing, throw_at, title,
+  cards_and_pile, click_at, gauges, is_chipped, kiln, news, open_game, open_night, pick_night,
+  pixel, sticks_left, swing, throw_at, title,
 }
 
 with test_tabs
@@ -21,16 +21,10 @@ test "a reload keeps the night, the woodpile and the damage, until the night is 
   expect tab.texts(css(".reading b")) == List.filled(18, "0") and not is_chipped(tab, 8)
 }
 
-fn throw_without_waiting(tab: BrowserTab, x: F64, y: F64) {
-  point(tab, x, y)
-  tab.pointer_down()
-  tab.pointer_up()
-}
-
 test "a stick that's in the air at a reload burns once, and chips what it would have chipped" {
   set_time_limit(2m)
   tab = open_night("Tight Pack")
-  throw_without_waiting(tab, 880.0, 290.0)
+  click_at(tab, pixel(880.0, 290.0))
   expect not is_chipped(tab, 8)
   for _ in 0..2 {
     tab.reload()
@@ -66,7 +60,7 @@ test "a night gets its stars, though the page was reloaded with the deciding sti
     tab,
     List.filled(3, (80, 150)) + List.filled(if is_last_stick { 7 } else { 0 }, (170, 60)),
   )
-  throw_without_waiting(tab, 280.0, 150.0)
+  click_at(tab, pixel(280.0, 150.0))
   if not is_last_stick {
     tab.click("Wait for dawn")
     tab.click("Stop")

@@ -1,7 +1,9 @@
 // What the page tests share.
 import json
 import test_tabs { BrowserTab, TestColor, css, open_blank_tab, wait }
-import ./picture/camera
+import ./picture/camera { Camera }
+import ./picture/ink { Pixel }
+import ./rules/flight { Point }
 import ./rules/kiln { Form, Spot }
 import ./rules/logbook { Logbook }
 import ./rules/nights
@@ -26,14 +28,82 @@ pub fn open_phone(width: Int, height: Int) -> BrowserTab {
   tab
 }
 
-// The pixel at which a place on the floor shows, in a window of the usual size.
-pub fn pixel(x: F64, y: F64) -> (F64, F64) {
-  (92.0 + 0.925 * x + 0.36 * y, 514.0 - 0.155 * x - 0.68 * y)
+// Tabs share their settings, so another may have turned it on already.
+pub fn turn_on_steady_hand(tab: BrowserTab) {
+  if tab.attribute("Steady hand", "aria-pressed") == some("false") { tab.click("Steady hand") }
 }
 
-pub fn point(tab: BrowserTab, x: F64, y: F64) {
-  (left, top) = pixel(x, y)
-  tab.point_at(kiln(), left, top)
+// With a steady hand there's no swing to time, so four frames a second are enough.
+pub fn open_steady(phone: (Int, Int)? = none) -> BrowserTab {
+  tab = if phone is some((width, height)) { open_phone(width, height) } else { open_game() }
+  tab.set_frame_rate(4)
+  turn_on_steady_hand(tab)
+  tab
+}
+
+pub fn pick_night(tab: BrowserTab, name: Str) {
+  tab.click("Nights")
+  tab.click(name)
+}
+
+pub fn open_night(name: Str, phone: (Int, Int)? = none) -> BrowserTab {
+  tab = open_steady(phone: phone)
+  pick_night(tab, name)
+  tab
+}
+
+pub fn open_stacking(night: Str) -> BrowserTab {
+  tab = open_night(night)
+  tab.click("Stack the kiln")
+  tab
+}
+
+// Where a place on the floor, or this far above it, shows on the canvas in a window of the usual
+// size. The camera's figures are written out on purpose, so that a slip in camera.stet shows.
+pub fn pixel(x: F64, y: F64, z: F64 = 0.0) -> Pixel {
+  Pixel { x: 92.0 + 0.925 * x + 0.36 * y, y: 514.0 - 0.155 * x - 0.68 * y - 0.9 * z }
+}
+
+pub fn camera_of(tab: BrowserTab) -> Camera {
+  box = tab.bounding_box(kiln())
+  camera.fitting(box.width, box.height)
+}
+
+// How many of the window's pixels there are to each of the camera's.
+pub fn zoom_of(tab: BrowserTab) -> F64 { tab.bounding_box(kiln()).width / camera_of(tab).width }
+
+// Where a point shows on the canvas, in a window of any size. `beside` is in the camera's pixels.
+pub fn pixel_of(tab: BrowserTab, place: Point, beside: Pixel = Pixel {}) -> Pixel {
+  (camera_of(tab).see(place) + beside) * zoom_of(tab)
+}
+
+// The same for the foot of a pot that stands at this place.
+pub fn foot_at(tab: BrowserTab, place: (Int, Int), right: F64 = 0.0, down: F64 = 0.0) -> Pixel {
+  foot = Point { x: F64(place.0), y: F64(place.1), z: 10.0 }
+  pixel_of(tab, foot, beside: Pixel { x: right, y: down })
+}
+
+pub fn color_at(tab: BrowserTab, at: Pixel) -> TestColor { tab.color_at(kiln(), at.x, at.y) }
+pub fn mouse_to(tab: BrowserTab, at: Pixel) { tab.point_at(kiln(), at.x, at.y) }
+pub fn point(tab: BrowserTab, x: F64, y: F64) { mouse_to(tab, pixel(x, y)) }
+
+pub fn touch(tab: BrowserTab, at: Pixel, finger: Int = 1) {
+  tab.finger_down(kiln(), at.x, at.y, finger: finger)
+}
+
+pub fn slide_to(tab: BrowserTab, at: Pixel, finger: Int = 1) {
+  tab.finger_move(kiln(), at.x, at.y, finger: finger)
+}
+
+// Clicks wherever the mouse is.
+pub fn click(tab: BrowserTab) {
+  tab.pointer_down()
+  tab.pointer_up()
+}
+
+pub fn click_at(tab: BrowserTab, at: Pixel) {
+  mouse_to(tab, at)
+  click(tab)
 }
 
 // Aims, holds on for this long, and waits for the stick to land.
@@ -63,30 +133,6 @@ pub fn sleep_until_dawn(tab: BrowserTab) {
   tab.set_frame_rate(20)
 }
 
-pub fn pick_night(tab: BrowserTab, name: Str) {
-  tab.click("Nights")
-  tab.click(name)
-}
-
-// Tabs share their settings, so another may have turned it on already.
-pub fn turn_on_steady_hand(tab: BrowserTab) {
-  if tab.attribute("Steady hand", "aria-pressed") == some("false") { tab.click("Steady hand") }
-}
-
-// With a steady hand there's no swing to time, so four frames a second are enough.
-pub fn open_steady(phone: (Int, Int)? = none) -> BrowserTab {
-  tab = if phone is some((width, height)) { open_phone(width, height) } else { open_game() }
-  tab.set_frame_rate(4)
-  turn_on_steady_hand(tab)
-  tab
-}
-
-pub fn open_night(name: Str, phone: (Int, Int)? = none) -> BrowserTab {
-  tab = open_steady(phone: phone)
-  pick_night(tab, name)
-  tab
-}
-
 // First Fire's own stack. It's written out on purpose, so that a slip in nights.stet shows.
 pub const own_places = [(180, 150), (380, 150), (580, 230), (780, 90), (980, 150)]
 
@@ -101,31 +147,17 @@ pub fn places(tab: BrowserTab) -> List<(Int, Int)> {
   (book.places else night.load.places()).map(spot => (Int(spot.x), Int(spot.y)))
 }
 
-// Where the middle of a pot that stands at this place shows, in a window of any size.
-pub fn pixel_on_shelf(tab: BrowserTab, place: (Int, Int)) -> (F64, F64) {
-  box = tab.bounding_box(kiln())
-  seen_by = camera.fitting(box.width, box.height)
-  at = seen_by.at(F64(place.0), F64(place.1), z: 10.0) * (box.width / seen_by.width)
-  (at.x, at.y)
-}
-
-// Takes the pot that has this number by its middle, with the mouse, and holds it at this place.
+// Takes the pot that has this number by its foot, with the mouse, and holds it at this place.
 pub fn carry_pot(tab: BrowserTab, pot: Int, x: Int, y: Int) {
-  (from, to) = (pixel_on_shelf(tab, places(tab)[pot - 1]), pixel_on_shelf(tab, (x, y)))
-  tab.point_at(kiln(), from.0, from.1)
+  (from, to) = (foot_at(tab, places(tab)[pot - 1]), foot_at(tab, (x, y)))
+  mouse_to(tab, from)
   tab.pointer_down()
-  tab.point_at(kiln(), to.0, to.1)
+  mouse_to(tab, to)
 }
 
 pub fn move_pot(tab: BrowserTab, pot: Int, x: Int, y: Int) {
   carry_pot(tab, pot, x, y)
   tab.pointer_up()
-}
-
-pub fn open_stacking(night: Str) -> BrowserTab {
-  tab = open_night(night)
-  tab.click("Stack the kiln")
-  tab
 }
 
 // Reloads the tab as if its pots had been left at these places.
@@ -170,16 +202,14 @@ pub fn cards_and_pile(tab: BrowserTab) -> List<Text> {
 }
 
 // How red the picture is at a place on the floor.
-pub fn redness(tab: BrowserTab, x: F64, y: F64) -> Int {
-  (left, top) = pixel(x, y)
-  tab.color_at(kiln(), left, top).r
-}
+pub fn redness(tab: BrowserTab, x: F64, y: F64) -> Int { color_at(tab, pixel(x, y)).r }
 
 // Whether this is the color of a pot that has had no heat. A shelf or a gauge is darker, and a
 // gauge's frame is lighter.
 pub fn is_clay(found: TestColor) -> Bool { 115 < found.r < 170 and found.r > found.g > found.b }
 
 // The color in a PotPicture, this many centimeters to the right of the pot's foot and above it.
+// The view's figures are written out on purpose, as the camera's are in `pixel`.
 pub fn color_on_pot(tab: BrowserTab, picture: Str, form: Form, right: F64, up: F64) -> TestColor {
   side = tab.bounding_box(picture).width
   scale = side / (F64(max(form.height, form.radius * 2)) * 0.9 + 22.0)

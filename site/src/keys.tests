@@ -1,9 +1,8 @@
 import test_tabs { BrowserTab, css, wait }
 import ./helpers {
-  gauges, give_up, kiln, news, open_game, open_night, open_stacking, open_steady, pick_night,
-  places, press_keys, sticks_left, sticks_thrown, turn_on_steady_hand,
+  color_at, gauges, give_up, kiln, news, open_game, open_night, open_stacking, open_steady,
+  pick_night, pixel_of, places, press_keys, sticks_left, sticks_thrown, turn_on_steady_hand,
 }
-import ./picture/camera
 import ./picture/ink { Pixel }
 
 with test_tabs
@@ -214,8 +213,6 @@ test "in any window, each arrow moves the mark the way it points, and the help s
   tab.resize(width, height, pixel_ratio: 2.0)
   (labels, caps) = (tab.texts(css(".shortcuts dt")), tab.texts(css(".shortcuts dd")))
   tab.click("Back to the kiln")
-  box = tab.bounding_box(kiln())
-  seen_by = camera.fitting(box.width, box.height)
   var mark = Point { x: 80.0, y: 150.0 }
   for (label, step) in [
     ("Aim uphill", Point { x: 30.0 }),
@@ -223,13 +220,14 @@ test "in any window, each arrow moves the mark the way it points, and the help s
     ("Aim downhill", Point { x: -30.0 }),
     ("Aim nearer", Point { y: -30.0 }),
   ] {
-    (key, cap) = arrow_along(seen_by.see(mark + step) - seen_by.see(mark))
+    (key, cap) = arrow_along(pixel_of(tab, mark + step) - pixel_of(tab, mark))
     expect caps.find(cap) is some(row) and labels[row] == label
     for _ in 0..3 { tab.press(key) }
     wait(100ms)
     mark += step
-    at = seen_by.see(mark) * (box.width / seen_by.width)
-    expect tab.color_at(kiln(), at.x, at.y).b > 180  // The cross is chalk, and the floor is brown.
+
+    // The cross is chalk, and the floor is brown.
+    expect color_at(tab, pixel_of(tab, mark)).b > 180
   }
 }
 

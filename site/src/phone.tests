@@ -1,11 +1,11 @@
 import test_tabs { BoundingBox, BrowserTab, css, wait }
 import ./helpers {
-  advice, gauges, give_up, kiln, news, open_night, open_phone, open_steady, pick_night,
-  pixel_on_shelf, places, sticks_left,
+  advice, foot_at, gauges, give_up, kiln, news, open_night, open_phone, open_steady, pick_night,
+  pixel, pixel_of, places, slide_to, sticks_left, touch, zoom_of,
 }
 import ./picture/camera { side_on }
 import ./picture/ink { Pixel }
-import ./rules/flight { point_at }
+import ./rules/flight { Point }
 import ./rules/kiln as plan { Load }
 import ./rules/nights
 
@@ -15,7 +15,7 @@ test "on a phone the kiln climbs up the screen, and a finger throws at the place
   tab = open_phone(390, 800)
   wait(200ms)
 
-  // This is the middle of the top lane.
+  // This is the middle of the top lane. It's written out on purpose, to check the upright camera.
   tab.finger_down(kiln(), 174.0, 177.0)
   wait(750ms)
   tab.finger_up()
@@ -58,14 +58,14 @@ test "on a phone held sideways, the woodpile shows beside the whole kiln, and a 
 
 // Where the ports, and the pots with their gauges, are in the window when they're seen from the
 // side.
-fn ports_and_pots(picture: BoundingBox, load: Load) -> List<BoundingBox> {
-  ports = plan.ports.map(x => (side_on.at(F64(x), 0.0), 45.0, 85.0, 20.0))
+fn ports_and_pots(tab: BrowserTab, load: Load) -> List<BoundingBox> {
+  ports = plan.ports.map(x => (pixel(F64(x), 0.0), 45.0, 85.0, 20.0))
   pots = load.pots.map(pot => {
-    foot = side_on.see(point_at(pot.spot, z: F64(plan.shelf_height)))
+    foot = pixel(F64(pot.spot.x), F64(pot.spot.y), z: 10.0)
     (foot, 40.0, F64(pot.form.height) * side_on.scale + 8.0, 30.0)
   })
 
-  zoom = picture.width / side_on.width
+  (picture, zoom) = (tab.bounding_box(kiln()), zoom_of(tab))
   (ports + pots).map(((foot, reach, above, below)) => BoundingBox {
     x: picture.x + (foot.x - reach) * zoom,
     y: picture.y + (foot.y - above) * zoom,
@@ -78,9 +78,7 @@ fn expect_all_in_sight(tab: BrowserTab, load: Load, width: Int, height: Int) {
   expect tab.bounding_boxes(css(controls)).all(box => is_in_window(box, width, height))
   expect not tab.overflows_horizontally(css("html, .wood, .news"))
   covers = tab.bounding_boxes(css(".wood, .choices > button, .news, .tonight"))
-  for part in ports_and_pots(tab.bounding_box(kiln()), load) {
-    expect not covers.any(box => box.overlaps(part))
-  }
+  for part in ports_and_pots(tab, load) { expect not covers.any(box => box.overlaps(part)) }
 }
 
 test "in any wide window, the kiln and its controls show at once, and nothing covers a pot or a port" {
@@ -141,13 +139,13 @@ test "a finger drags a pot to another shelf, but a tap or a canceled touch moves
   tab = open_night("The Great Firing", phone: (width, height))
   expect is_in_window(tab.bounding_box("Stack the kiln"), width, height)
   tab.tap("Stack the kiln")
-  (from, to) = (pixel_on_shelf(tab, (780, 70)), pixel_on_shelf(tab, (380, 150)))
-  tab.finger_down(kiln(), from.0, from.1 - 8.0)
+  (from, to) = (foot_at(tab, (780, 70)), foot_at(tab, (380, 150)))
+  touch(tab, from - Pixel { y: 8.0 })
   tab.finger_up()
   expect places(tab)[6] == (780, 70) and advice(tab) == nights.season[4].advice
   for is_canceled in [true, false] {
-    tab.finger_down(kiln(), from.0, from.1)
-    tab.finger_move(kiln(), to.0, to.1)
+    touch(tab, from)
+    slide_to(tab, to)
     expect news(tab) == "Pot 7 can stand here."
     if is_canceled { tab.cancel_touch() } else { tab.finger_up() }
     expect places(tab)[6] == (if is_canceled { (780, 70) } else { (380, 150) })
@@ -182,17 +180,15 @@ test "a finger changes two cups round, but not if the touch is canceled or the p
   orders = tab.texts(css(".order .heading strong"))
   expect orders[3] == "Peach blush" and orders[6] == "Amber"
 
-  box = tab.bounding_box(kiln())
-  mark = camera.end_on.at(280.0, 225.0) * (box.width / camera.end_on.width)
-  tab.finger_down(kiln(), mark.x, mark.y)
+  touch(tab, pixel_of(tab, Point { x: 280.0, y: 225.0 }))
   tab.finger_up()
   wait(1500ms)
   expect gauges(tab, 7) == ["31", "4"] and gauges(tab, 4) == ["0", "0"]
 }
 
 fn hold_pot_4_on_7(tab: BrowserTab) {
-  (from, to) = (pixel_on_shelf(tab, (380, 225)), pixel_on_shelf(tab, (780, 70)))
-  tab.finger_down(kiln(), from.0, from.1)
-  tab.finger_move(kiln(), to.0, to.1)
+  (from, to) = (foot_at(tab, (380, 225)), foot_at(tab, (780, 70)))
+  touch(tab, from)
+  slide_to(tab, to)
   expect news(tab) == "Pot 4 would change places with pot 7."
 }

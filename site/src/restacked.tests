@@ -1,9 +1,9 @@
 // Stacking the kiln, and firing a load that the player has restacked.
-import test_tabs { BrowserTab, TestColor, css, wait }
+import test_tabs { BrowserTab, css, wait }
 import ./helpers {
-  advice, behind, gauges, give_up, is_chipped, is_clay, kiln, move_pot, news, open_game, open_night,
-  open_stacking, own_places, pick_night, pixel_on_shelf, places, point, press_keys, reload_with,
-  sticks_left, throw_at, title,
+  advice, behind, camera_of, click_at, color_at, foot_at, gauges, give_up, is_chipped, is_clay,
+  move_pot, news, open_game, open_night, open_stacking, own_places, pick_night, pixel, places,
+  press_keys, reload_with, sticks_left, throw_at, title, zoom_of,
 }
 import ./picture/camera
 import ./picture/ink { Pixel }
@@ -43,14 +43,11 @@ test "a pot goes back from the floor, slides in from an edge, and can be put bac
 // Whether the dark ends of both bars show, on the tags of First Fire's pots as they now stand.
 fn are_gauges_readable(tab: BrowserTab) -> Bool {
   wait(300ms)
-  box = tab.bounding_box(kiln())
-  seen_by = camera.fitting(box.width, box.height)
   var load = nights.season[0].load
   for i, (x, y) in places(tab) { load.pots[i].spot = Spot { x, y } }
-  tags.arrange(seen_by, load.pots).all(tag => {
+  tags.arrange(camera_of(tab), load.pots).all(tag => {
     [(-11.0, 6.2), (-11.0, 14.7), (27.0, 6.2), (27.0, 14.7)].all(((x, y)) => {
-      at = (tag.at + Pixel { x, y } * tag.scale) * (box.width / seen_by.width)
-      color = tab.color_at(kiln(), at.x, at.y)
+      color = color_at(tab, (tag.at + Pixel { x, y } * tag.scale) * zoom_of(tab))
       (color.r, color.g, color.b) == (0x33, 0x2a, 0x27)
     })
   })
@@ -71,30 +68,12 @@ test "a pot is refused if it's too close or the shelf is full, and a full shelf'
   expect places(tab)[2] == (390, 240) and are_gauges_readable(tab)
 }
 
-// The pixel of the canvas that's this many of the camera's from the foot of a pot at this place.
-fn beside_foot(tab: BrowserTab, place: (Int, Int), right: F64, down: F64) -> (F64, F64) {
-  box = tab.bounding_box(kiln())
-  zoom = box.width / camera.fitting(box.width, box.height).width
-  (x, y) = pixel_on_shelf(tab, place)
-  (x + right * zoom, y + down * zoom)
-}
-
-fn color_beside_foot(tab: BrowserTab, place: (Int, Int), right: F64, down: F64) -> TestColor {
-  (x, y) = beside_foot(tab, place, right, down)
-  tab.color_at(kiln(), x, y)
-}
-
-fn click_beside_foot(tab: BrowserTab, place: (Int, Int), right: F64, down: F64) {
-  (x, y) = beside_foot(tab, place, right, down)
-  tab.point_at(kiln(), x, y)
-  tab.pointer_down()
-  tab.pointer_up()
-}
-
 // Whether Falling Ash's cup shows at its own place, from its foot to its rim.
 fn is_cup_showing(tab: BrowserTab) -> Bool {
   wait(300ms)
-  [-3.0, -9.0, -15.6, -24.0].all(down => is_clay(color_beside_foot(tab, (380, 220), -3.0, down)))
+  [-3.0, -9.0, -15.6, -24.0].all(
+    down => is_clay(color_at(tab, foot_at(tab, (380, 220), right: -3.0, down: down)))
+  )
 }
 
 test "gauges that would hide the pot in front hang below it, and each pot can be chosen" {
@@ -102,14 +81,14 @@ test "gauges that would hide the pot in front hang below it, and each pot can be
   tab = open_stacking("Falling Ash")
   move_pot(tab, 2, 380, 260)
   expect is_cup_showing(tab)
-  click_beside_foot(tab, (380, 220), 0.0, -15.6)
+  click_at(tab, foot_at(tab, (380, 220), down: -15.6))
   expect news(tab).ends_with("lift pot 3 with Space.")
 
   // The cup keeps its own gauges at its foot, and the bottle's string goes past them.
-  expect color_beside_foot(tab, (380, 260), 0.0, 31.0).b > 120
-  click_beside_foot(tab, (380, 220), 14.0, 40.0)
+  expect color_at(tab, foot_at(tab, (380, 260), down: 31.0)).b > 120
+  click_at(tab, foot_at(tab, (380, 220), right: 14.0, down: 40.0))
   expect news(tab).ends_with("lift pot 2 with Space.")
-  click_beside_foot(tab, (380, 220), 0.0, 17.0)
+  click_at(tab, foot_at(tab, (380, 220), down: 17.0))
   expect news(tab).ends_with("lift pot 3 with Space.")
   tab.click("Done")
   expect is_cup_showing(tab)
@@ -123,7 +102,7 @@ test "three pots in a row all show with their gauges, which go back to their fee
   for (pot, y) in [(4, 260), (3, 215), (2, 170)] { move_pot(tab, pot, 380, y) }
   expect are_gauges_readable(tab)
   for (y, height) in [(260, 44.0), (215, 22.0), (170, 42.0)] {
-    expect is_clay(color_beside_foot(tab, (380, y), -2.0, -height / 2.0 * scale))
+    expect is_clay(color_at(tab, foot_at(tab, (380, y), right: -2.0, down: -height / 2.0 * scale)))
   }
 
   tab.click("Put them back")
@@ -153,9 +132,7 @@ test "a reload keeps the stack and returns a lifted pot, and any throw ends the 
   expect news(tab) == "Pot 2 can stand here."
   tab.reload()
   expect places(tab) == moved_places and tab.browser_messages() == []
-  point(tab, 80.0, 150.0)
-  tab.pointer_down()
-  tab.pointer_up()
+  click_at(tab, pixel(80.0, 150.0))
   expect not tab.is_visible("Stack the kiln") and gauges(tab, 1) == ["0", "0"]
   tab.reload()
   expect sticks_left(tab) == ["Pine 10"] and not tab.is_visible("Stack the kiln")

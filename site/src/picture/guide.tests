@@ -1,7 +1,7 @@
 import test_tabs { BrowserTab, TestColor, css, wait }
 import ../helpers {
-  gauges, is_chipped, move_pot, news, open_game, open_stacking, pick_night, pixel, places, point,
-  throw_at,
+  color_at, gauges, is_chipped, move_pot, news, open_game, open_stacking, pick_night, pixel,
+  pixel_of, places, point, throw_at,
 }
 import ../rules/aim
 import ../rules/nights
@@ -10,8 +10,7 @@ with test_tabs
 
 // The color at the right edge of a ring that lies on this place.
 fn ring_edge(tab: BrowserTab, x: F64, y: F64) -> TestColor {
-  (left, top) = pixel(x, y)
-  tab.color_at(helpers.kiln(), left + 17.6, top)
+  color_at(tab, pixel(x, y) + Pixel { x: 17.6 })
 }
 
 fn is_chalk(color: TestColor) -> Bool { color.r > 240 and color.g > 220 }
@@ -46,8 +45,7 @@ test "the ring is red where the stick would stop after chipping a pot" {
 // The color at the left edge of a ring that lies where a throw at this mark would stop.
 fn ring_after(tab: BrowserTab, mark: kiln.Spot, load: kiln.Load) -> TestColor {
   rest = flight.fly(:pine, aim.straight_at(mark), load).path.last() else panic("It has no path.")
-  at = camera.side_on.see(rest)
-  tab.color_at(helpers.kiln(), at.x - 18.0, at.y)
+  color_at(tab, pixel_of(tab, rest, beside: Pixel { x: -18.0 }))
 }
 
 test "a stick that slides into a pot and drops off the shelf chips nothing, and its ring isn't red" {

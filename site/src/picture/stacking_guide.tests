@@ -1,20 +1,14 @@
 import test_tabs { BrowserTab, TestColor, wait }
 import ../helpers {
-  behind, carry_pot, is_clay, news, open_night, open_stacking, pixel, pixel_on_shelf, press_keys,
+  behind, carry_pot, color_at, foot_at, is_clay, news, open_night, open_stacking, pixel, press_keys,
   reload_with,
 }
 import ./camera
 
 with test_tabs
 
-// The color of a place on the floor, or this far above it.
-fn color(tab: BrowserTab, x: F64, y: F64, z: F64 = 0.0) -> TestColor {
-  (left, top) = pixel(x, y)
-  tab.color_at(helpers.kiln(), left, top - 0.9 * z)
-}
-
 fn is_shaded(tab: BrowserTab, x: F64, y: F64, z: F64 = 0.0) -> Bool {
-  found = color(tab, x, y, z: z)
+  found = color_at(tab, pixel(x, y, z: z))
   found.b > found.r
 }
 
@@ -43,7 +37,7 @@ test "only while stacking, the floor and the shelves uphill of a jar are shaded,
 // The color of the mark above the jar, if the jar is drawn at this place.
 fn mark(tab: BrowserTab, x: F64, y: F64) -> TestColor {
   wait(300ms)
-  color(tab, x, y, z: 10.0 + (62.0 * 1.2 + 14.0) / 0.9)
+  color_at(tab, pixel(x, y, z: 10.0 + (62.0 * 1.2 + 14.0) / 0.9))
 }
 
 test "a carried pot is drawn where it would stand, or with a red cross where it would be refused" {
@@ -51,22 +45,20 @@ test "a carried pot is drawn where it would stand, or with a red cross where it 
   tab = open_stacking("First Fire")
   press_keys(tab, "a space left left left left")
   expect mark(tab, 964.0, 150.0) == TestColor { r: 255, g: 244, b: 220, a: 255 }
-  expect color(tab, 940.0, 150.0, z: 55.0).g > 100 and color(tab, 1008.0, 150.0, z: 55.0).g < 100
+  expect color_at(tab, pixel(940.0, 150.0, z: 55.0)).g > 100
+    and color_at(tab, pixel(1008.0, 150.0, z: 55.0)).g < 100
   tab.press("left")
   expect mark(tab, 930.0, 150.0) == TestColor { r: 255, g: 93, b: 108, a: 255 }
-  expect color(tab, 910.0, 150.0, z: 55.0).g > 100
+  expect color_at(tab, pixel(910.0, 150.0, z: 55.0)).g > 100
 
   // This is the top edge of its tag.
-  expect color(tab, 930.0, 150.0, z: 2.0) == mark(tab, 930.0, 150.0)
+  expect color_at(tab, pixel(930.0, 150.0, z: 2.0)) == mark(tab, 930.0, 150.0)
 }
 
 // The colors at these offsets from the foot of a pot at this place, in the camera's pixels.
 fn colors_around(tab: BrowserTab, place: (Int, Int), offsets: [(F64, F64)]) -> List<TestColor> {
   wait(300ms)
-  box = tab.bounding_box(helpers.kiln())
-  zoom = box.width / camera.fitting(box.width, box.height).width
-  (left, top) = pixel_on_shelf(tab, place)
-  offsets.map(((x, y)) => tab.color_at(helpers.kiln(), left + x * zoom, top + y * zoom))
+  offsets.map(((right, down)) => color_at(tab, foot_at(tab, place, right: right, down: down)))
 }
 
 test "on a full shelf, a carried pot and its cross are in front of the other pots' gauges" {

@@ -12,7 +12,8 @@ test "at a night's own stack, every tag is at its pot's foot" {
   }
 }
 
-// With its border, a tag is drawn a little over 67 by 22.
+// With its border, a tag is drawn a little over 67 by 22. These checks measure for themselves on
+// purpose, so that a slip in the layout's own measures shows.
 fn is_drawn_over(at: Pixel, scale: F64, pixel: Pixel) -> Bool {
   inside = (pixel - at) / scale
   inside.x.abs() <= 33.6 and 0.0 <= inside.y <= 22.2

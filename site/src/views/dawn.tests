@@ -1,7 +1,7 @@
 import test_tabs { css, role, wait }
 import ../helpers {
-  give_up, kiln, news, open_game, open_night, open_steady, point, sleep_until_dawn, sticks_left,
-  swing, throw_at,
+  click_at, give_up, kiln, news, open_game, open_night, open_steady, pixel, sleep_until_dawn,
+  sticks_left, swing, throw_at,
 }
 import ../rules/nights
 
@@ -115,9 +115,7 @@ test "with the last stick in the air, waiting for dawn asks nothing, and that st
   set_time_limit(2m)
   tab = open_steady()
   throw_at(tab, List.filled(10, (80, 150)))
-  point(tab, 880.0, 150.0)
-  tab.pointer_down()
-  tab.pointer_up()
+  click_at(tab, pixel(880.0, 150.0))
   tab.click("Wait for dawn")
   expect tab.count(css("dialog")) == 0
   sleep_until_dawn(tab)

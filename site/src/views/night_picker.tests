@@ -1,7 +1,7 @@
 import test_tabs { BrowserTab, css, wait }
 import ../helpers {
-  give_up, open_game, open_steady, pick_night, point, sleep_until_dawn, sticks_left, swing,
-  throw_at, title, turn_on_steady_hand,
+  click_at, give_up, open_game, open_steady, pick_night, pixel, sleep_until_dawn, sticks_left,
+  swing, throw_at, title, turn_on_steady_hand,
 }
 import ../rules/nights
 
@@ -15,9 +15,7 @@ fn stars_earned(tab: BrowserTab) -> List<Int> {
 }
 
 fn stop_with_stick_flying(tab: BrowserTab, x: F64, y: F64) {
-  point(tab, x, y)
-  tab.pointer_down()
-  tab.pointer_up()
+  click_at(tab, pixel(x, y))
   tab.click("Wait for dawn")
   tab.click("Stop")
 }

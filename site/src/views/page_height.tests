@@ -1,6 +1,6 @@
 import test_tabs { BrowserTab, css, wait }
-import ../helpers { kiln, move_pot, open_night, pick_night, places, sticks_left }
-import ../picture/camera
+import ../helpers { click_at, move_pot, open_night, pick_night, pixel_of, places, sticks_left }
+import ../rules/flight { Point }
 
 with test_tabs
 
@@ -11,11 +11,7 @@ test "the height that a press keeps is forgotten when the window changes its siz
   tab = open_night("First Fire")
   at_first = height_of(tab)
   tab.resize(390, 800)
-  box = tab.bounding_box(kiln())
-  mark = camera.end_on.at(80.0, 150.0) * (box.width / camera.end_on.width)
-  tab.point_at(kiln(), mark.x, mark.y)
-  tab.pointer_down()
-  tab.pointer_up()
+  click_at(tab, pixel_of(tab, Point { x: 80.0, y: 150.0 }))
   wait(1200ms)
   expect sticks_left(tab) == ["Pine 10"] and height_of(tab) > at_first
   tab.resize(1280, 800)

@@ -1,7 +1,8 @@
 import test_tabs { BoundingBox, BrowserTab, css, wait }
 import ../helpers {
-  advice, carry_pot, gauges, give_up, kiln, move_pot, news, open_game, open_night, open_stacking,
-  pixel, pixel_on_shelf, places, point, sticks_left, sticks_thrown, throw_at, turn_on_steady_hand,
+  advice, carry_pot, click, click_at, foot_at, gauges, give_up, kiln, mouse_to, move_pot, news,
+  open_game, open_night, open_stacking, pixel, places, point, slide_to, sticks_left, sticks_thrown,
+  throw_at, touch, turn_on_steady_hand,
 }
 import ../rules/aim
 import ../rules/kiln as plan { Spot }
@@ -26,8 +27,7 @@ fn press_at(tab: BrowserTab, target: Str, x: F64, y: F64, is_finger: Bool) {
     tab.finger_up()
   } else {
     tab.point_at(target, x - box.x, y - box.y)
-    tab.pointer_down()
-    tab.pointer_up()
+    click(tab)
   }
 }
 
@@ -66,8 +66,7 @@ fn slide_finger_off(tab: BrowserTab) {
 
 test "a second finger that slides off the picture doesn't stop the first one's swing" {
   tab = open_game()
-  (x, y) = pixel(880.0, 150.0)
-  tab.finger_down(kiln(), x, y)
+  touch(tab, pixel(880.0, 150.0))
   wait(400ms)
   slide_finger_off(tab)
   wait(350ms)
@@ -102,21 +101,19 @@ test "whatever a stray finger does during a swing, the stick is thrown as it wou
 
 test "a pot goes as far as it's dragged, by whatever part, and a click that wobbles moves nothing" {
   tab = open_stacking("First Fire")
-  (x, y) = pixel_on_shelf(tab, (980, 150))
-  (to_x, to_y) = pixel_on_shelf(tab, (780, 200))
-  tab.point_at(kiln(), x + 10.0, y - 60.0)
+  mouse_to(tab, foot_at(tab, (980, 150), right: 10.0, down: -60.0))
   tab.pointer_down()
-  tab.point_at(kiln(), x + 13.0, y - 63.0)
+  mouse_to(tab, foot_at(tab, (980, 150), right: 13.0, down: -63.0))
   tab.pointer_up()
   expect places(tab)[4] == (980, 150)
   tab.pointer_down()
-  tab.point_at(kiln(), to_x + 13.0, to_y - 63.0)
+  mouse_to(tab, foot_at(tab, (780, 200), right: 13.0, down: -63.0))
   tab.pointer_up()
   expect places(tab)[4] == (780, 200)
 
   // Once it's a drag, it can end as near to its start as the player likes.
   carry_pot(tab, 5, 780, 240)
-  tab.point_at(kiln(), to_x + 0.925, to_y - 0.155)
+  mouse_to(tab, foot_at(tab, (781, 200)))
   tab.pointer_up()
   expect places(tab)[4] == (781, 200)
 }
@@ -129,17 +126,17 @@ test "in a low window that's scrolled down, a click only chooses a pot, and a dr
   tab.scroll_by(kiln(), 0.0, 2000.0)
   picture = tab.bounding_box(kiln())
   expect tab.bounding_box(css(".top")).y < 0.0
-  (x, y) = in_window(tab, (380, 150))
-  (to_x, to_y) = in_window(tab, (380, 220))
-  point_in_window(tab, x, y)
+  from = in_window(tab, (380, 150))
+  to = in_window(tab, (380, 220))
+  point_in_window(tab, from)
   tab.pointer_down()
-  point_in_window(tab, x + 1.0, y)
+  point_in_window(tab, from + Pixel { x: 1.0 })
   tab.pointer_up()
   expect places(tab)[1] == (380, 150) and advice(tab) == nights.season[0].advice
   expect news(tab).ends_with("lift pot 2 with Space.") and tab.bounding_box(kiln()) == picture
-  point_in_window(tab, x, y)
+  point_in_window(tab, from)
   tab.pointer_down()
-  point_in_window(tab, to_x, to_y)
+  point_in_window(tab, to)
   tab.pointer_up()
   expect places(tab)[1] == (380, 220)
   tab.press("d")
@@ -155,18 +152,18 @@ test "however a window is scrolled, no press on the kiln moves the picture, or a
   tab.resize(width, height)
   own = places(tab)
   var picture = scroll_with_focus_elsewhere(tab, scroll)
-  (x, y) = in_window(tab, own[0])
+  from = in_window(tab, own[0])
 
   // A click, a drop that's refused, and a pot that's held over the jar each change what the page
   // says.
-  for to in [(181, 150), (280, 150), own[4]] {
-    (to_x, to_y) = in_window(tab, to)
-    point_in_window(tab, x, y)
+  for place in [(181, 150), (280, 150), own[4]] {
+    to = in_window(tab, place)
+    point_in_window(tab, from)
     tab.pointer_down()
     expect tab.bounding_box(kiln()) == picture
-    point_in_window(tab, to_x, to_y)
+    point_in_window(tab, to)
     expect tab.bounding_box(kiln()) == picture
-    if to == own[4] { tab.press("escape") }
+    if place == own[4] { tab.press("escape") }
     tab.pointer_up()
     expect tab.bounding_box(kiln()) == picture
     expect places(tab) == own
@@ -176,10 +173,8 @@ test "however a window is scrolled, no press on the kiln moves the picture, or a
   tab.click("Done")
   expect not tab.overflows_horizontally(css("html"))
   picture = scroll_with_focus_elsewhere(tab, scroll)
-  (left, top) = in_window(tab, (80, 150))
-  point_in_window(tab, left, top)
-  tab.pointer_down()
-  tab.pointer_up()
+  point_in_window(tab, in_window(tab, (80, 150)))
+  click(tab)
   expect tab.bounding_box(kiln()) == picture
   wait(1200ms)
   expect news(tab).starts_with("That stick reached") and tab.bounding_box(kiln()) == picture
@@ -192,9 +187,9 @@ test "on an upright phone, the shorter advice after a drop neither moves the pic
   picture = scroll_with_focus_elsewhere(tab, each(60.0, 2000.0))
   top = tab.bounding_box(css(".top"))
   (from, to) = (in_window(tab, (180, 150)), in_window(tab, (180, 220)))
-  point_in_window(tab, from.0, from.1)
+  point_in_window(tab, from)
   tab.pointer_down()
-  point_in_window(tab, to.0, to.1)
+  point_in_window(tab, to)
   tab.pointer_up()
   expect places(tab)[0] == (180, 220) and advice(tab).starts_with("Your own stack.")
   expect tab.bounding_box(kiln()) == picture and tab.bounding_box(css(".top")) == top
@@ -215,27 +210,27 @@ test "a click moves no pot, even if the page is scrolled between the press and t
   tab.resize(width, height)
   tab.click("Stack the kiln")
   own = places(tab)
-  (x, y) = in_window(tab, own[1])
-  point_in_window(tab, x, y)
+  from = in_window(tab, own[1])
+  point_in_window(tab, from)
   tab.pointer_down()
   tab.scroll_by(kiln(), 0.0, 20.0)
   expect tab.bounding_box(css(".top")).y == -20.0
-  point_in_window(tab, x + 1.0, y)
+  point_in_window(tab, from + Pixel { x: 1.0 })
   tab.pointer_up()
   expect places(tab) == own and news(tab).ends_with("lift pot 2 with Space.")
 }
 
-// Where in the window the middle of a pot that stands at this place now shows.
-fn in_window(tab: BrowserTab, place: (Int, Int)) -> (F64, F64) {
-  (box, (x, y)) = (tab.bounding_box(kiln()), pixel_on_shelf(tab, place))
-  (box.x + x, box.y + y)
+// Where in the window the foot of a pot that stands at this place now shows.
+fn in_window(tab: BrowserTab, place: (Int, Int)) -> Pixel {
+  box = tab.bounding_box(kiln())
+  Pixel { x: box.x, y: box.y } + foot_at(tab, place)
 }
 
 // A real mouse goes to a place in the window, and doesn't follow the picture if that has moved.
 // This points at the whole page, since pointing at the kiln would scroll that into view.
-fn point_in_window(tab: BrowserTab, x: F64, y: F64) {
+fn point_in_window(tab: BrowserTab, at: Pixel) {
   box = tab.bounding_box(css(".game"))
-  tab.point_at(css(".game"), x - box.x, y - box.y)
+  tab.point_at(css(".game"), at.x - box.x, at.y - box.y)
 }
 
 type Return = escapes | drags_off | leaves_tab | is_done | puts_back
@@ -267,12 +262,12 @@ test "a dragged pot is returned by Escape, leaving the picture or the tab, or a 
 
 test "neither a second finger nor the keys disturb a pot that's being dragged" {
   tab = open_stacking("First Fire")
-  (from, to) = (pixel_on_shelf(tab, (180, 150)), pixel_on_shelf(tab, (180, 60)))
-  other = pixel_on_shelf(tab, (380, 150))
-  tab.finger_down(kiln(), from.0, from.1)
-  tab.finger_down(kiln(), other.0, other.1, finger: 2)
-  tab.finger_move(kiln(), to.0, to.1)
-  tab.finger_move(kiln(), other.0 + 20.0, other.1 - 40.0, finger: 2)
+  (from, to) = (foot_at(tab, (180, 150)), foot_at(tab, (180, 60)))
+  other = foot_at(tab, (380, 150))
+  touch(tab, from)
+  touch(tab, other, finger: 2)
+  slide_to(tab, to)
+  slide_to(tab, other + Pixel { x: 20.0, y: -40.0 }, finger: 2)
   tab.finger_up(finger: 2)
   slide_finger_off(tab)
   for key in ["d", "up", "space"] { tab.press(key) }
@@ -310,9 +305,7 @@ test "a right click throws nothing, and a stick that rests on a port's sill coun
 test "a click throws nothing while the last stick is still in the air" {
   set_time_limit(2m)
   tab = open_night("First Fire")
-  point(tab, 80.0, 150.0)
-  tab.pointer_down()
-  tab.pointer_up()
+  click_at(tab, pixel(80.0, 150.0))
   wait(250ms)
   throw_at(tab, [(280, 150)])
   wait(1200ms)
