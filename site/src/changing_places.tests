@@ -1,9 +1,10 @@
-// Letting one pot go on another, by mouse and by keyboard. phone.tests does it by finger.
+// Letting one pot go on another, by mouse, keyboard and finger.
 import test_tabs { BrowserTab, css, wait }
 import ./helpers {
-  advice, behind, carry_pot, color_at, foot_at, is_clay, mouse_to, move_pot, news, open_night,
-  open_stacking, own_places, places, press_keys, throw_at,
+  advice, behind, carry_pot, color_at, foot_at, gauges, is_clay, mouse_to, move_pot, news,
+  open_night, open_stacking, own_places, pixel_of, places, press_keys, slide_to, throw_at, touch,
 }
+import ./rules/flight { Point }
 import ./rules/nights
 
 with test_tabs
@@ -115,4 +116,41 @@ test "a pot that's too wide for the other's place is refused, whichever of the t
     tab.pointer_up()
     expect news(tab) == "Pot 5 is too wide for pot 1's place." and places(tab) == before
   }
+}
+
+fn hold_pot_4_on_7(tab: BrowserTab) {
+  (from, to) = (foot_at(tab, (380, 225)), foot_at(tab, (780, 70)))
+  touch(tab, from)
+  slide_to(tab, to)
+  expect news(tab) == "Pot 4 would change places with pot 7."
+}
+
+test "a finger changes two cups round, but not if the touch is canceled or the page is reloaded" {
+  set_time_limit(2m)
+  tab = open_night("The Great Firing", phone: (390, 800))
+  own = places(tab)
+  tab.tap("Stack the kiln")
+  hold_pot_4_on_7(tab)
+  tab.cancel_touch()
+  expect places(tab) == own and news(tab).starts_with("Drag a pot")
+  hold_pot_4_on_7(tab)
+  tab.reload()
+  tab.finger_up()
+  expect places(tab) == own and advice(tab) == nights.season[4].advice
+
+  tab.tap("Stack the kiln")
+  hold_pot_4_on_7(tab)
+  tab.finger_up()
+  expect news(tab) == "Pots 4 and 7 changed places."
+  tab.reload()
+  var changed = copy own
+  (changed[3], changed[6]) = ((780, 70), (380, 225))
+  expect places(tab) == changed and advice(tab).starts_with("Your own stack.")
+  orders = tab.texts(css(".order .heading strong"))
+  expect orders[3] == "Peach blush" and orders[6] == "Amber"
+
+  touch(tab, pixel_of(tab, Point { x: 280.0, y: 225.0 }))
+  tab.finger_up()
+  wait(1500ms)
+  expect gauges(tab, 7) == ["31", "4"] and gauges(tab, 4) == ["0", "0"]
 }

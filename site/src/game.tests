@@ -1,7 +1,9 @@
+// What a tab keeps of its firing, through a reload or beside another tab.
 import test_tabs { css, wait }
 import ./helpers {
-  cards_and_pile, click_at, gauges, is_chipped, kiln, news, open_game, open_night, pick_night,
-  pixel, sticks_left, swing, throw_at, title,
+  advice, cards_and_pile, click_at, gauges, give_up, is_chipped, kiln, move_pot, moved_places, news,
+  open_game, open_night, open_stacking, open_steady, own_places, pick_night, pixel, places,
+  press_keys, reload_with, restacked_advice, sticks_left, swing, throw_at, title,
 }
 
 with test_tabs
@@ -173,4 +175,64 @@ test "a reload keeps the news, and puts the mark back at the first port" {
   wait(1200ms)
   expect news(tab) == "That stick reached pots 1, 2 and 3." and sticks_left(tab) == ["Pine 9"]
   expect gauges(tab, 1) == ["31", "4"] and gauges(tab, 5) == ["31", "4"]
+}
+
+test "a reload keeps the stack and returns a lifted pot, and any throw ends the chance to stack" {
+  set_time_limit(2m)
+  tab = open_stacking("First Fire")
+  move_pot(tab, 1, 180, 120)
+  press_keys(tab, "d space up")
+  expect news(tab) == "Pot 2 can stand here."
+  tab.reload()
+  expect places(tab) == moved_places and tab.browser_messages() == []
+  click_at(tab, pixel(80.0, 150.0))
+  expect not tab.is_visible("Stack the kiln") and gauges(tab, 1) == ["0", "0"]
+  tab.reload()
+  expect sticks_left(tab) == ["Pine 10"] and not tab.is_visible("Stack the kiln")
+  expect gauges(tab, 1) == ["28", "3"]
+  pick_night(tab, "First Fire")
+  tab.click("Abandon")
+  expect places(tab) == own_places and tab.is_visible("Stack the kiln")
+  throw_at(tab, [(170, 60)])
+  expect news(tab).starts_with("That stick fell outside") and not tab.is_visible("Stack the kiln")
+}
+
+test "a potluck can be restacked and had back, until the stoking stops, and a new one isn't restacked" {
+  set_time_limit(2m)
+  tab = open_stacking("Potluck")
+  press_keys(tab, "space right space")
+  orders = tab.texts(css(".order .heading"))
+  tab.reload()
+  expect advice(tab) == restacked_advice and tab.texts(css(".order .heading")) == orders
+  expect tab.is_visible("Stack the kiln")
+  for button in ["Wait for dawn", "Stop"] { tab.click(button) }
+  expect not tab.is_visible("Stack the kiln")
+  tab.reload()
+  expect tab.is_visible("Your own stack")
+  tab.click("New potluck")
+  expect advice(tab).starts_with("Nobody has fired this load")
+}
+
+test "a kept stack that breaks the rules opens as a new tab would" {
+  set_time_limit(2m)
+  tab = open_night("First Fire")
+  tab.store(:local, "ledger", `{"best":{"First Fire":2}}`)
+  reload_with(tab, moved_places)
+  expect title(tab) == "First Fire"
+  reload_with(tab, [(180, 120), (180, 150), (580, 230), (780, 90), (980, 150)])
+  expect title(tab) == "Falling Ash" and advice(tab) == nights.season[1].advice
+}
+
+test "the browser asks before a firing that's under way is left, and not when there's nothing to lose" {
+  set_time_limit(2m)
+  tab = open_steady()
+  tab.reload()
+  expect tab.browser_messages() == []
+  throw_at(tab, [(80, 150)])
+  tab.reload()
+  expect tab.browser_messages() == ["Leave site?"]
+  throw_at(tab, [(80, 150)])
+  give_up(tab)
+  tab.reload()
+  expect tab.browser_messages() == ["Leave site?"]
 }

@@ -1,6 +1,6 @@
 // What the page tests share.
 import json
-import test_tabs { BrowserTab, TestColor, css, open_blank_tab, wait }
+import test_tabs { BoundingBox, BrowserTab, TestColor, css, open_blank_tab, wait }
 import ./picture/camera { Camera }
 import ./picture/ink { Pixel }
 import ./rules/flight { Point }
@@ -136,6 +136,10 @@ pub fn sleep_until_dawn(tab: BrowserTab) {
 // First Fire's own stack. It's written out on purpose, so that a slip in nights.stet shows.
 pub const own_places = [(180, 150), (380, 150), (580, 230), (780, 90), (980, 150)]
 
+// The same with pot 1 a little nearer the ports, and the advice that any such stack gets.
+pub const moved_places = [(180, 120), (380, 150), (580, 230), (780, 90), (980, 150)]
+pub const restacked_advice = "Your own stack. There may be no way to fill every order."
+
 fn kept_logbook(tab: BrowserTab) -> Logbook {
   json.decode<Logbook>(tab.stored(:session, "firing") else panic("Nothing was kept."))
 }
@@ -214,4 +218,11 @@ pub fn color_on_pot(tab: BrowserTab, picture: Str, form: Form, right: F64, up: F
   side = tab.bounding_box(picture).width
   scale = side / (F64(max(form.height, form.radius * 2)) * 0.9 + 22.0)
   tab.color_at(picture, side / 2.0 + right * scale, side * 0.9 - up * scale)
+}
+
+pub fn is_in_window(box: BoundingBox, width: Int, height: Int) -> Bool {
+  box.x >= 0.0
+    and box.y >= 0.0
+    and box.x + box.width <= F64(width)
+    and box.y + box.height <= F64(height)
 }

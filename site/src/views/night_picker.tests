@@ -1,7 +1,8 @@
 import test_tabs { BrowserTab, css, wait }
 import ../helpers {
-  click_at, give_up, open_game, open_steady, pick_night, pixel, sleep_until_dawn, sticks_left,
-  swing, throw_at, title, turn_on_steady_hand,
+  click_at, give_up, move_pot, moved_places, open_game, open_night, open_stacking, open_steady,
+  pick_night, pixel, reload_with, sleep_until_dawn, sticks_left, swing, throw_at, title,
+  turn_on_steady_hand,
 }
 import ../rules/nights
 
@@ -131,4 +132,62 @@ test "each potluck is a new load, and starting it again keeps that load" {
   give_up(tab)
   tab.click("New potluck")
   expect tab.texts(css(".order .heading")) != first
+}
+
+// First Fire's own stars, and those under "Your stack" if that row shows.
+fn first_fire_stars(tab: BrowserTab) -> List<Text?> {
+  tab.click("Nights")
+  choice = ".nights li:first-child button"
+  var stars = [tab.attribute(css("{choice} > .stars"), "aria-label")].list()
+  if tab.is_visible("Your stack") {
+    stars.push(tab.attribute(css("{choice} .restacked .stars"), "aria-label"))
+  }
+
+  tab.click("Close")
+  stars
+}
+
+test "the same four sticks earn a star in each row, at the player's stack and then at the night's" {
+  set_time_limit(2m)
+  sticks = [(80, 150), (80, 150), (80, 150), (280, 150)]
+  tab = open_stacking("First Fire")
+  move_pot(tab, 1, 180, 120)
+  tab.click("Done")
+  throw_at(tab, sticks)
+  give_up(tab)
+  expect tab.is_visible("Your own stack")
+  expect tab.texts(css(".takings")) == ["2 of 5 pots came out as ordered. You made 20 of 50 coins."]
+  expect tab.texts(css(".facts"))[0] == "1 Teapot · heat 84 · ash 9"
+  expect first_fire_stars(tab) == ["0 of 3 stars", "1 of 3 stars"]
+  expect title(open_game()) == "Falling Ash"
+  for button in ["Fire this load again", "Stack the kiln", "Put them back", "Done"] {
+    tab.click(button)
+  }
+
+  throw_at(tab, sticks)
+  give_up(tab)
+  expect tab.texts(css(".facts"))[0] == "1 Teapot · heat 93 · ash 12"
+  expect first_fire_stars(tab) == ["1 of 3 stars", "1 of 3 stars"]
+  expect not tab.is_visible("Your own stack")
+}
+
+test "a restacked firing's stars go in their own row, once there's one, and the best are kept" {
+  set_time_limit(2m)
+  tab = open_night("First Fire")
+  reload_with(tab, moved_places)
+  give_up(tab)
+  expect first_fire_stars(tab) == ["0 of 3 stars"] and title(open_game()) == "First Fire"
+  tab.click("Fire this load again")
+  throw_at(tab, [(80, 150), (80, 150), (80, 150), (280, 150)])
+  give_up(tab)
+  expect tab.is_visible("Your own stack") and tab.stored(:local, "ledger") is none
+  expect first_fire_stars(tab) == ["0 of 3 stars", "1 of 3 stars"]
+  expect title(open_game()) == "Falling Ash"
+
+  // These are stars that an older page has saved.
+  tab.store(:local, "ledger", `{"best":{"First Fire":2}}`)
+  tab.click("Fire this load again")
+  give_up(tab)
+  tab.reload()
+  expect first_fire_stars(tab) == ["2 of 3 stars", "1 of 3 stars"]
 }

@@ -1,8 +1,8 @@
 import test_tabs { BoundingBox, BrowserTab, css, wait }
 import ../helpers {
-  advice, carry_pot, click, click_at, foot_at, gauges, give_up, kiln, mouse_to, move_pot, news,
-  open_game, open_night, open_stacking, pixel, places, point, slide_to, sticks_left, sticks_thrown,
-  throw_at, touch, turn_on_steady_hand,
+  advice, carry_pot, click, click_at, foot_at, gauges, give_up, is_in_window, kiln, mouse_to,
+  move_pot, news, open_game, open_night, open_phone, open_stacking, pixel, places, point, slide_to,
+  sticks_left, sticks_thrown, swing, throw_at, touch, turn_on_steady_hand,
 }
 import ../rules/aim
 import ../rules/kiln as plan { Spot }
@@ -327,4 +327,100 @@ test "a drag that starts on the bare floor lifts no pot, and throws nothing" {
   expect news(tab) == prompt and places(tab) == own and advice(tab) == nights.season[0].advice
   tab.click("Done")
   expect sticks_left(tab) == ["Pine 11"]
+}
+
+test "a finger drags a pot to another shelf, but a tap or a canceled touch moves nothing" {
+  set_time_limit(2m)
+  (width, height) = each((390, 800), (844, 390))
+  tab = open_night("The Great Firing", phone: (width, height))
+  expect is_in_window(tab.bounding_box("Stack the kiln"), width, height)
+  tab.tap("Stack the kiln")
+  (from, to) = (foot_at(tab, (780, 70)), foot_at(tab, (380, 150)))
+  touch(tab, from - Pixel { y: 8.0 })
+  tab.finger_up()
+  expect places(tab)[6] == (780, 70) and advice(tab) == nights.season[4].advice
+  for is_canceled in [true, false] {
+    touch(tab, from)
+    slide_to(tab, to)
+    expect news(tab) == "Pot 7 can stand here."
+    if is_canceled { tab.cancel_touch() } else { tab.finger_up() }
+    expect places(tab)[6] == (if is_canceled { (780, 70) } else { (380, 150) })
+    expect news(tab).starts_with("Drag a pot")
+  }
+
+  tab.tap("Done")
+  expect advice(tab).starts_with("Your own stack.") and sticks_left(tab) == ["Pine 13", "Oak 7"]
+}
+
+test "on a phone the kiln climbs up the screen, and a finger throws at the place it touches" {
+  tab = open_phone(390, 800)
+  wait(200ms)
+
+  // This is the middle of the top lane. It's written out on purpose, to check the upright camera.
+  tab.finger_down(kiln(), 174.0, 177.0)
+  wait(750ms)
+  tab.finger_up()
+  wait(1200ms)
+  expect news(tab) == "That stick reached pot 5."
+  expect tab.texts(css(".heat .reading b"))[4] == "31"
+}
+
+test "holding and letting go throws one stick" {
+  tab = open_game()
+  expect sticks_left(tab) == ["Pine 11"]
+  swing(tab, 80.0, 150.0, 750ms)
+  expect sticks_left(tab) == ["Pine 10"] and tab.count(css(".sticks .spent")) == 1
+  expect news(tab) == "That stick reached pots 1, 2 and 3."
+}
+
+test "a quick click throws nothing, and says how to throw" {
+  tab = open_game()
+  swing(tab, 80.0, 150.0, 50ms)
+  expect sticks_left(tab) == ["Pine 11"] and news(tab).starts_with("Hold on a little longer")
+}
+
+test "a throw that misses the port costs its stick" {
+  tab = open_game()
+  swing(tab, 170.0, 60.0, 750ms)
+  expect sticks_left(tab) == ["Pine 10"]
+  expect news(tab) == "That stick fell outside, and burns there for nothing."
+}
+
+test "a swing that's dragged off the picture, or interrupted, throws nothing" {
+  tab = open_game()
+  point(tab, 80.0, 150.0)
+  tab.pointer_down()
+  wait(750ms)
+  tab.point_at(kiln(), 200.0, 640.0)
+  tab.pointer_up()
+
+  touch(tab, pixel(80.0, 150.0))
+  wait(750ms)
+  tab.cancel_touch()
+  wait(1s)
+  expect sticks_left(tab) == ["Pine 11"]
+}
+
+test "a swing is dropped when the player goes to another tab" {
+  tab = open_game()
+  point(tab, 80.0, 150.0)
+  tab.pointer_down()
+  wait(750ms)
+  tab.hide()
+  tab.show()
+  tab.pointer_up()
+  expect sticks_left(tab) == ["Pine 11"]
+}
+
+test "a second finger doesn't move the aim, or throw" {
+  tab = open_game()
+  touch(tab, pixel(880.0, 150.0))
+  wait(400ms)
+  tab.finger_down(kiln(), 220.0, 400.0, finger: 2)
+  tab.finger_up(finger: 2)
+  wait(350ms)
+  expect sticks_left(tab) == ["Pine 11"]
+  tab.finger_up()
+  wait(1200ms)
+  expect news(tab) == "That stick reached pot 5."
 }

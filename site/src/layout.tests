@@ -1,28 +1,14 @@
+// What fits and shows in windows of each shape, from a phone's up.
 import test_tabs { BoundingBox, BrowserTab, css, wait }
 import ./helpers {
-  advice, foot_at, gauges, give_up, kiln, news, open_night, open_phone, open_steady, pick_night,
-  pixel, pixel_of, places, slide_to, sticks_left, touch, zoom_of,
+  give_up, is_in_window, kiln, news, open_night, open_phone, open_steady, pick_night, pixel,
+  sticks_left, zoom_of,
 }
 import ./picture/camera { side_on }
-import ./picture/ink { Pixel }
-import ./rules/flight { Point }
 import ./rules/kiln as plan { Load }
 import ./rules/nights
 
 with test_tabs
-
-test "on a phone the kiln climbs up the screen, and a finger throws at the place it touches" {
-  tab = open_phone(390, 800)
-  wait(200ms)
-
-  // This is the middle of the top lane. It's written out on purpose, to check the upright camera.
-  tab.finger_down(kiln(), 174.0, 177.0)
-  wait(750ms)
-  tab.finger_up()
-  wait(1200ms)
-  expect news(tab) == "That stick reached pot 5."
-  expect tab.texts(css(".heat .reading b"))[4] == "31"
-}
 
 test "the fullest night, its help and its dawn all fit the screen" {
   set_time_limit(2m)
@@ -35,13 +21,6 @@ test "the fullest night, its help and its dawn all fit the screen" {
   tab.click("Back to the kiln")
   give_up(tab)
   expect not tab.overflows_horizontally(css("html"))
-}
-
-fn is_in_window(box: BoundingBox, width: Int, height: Int) -> Bool {
-  box.x >= 0.0
-    and box.y >= 0.0
-    and box.x + box.width <= F64(width)
-    and box.y + box.height <= F64(height)
 }
 
 const controls = "#kiln, .wood, .choices > button, .news"
@@ -131,64 +110,4 @@ test "on any phone, the buttons for stacking show without scrolling, and cover n
       tab.tap(button)
     }
   }
-}
-
-test "a finger drags a pot to another shelf, but a tap or a canceled touch moves nothing" {
-  set_time_limit(2m)
-  (width, height) = each((390, 800), (844, 390))
-  tab = open_night("The Great Firing", phone: (width, height))
-  expect is_in_window(tab.bounding_box("Stack the kiln"), width, height)
-  tab.tap("Stack the kiln")
-  (from, to) = (foot_at(tab, (780, 70)), foot_at(tab, (380, 150)))
-  touch(tab, from - Pixel { y: 8.0 })
-  tab.finger_up()
-  expect places(tab)[6] == (780, 70) and advice(tab) == nights.season[4].advice
-  for is_canceled in [true, false] {
-    touch(tab, from)
-    slide_to(tab, to)
-    expect news(tab) == "Pot 7 can stand here."
-    if is_canceled { tab.cancel_touch() } else { tab.finger_up() }
-    expect places(tab)[6] == (if is_canceled { (780, 70) } else { (380, 150) })
-    expect news(tab).starts_with("Drag a pot")
-  }
-
-  tab.tap("Done")
-  expect advice(tab).starts_with("Your own stack.") and sticks_left(tab) == ["Pine 13", "Oak 7"]
-}
-
-test "a finger changes two cups round, but not if the touch is canceled or the page is reloaded" {
-  set_time_limit(2m)
-  tab = open_night("The Great Firing", phone: (390, 800))
-  own = places(tab)
-  tab.tap("Stack the kiln")
-  hold_pot_4_on_7(tab)
-  tab.cancel_touch()
-  expect places(tab) == own and news(tab).starts_with("Drag a pot")
-  hold_pot_4_on_7(tab)
-  tab.reload()
-  tab.finger_up()
-  expect places(tab) == own and advice(tab) == nights.season[4].advice
-
-  tab.tap("Stack the kiln")
-  hold_pot_4_on_7(tab)
-  tab.finger_up()
-  expect news(tab) == "Pots 4 and 7 changed places."
-  tab.reload()
-  var changed = copy own
-  (changed[3], changed[6]) = ((780, 70), (380, 225))
-  expect places(tab) == changed and advice(tab).starts_with("Your own stack.")
-  orders = tab.texts(css(".order .heading strong"))
-  expect orders[3] == "Peach blush" and orders[6] == "Amber"
-
-  touch(tab, pixel_of(tab, Point { x: 280.0, y: 225.0 }))
-  tab.finger_up()
-  wait(1500ms)
-  expect gauges(tab, 7) == ["31", "4"] and gauges(tab, 4) == ["0", "0"]
-}
-
-fn hold_pot_4_on_7(tab: BrowserTab) {
-  (from, to) = (foot_at(tab, (380, 225)), foot_at(tab, (780, 70)))
-  touch(tab, from)
-  slide_to(tab, to)
-  expect news(tab) == "Pot 4 would change places with pot 7."
 }
