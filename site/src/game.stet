@@ -48,10 +48,10 @@ pub fn advance(seconds: F64) {
   if @play.is_kiln_open() and not was_open { speaker.play(cues.of_dawn(market.stars(@firing))) }
 }
 
-pub fn choose(wood: Wood) { @play.choose(wood) }
+pub fn choose_wood(wood: Wood) { @play.choose_wood(wood) }
 pub fn aim_at(point: Point) { @play.aim_at(point) }
 pub fn grab(grip: Grip) { @play.grab(grip, is_steady: saved.is_steady) }
-pub fn put_down() { @play.put_down() }
+pub fn cancel() { @play.cancel() }
 pub fn back_out(grip: Grip) { @play.back_out(grip) }
 
 pub fn let_go(grip: Grip) {
@@ -87,7 +87,7 @@ pub fn start_again() { switch_to(@play.night, places: @play.firing.load.places()
 pub action switch_to(night: Night, places: List<Spot>? = none) {
   skip if running
 
-  put_down()
+  cancel()
   if @play.is_under_way()
       and not await dialog.confirm(
         "Abandon this firing?",
@@ -128,7 +128,7 @@ task keep_score {
 pub action wait_for_dawn() {
   skip if running
 
-  put_down()
+  cancel()
   so_far = @play.firing
   is_done = so_far.pile.is_empty() or market.pots_to_improve(so_far) == 0
   if is_done or await agrees_to_stop(so_far) { @play.end() } else { focus_kiln() }
@@ -148,9 +148,9 @@ fn agrees_to_stop(so_far: Firing) -> Bool {
 }
 
 // A key or a button that's let go in another window is never reported.
-task put_down_on_leaving {
+task cancel_on_leaving {
   loop {
     await Window.wait_for(["blur"])
-    put_down()
+    cancel()
   }
 }

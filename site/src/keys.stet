@@ -8,7 +8,7 @@ import ./rules/play { Stacking }
 
 const fine_step = 10.0
 
-pub type Move = nudge(Point) | change_port(is_uphill: Bool) | swing | change_wood | put_down
+pub type Move = nudge(Point) | change_port(is_uphill: Bool) | swing | change_wood | stop_swing
 pub type StackingMove = carry(Point) | choose_pot(step: Int) | lift_or_set_down | return_pot
 
 // style.css turns the picture in just these windows, so that the kiln climbs up the screen. The
@@ -47,7 +47,7 @@ const stick_commands: List<Command<Move>> = [
   Command { id: :change_port(false), label: "The port below", keys: "a" },
   Command { id: :change_port(true), label: "The port above", keys: "d" },
   Command { id: :swing, label: "Hold to swing, let go to throw", keys: "space" },
-  Command { id: :put_down, label: "Stop the swing", keys: "escape" },
+  Command { id: :stop_swing, label: "Stop the swing", keys: "escape" },
   Command { id: :change_wood, label: "Change wood", keys: "w" },
 ]
 
@@ -72,8 +72,8 @@ pub fn press(event: KeyEvent) {
     :nudge(step) => nudge(step)
     :change_port(is_uphill) => game.aim_at(point_at(aim.in_next_lane(game.play.mark, is_uphill)))
     :swing => if not event.repeat { game.grab(:key) }
-    :put_down => game.put_down()
-    :change_wood => game.choose(game.play.wood.other())
+    :stop_swing => game.cancel()
+    :change_wood => game.choose_wood(game.play.wood.other())
   }
 }
 
@@ -92,7 +92,7 @@ fn press_to_stack(event: KeyEvent, stacking: Stacking) {
     :lift_or_set_down if event.repeat => {}
     :lift_or_set_down if stacking.lift is none => game.lift_pot(:key)
     :lift_or_set_down => game.set_pot_down(:key)
-    :return_pot => game.put_down()
+    :return_pot => game.cancel()
   }
 }
 

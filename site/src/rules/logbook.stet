@@ -62,7 +62,7 @@ pub fn Logbook.replay(self) -> Play? {
     throw_again(edit play, release)
   }
 
-  play.choose(@wood)
+  play.choose_wood(@wood)
   play.aim_at(point_at(first_mark))
   if @is_stopped { play.end() }
   play.advance(long_pause)
@@ -72,7 +72,7 @@ pub fn Logbook.replay(self) -> Play? {
 }
 
 fn throw_again(edit play: Play, release: Release) {
-  play.choose(release.wood)
+  play.choose_wood(release.wood)
   play.aim_at(point_at(release.mark))
   play.grab(:key, is_steady: release.swing is none)
   if release.swing is some(seconds) { play.advance(seconds) }

@@ -8,7 +8,7 @@ const tight_pack = nights.season[3]
 data Turn { wood: Wood, x: u8, y: u8, hundredths: u8?, reloads: Bool }
 
 fn take_turn(edit play: Play, turn: Turn) {
-  play.choose(turn.wood)
+  play.choose_wood(turn.wood)
   play.aim_at(Point { x: F64(turn.x) * 4.0, y: F64(turn.y) * 1.2 })
   play.grab(:pointer(1), is_steady: turn.hundredths is none)
   for _ in 0..(turn.hundredths else 0) { play.advance(0.01) }

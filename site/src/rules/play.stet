@@ -247,7 +247,7 @@ pub fn Play.has_stick(self) -> Bool {
   @ended_at is none and @stacking is none and @firing.pile.count(@wood) > 0
 }
 
-pub fn Play.choose(edit self, wood: Wood) {
+pub fn Play.choose_wood(edit self, wood: Wood) {
   if @firing.pile.count(wood) > 0 { @wood = wood }
 }
 
@@ -282,14 +282,14 @@ pub fn Play.grab(edit self, grip: Grip, is_steady: Bool = false) {
 }
 
 // Puts the stick down unthrown, or returns a lifted pot.
-pub fn Play.put_down(edit self) {
+pub fn Play.cancel(edit self) {
   @hold = none
   if edit @stacking is some(it) { it.lift = none }
 }
 
 // Does that only if this is what's holding it.
 pub fn Play.back_out(edit self, grip: Grip) {
-  if @hold?.grip == grip or @lift()?.grip == grip { @put_down() }
+  if @hold?.grip == grip or @lift()?.grip == grip { @cancel() }
 }
 
 pub fn Play.let_go(edit self, grip: Grip) {
@@ -314,7 +314,7 @@ pub fn Play.let_go(edit self, grip: Grip) {
   } else if @next_flight() is some(flight) and @firing.throw(flight.landing) {
     @throws.push(Throw { release, flight, at: @clock })
     @news = :nothing
-    if not @has_stick() { @choose(@wood.other()) }
+    if not @has_stick() { @choose_wood(@wood.other()) }
   }
 
   @hold = none
@@ -400,10 +400,8 @@ pub fn Play.score(self) -> Score? {
 }
 
 pub fn Play.is_kiln_open(self) -> Bool {
-  // The pots never come out while a stick has yet to burn.
-  claim if result { @firing.in_air is none }
-
-  // They do come out, just when the night has its score and the kiln has had time to cool.
+  // The pots come out just when the kiln has had time to cool and the night has its score, which it
+  // never has while a stick has yet to burn.
   claim result == (@score() is not none and @ended_at is some(end) and @clock >= end + 5.2)
 
   @is_over() and @ended_at is some(ended_at) and @clock >= ended_at + opening

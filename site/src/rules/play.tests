@@ -48,7 +48,7 @@ test "a swing that's begun early waits for the last stick to land" {
 test "when one wood runs out the stoker turns to the other, and can't turn back" {
   var play = new_play(pine: 1, oak: 1)
   throw_after(edit play, 0.75)
-  play.choose(:pine)
+  play.choose_wood(:pine)
   expect play.wood == :oak
 }
 
@@ -65,10 +65,10 @@ test "stopping early still burns the stick in the air, and allows no more" {
 
 type Gesture =
   | point(u8, u8)
-  | choose(Wood)
+  | choose_wood(Wood)
   | grab(Bool)
   | let_go(Bool)
-  | put_down
+  | cancel
   | pause(u8)
   | end
   | begin_stacking
@@ -88,10 +88,10 @@ test "whatever the player does, just the sticks that were seen to fly are burnt"
     before = copy play
     match gesture {
       :point(x, y) => play.aim_at(Point { x: F64(x) * 4.0, y: F64(y) })
-      :choose(wood) => play.choose(wood)
+      :choose_wood(wood) => play.choose_wood(wood)
       :grab(is_key) => play.grab(grip(is_key))
       :let_go(is_key) => play.let_go(grip(is_key))
-      :put_down => play.put_down()
+      :cancel => play.cancel()
       :end => play.end()
       :pause(hundredths) => play.advance(F64(hundredths) / 100.0)
       :begin_stacking => play.begin_stacking()

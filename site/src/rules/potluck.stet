@@ -6,14 +6,14 @@ import ./finish { Order, finish_for }
 import ./firing { Pile }
 import ./kiln { Form, Load, Pot, Spot }
 import ./nights { Night, Seed }
-import ./potter { Throw }
+import ./potter { PlannedThrow }
 
 pub const title = "Potluck"
 const least_room_for_error = 4
 
 pub fn night(seed: Seed) -> Night { planned_night(seed).0 }
 
-fn planned_night(seed: Seed) -> (Night, List<Throw>) {
+fn planned_night(seed: Seed) -> (Night, List<PlannedThrow>) {
   var rng = random.new(seed)
   loop {
     load = stack(edit rng)
@@ -54,7 +54,7 @@ fn stack(edit rng: Rng) -> Load {
 }
 
 // The pots with the orders that these throws fill, unless one of them would be a near thing.
-fn ordered(load: Load, throws: [Throw]) -> List<Pot>? {
+fn ordered(load: Load, throws: [PlannedThrow]) -> List<Pot>? {
   var pots = List<Pot>()
   for i, total in potter.totals(throws, load) {
     if potter.room_for_error(total) < least_room_for_error { return none }

@@ -12,10 +12,10 @@ const second_thoughts = 8000
 const comfortable_margin = 7
 
 // A throw that touches nothing, and what it would send to each pot.
-pub data Throw { wood: Wood, toss: Toss, doses: List<Dose> }
+pub data PlannedThrow { wood: Wood, toss: Toss, doses: List<Dose> }
 
 // Starts with throws at random, and keeps each change to one of them that does no harm.
-pub fn plan(load: Load, woods: [Wood], count: Size, edit rng: Rng) -> List<Throw> {
+pub fn plan(load: Load, woods: [Wood], count: Size, edit rng: Rng) -> List<PlannedThrow> {
   choices = clean_throws(load, woods, edit rng)
   var throws = rng.sample(choices, count)
   var best = merit(totals(throws, load))
@@ -29,8 +29,8 @@ pub fn plan(load: Load, woods: [Wood], count: Size, edit rng: Rng) -> List<Throw
   throws
 }
 
-fn clean_throws(load: Load, woods: [Wood], edit rng: Rng) -> List<Throw> {
-  var found = List<Throw>()
+fn clean_throws(load: Load, woods: [Wood], edit rng: Rng) -> List<PlannedThrow> {
+  var found = List<PlannedThrow>()
   for _ in 0..throws_considered {
     port = rng.below(kiln.ports.size)
     x = kiln.ports[port] + 10 * (rng.below(7) - 3)
@@ -39,14 +39,14 @@ fn clean_throws(load: Load, woods: [Wood], edit rng: Rng) -> List<Throw> {
     flight = fly(wood, toss, load)
     if not flight.knocks.is_empty() or flight.landing.stick.spot != toss.toward { continue }
     doses = load.pots.map(pot => dose(flight.landing.stick, pot.spot, load.pots))
-    found.push(Throw { wood, toss, doses })
+    found.push(PlannedThrow { wood, toss, doses })
   }
 
   found
 }
 
 // What all of these throws would send to each pot.
-pub fn totals(throws: [Throw], load: Load) -> List<Dose> {
+pub fn totals(throws: [PlannedThrow], load: Load) -> List<Dose> {
   List.filled_by(load.pots.size, i => {
     Dose { heat: throws.sum(it => it.doses[i].heat), ash: throws.sum(it => it.doses[i].ash) }
   })

@@ -12,14 +12,14 @@ pub data Heights { whole: F64 = 0.0, tonight: F64 = 0.0 }
 
 pub var least = Heights {}
 
-pub fn hold() {
+pub fn keep() {
   if page.rect(".game") is some(whole) and page.rect(".tonight") is some(tonight) {
     @least = Heights { whole: whole.height, tonight: tonight.height }
   }
 }
 
 // Another night, a dawn or another window has heights of its own.
-task let_go {
+task forget_heights {
   restart on game.play.night, game.play.is_kiln_open()
 
   loop {

@@ -109,7 +109,7 @@ fn is_second_half(event: PointerEvent) -> Bool {
 
 fn press(event: PointerEvent) {
   if event.button != 0 or is_second_half(event) { return }
-  page_height.hold()
+  page_height.keep()
   if game.is_stacking { return pick_up(event) }
   follow(event)
   game.grab(:pointer(event.id))
@@ -141,7 +141,7 @@ pub view Stage() {
     }
     tabindex="0"
     autofocus
-    on.blur={game.put_down()}
+    on.blur={game.cancel()}
     on.mount={await animate(element)}
     on.pointermove={follow(event)}
     on.pointerdown={press(event)}

@@ -10,12 +10,12 @@ table character(wood: Wood) -> Str {
 pub view Woodpile() {
   <div class="woodpile" role="group" aria-label="Woodpile">
     for wood in Wood.all {
-      if game.firing.supply.count(wood) > 0 { <Stack wood={wood}/> }
+      if game.firing.supply.count(wood) > 0 { <WoodButton wood={wood}/> }
     }
   </div>
 }
 
-view Stack(wood: Wood) {
+view WoodButton(wood: Wood) {
   live left = game.firing.pile.count(wood)
 
   <button
@@ -24,7 +24,7 @@ view Stack(wood: Wood) {
     aria-pressed={game.play.wood == wood}
     disabled={@left == 0}
     on.click={
-      game.choose(wood)
+      game.choose_wood(wood)
       game.focus_kiln()
     }
   >
