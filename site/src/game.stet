@@ -5,11 +5,12 @@ import widgets/dialog
 import ./rules/draft { Wood }
 import ./rules/firing { Firing }
 import ./rules/flight { Point }
+import ./rules/grip { Grip }
 import ./rules/kiln { Spot }
 import ./rules/logbook { Logbook }
 import ./rules/market
 import ./rules/nights { Night }
-import ./rules/play { Grip, Play }
+import ./rules/play { Play }
 import ./rules/potluck
 import ./saved
 import ./sound/cues

@@ -4,7 +4,7 @@ import widgets/shortcuts { Command, Keys }
 import ./game
 import ./rules/aim
 import ./rules/flight { Point, point_at }
-import ./rules/play { Stacking }
+import ./rules/handling { Stacking }
 
 const fine_step = 10.0
 
@@ -88,9 +88,9 @@ fn press_to_stack(event: KeyEvent, stacking: Stacking) {
   game.focus_kiln()
   match move {
     :carry(step) => carry(step)
-    :choose_pot(step) => game.choose_pot(stacking.chosen + step)
+    :choose_pot(step) => game.choose_pot(stacking.chosen() + step)
     :lift_or_set_down if event.repeat => {}
-    :lift_or_set_down if stacking.lift is none => game.lift_pot(:key)
+    :lift_or_set_down if stacking.carried() is none => game.lift_pot(:key)
     :lift_or_set_down => game.set_pot_down(:key)
     :return_pot => game.cancel()
   }
@@ -98,8 +98,8 @@ fn press_to_stack(event: KeyEvent, stacking: Stacking) {
 
 // A pot isn't carried out of the kiln, where it could go out of sight.
 fn carry(step: Point) {
-  lift = game.play.lift() else return
-  wanted = (point_at(lift.spot) + step).spot()
+  carried = game.play.carried() else return
+  wanted = (point_at(carried.spot) + step).spot()
   if wanted.is_in_kiln() { game.carry_pot(:key, wanted) }
 }
 

@@ -47,7 +47,7 @@ pub fn draw(pen: Pen, sheet: Pen, camera: Camera, play: Play) {
   draw_tags(pen, camera, play)
 
   // A carried pot is drawn once more, so that no other pot's tag hides it.
-  if play.lift() is not none and play.stacking?.chosen is some(i) {
+  if play.carried()?.pot is some(i) {
     draw_pot(pen, camera, play.shown_load().pots[i], play.firing.records[i], play.daylight())
     stacking_guide.draw_cross(pen, camera, play)
   }
@@ -117,7 +117,7 @@ fn draw_tags(pen: Pen, camera: Camera, play: Play) {
     i = tag.pot
     placed(pen, tag.at, tag.scale, () => {
       tags.draw(pen, i + 1, pots[i].order, play.firing.records[i], forecast[i])
-      if play.stacking?.chosen == some(i) {
+      if play.stacking?.chosen() == some(i) {
         tags.draw_border(pen, stacking_guide.color_of(play), 2.0)
       }
     })

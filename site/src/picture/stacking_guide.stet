@@ -48,7 +48,7 @@ pub fn color_of(play: Play) -> Str {
 
 // A ring goes round the chosen pot's foot, and a faint one stays where it was lifted from.
 pub fn draw_rings(pen: Pen, camera: Camera, play: Play) {
-  chosen = play.stacking?.chosen else return
+  chosen = play.stacking?.chosen() else return
   draw_ring(pen, camera, play.firing.load.pots[chosen], "rgb(255 244 220 / 0.35)")
   draw_ring(pen, camera, play.shown_load().pots[chosen], color_of(play))
 }
@@ -65,7 +65,7 @@ fn draw_ring(pen: Pen, camera: Camera, pot: Pot, color: Str) {
 
 // The chosen pot's mark goes above it, where a finger on the pot won't hide it.
 fn mark_at(camera: Camera, play: Play) -> Pixel? {
-  pot = play.shown_load().pots[try play.stacking?.chosen]
+  pot = play.shown_load().pots[try play.stacking?.chosen()]
   camera.foot_of(pot) - Pixel { y: F64(pot.form.height) * camera.scale + 14.0 }
 }
 
@@ -82,5 +82,5 @@ pub fn draw_arrow(pen: Pen, camera: Camera, play: Play) {
     [(-7.0, -5.0), (7.0, -5.0), (0.0, 6.0), (-7.0, -5.0)].map(((x, y)) => at + Pixel { x, y })
   line(pen, corners, "rgb(0 0 0 / 0.5)", 4.5)
   line(pen, corners, chalk, 2.0)
-  if play.lift() is not none { polygon(pen, corners, chalk) }
+  if play.carried() is not none { polygon(pen, corners, chalk) }
 }

@@ -1,10 +1,15 @@
 // A night as it's played: the aim, the swing and the stick in the air, as time passes.
+//
+// The moves of stacking come last. They're here because only this file can change a Play, and they
+// leave the choosing and the carrying to handling.stet.
 import json { Json }
 import ./aim
 import ./draft { Wood }
 import ./firing { Firing, Record, keeps_the_past }
 import ./flight { Flight, Point, fly, hits }
-import ./kiln { Load, Pot, Spot }
+import ./grip { Grip }
+import ./handling { Carried, Stacking }
+import ./kiln { Load, Spot }
 import ./market { Stars }
 import ./nights { Night }
 import ./stacking { Fit, has_same_pots, is_well_stacked }
@@ -16,9 +21,6 @@ const shortest_hold = 0.2
 const first_light = 1.6
 const full_light = 3.8
 const opening = 5.2
-
-// What's holding the stick back, or holding a pot up. Only the same thing can let it go.
-pub type Grip = pointer(id: Int) | key
 
 // With a steady hand there's no swing, and the stick is thrown right at the mark.
 pub data Hold { grip: Grip, is_steady: Bool = false, seconds: F64 = 0.0 }
@@ -45,13 +47,6 @@ pub fn Throw.lands_at(self) -> F64 { @at + F64(@flight.path.size) / flight.steps
 // The last thing that the player should be told of.
 pub type News = nothing | let_go_too_soon | landed(spot: Spot, before: List<Record>)
 
-// A pot that's off its shelf, and where its middle has been carried to.
-pub data Lift { grip: Grip, spot: Spot }
-
-// The stacking, while it goes on. `chosen` is a pot's position in the load, and only that pot can
-// be lifted. `outcome` is what became of it, if it has just been let go.
-pub data Stacking { chosen: Int = 0, lift: Lift? = none, outcome: Fit? = none }
-
 // `night` has the night's own stack, and `firing` has the pots where they now stand.
 pub type Play {
   pub readonly night: Night,
@@ -76,7 +71,7 @@ pub type Play {
   claim not @night.load.pots.is_empty()
   // Stacking comes before the first throw, and no stick can be held during it.
   claim if @stacking is not none { @throws.is_empty() and @ended_at is none and @hold is none }
-  claim if @stacking is some(it) { 0 <= it.chosen < @firing.load.pots.size }
+  claim if @stacking is some(it) { 0 <= it.chosen() < @firing.load.pots.size }
   // The page draws `throws`. Each of them is burnt once, in turn, and no other stick is.
   claim @throws.size == @firing.burnt.size + (if @firing.in_air is none { 0 } else { 1 })
   claim every i, stick in @firing.burnt { stick == @throws[i].flight.landing.stick }
@@ -135,114 +130,6 @@ pub fn Play.new(night: Night) -> Play {
   Play { night, firing: Firing(night.load, night.supply) }
 }
 
-pub fn Play.can_stack(self) -> Bool { @throws.is_empty() and @ended_at is none }
-
-// Whether any pot is away from its own place.
-pub fn Play.is_restacked(self) -> Bool {
-  claim result == any i, pot in @night.load.pots { @firing.load.pots[i].spot != pot.spot }
-
-  @firing.load != @night.load
-}
-
-pub fn Play.advice(self) -> Str {
-  if @is_restacked() {
-    "Your own stack. There may be no way to fill every order."
-  } else {
-    @night.advice
-  }
-}
-
-// Stands the pots at these places, unless that would break the rule or the firing has begun.
-pub fn Play.restack(edit self, places: [Spot]) {
-  if @can_stack() and stacking.restacked(@night.load, places) is some(load) {
-    @firing = Firing(load, @night.supply)
-  }
-}
-
-pub fn Play.begin_stacking(edit self) {
-  if not @can_stack() { return }
-  @hold = none
-  @news = :nothing
-  @stacking = Stacking {}
-}
-
-pub fn Play.end_stacking(edit self) { @stacking = none }
-
-pub fn Play.put_pots_back(edit self) {
-  claim if old @stacking is not none { @firing.load == @night.load and @lift() is none }
-
-  chosen = @stacking?.chosen else return
-  @firing = Firing(@night.load, @night.supply)
-  @stacking = Stacking { chosen }
-}
-
-pub fn Play.lift(self) -> Lift? { @stacking?.lift }
-
-// Chooses the pot that has this position in the load, going round, unless one is lifted.
-pub fn Play.choose_pot(edit self, pot: Int) {
-  if @stacking is not none and @lift() is none {
-    @stacking = Stacking { chosen: pot.floor_mod(@firing.load.pots.size) }
-  }
-}
-
-pub fn Play.lift_pot(edit self, grip: Grip) {
-  Stacking { chosen, lift: none, .. } = @stacking else return
-  @stacking = Stacking { chosen, lift: Lift { grip, spot: @firing.load.pots[chosen].spot } }
-}
-
-pub fn Play.carry_pot(edit self, grip: Grip, spot: Spot) {
-  if @lift()?.grip == grip and edit @stacking is some(it) { it.lift = Lift { grip, spot } }
-}
-
-// What would become of the lifted pot, if it were let go now.
-pub fn Play.next_fit(self) -> Fit? {
-  stacking.fit(@firing.load, try @stacking?.chosen, try @lift()?.spot)
-}
-
-// The load as it's drawn: as it would stand if a lifted pot were let go, or else with that pot
-// where it's being held.
-pub fn Play.shown_load(self) -> Load {
-  claim has_same_pots(result, @firing.load)
-  claim every i, pot in @firing.load.pots {
-    result.pots[i] == pot
-      or (@lift() is not none and @stacking?.chosen == some(i))
-      or @next_fit() == some(:changes_places(i))
-  }
-
-  Stacking { chosen, lift: some(lift), .. } = @stacking else return @firing.load
-  match stacking.fit(@firing.load, chosen, lift.spot) {
-    :stands(spot) => @firing.load.with_pot_at(chosen, spot)
-    :changes_places(other) => @firing.load.with_places_changed(chosen, other)
-    :refused(_) => @firing.load.with_pot_at(chosen, lift.spot)
-  }
-}
-
-pub fn Play.set_pot_down(edit self, grip: Grip) {
-  // The pot stands in its new place, changes places with one other, or goes back. No third moves.
-  spec found = if old @lift()?.grip == grip { (old self).next_fit() } else { none }
-  claim match (old @stacking?.chosen, found) {
-    (some(chosen), some(:stands(spot))) =>
-      @firing.load == (old @firing.load).with_pot_at(chosen, spot)
-    (some(chosen), some(:changes_places(other))) =>
-      @firing.load == (old @firing.load).with_places_changed(chosen, other)
-    else => @firing == old @firing
-  }
-
-  // That's what the player was shown and is then told, and the same pot stays chosen.
-  claim if found is some(it) {
-    (it is :refused(_) or @firing.load == (old self).shown_load())
-      and @stacking?.outcome == found
-      and @stacking?.chosen == old @stacking?.chosen
-      and @lift() is none
-  }
-
-  chosen = @stacking?.chosen else return
-  if @lift()?.grip != grip { return }
-  outcome = @next_fit() else return
-  if outcome is not :refused(_) { @firing = Firing(@shown_load(), @night.supply) }
-  @stacking = Stacking { chosen, outcome }
-}
-
 pub fn Play.has_stick(self) -> Bool {
   @ended_at is none and @stacking is none and @firing.pile.count(@wood) > 0
 }
@@ -281,15 +168,15 @@ pub fn Play.grab(edit self, grip: Grip, is_steady: Bool = false) {
   if @hold is none and @has_stick() { @hold = Hold { grip, is_steady } }
 }
 
-// Puts the stick down unthrown, or returns a lifted pot.
+// Puts the stick down unthrown, or returns a carried pot.
 pub fn Play.cancel(edit self) {
   @hold = none
-  if edit @stacking is some(it) { it.lift = none }
+  if edit @stacking is some(it) { it.return_pot() }
 }
 
 // Does that only if this is what's holding it.
 pub fn Play.back_out(edit self, grip: Grip) {
-  if @hold?.grip == grip or @lift()?.grip == grip { @cancel() }
+  if @hold?.grip == grip or @carried()?.grip == grip { @cancel() }
 }
 
 pub fn Play.let_go(edit self, grip: Grip) {
@@ -405,4 +292,106 @@ pub fn Play.is_kiln_open(self) -> Bool {
   claim result == (@score() is not none and @ended_at is some(end) and @clock >= end + 5.2)
 
   @is_over() and @ended_at is some(ended_at) and @clock >= ended_at + opening
+}
+
+pub fn Play.can_stack(self) -> Bool { @throws.is_empty() and @ended_at is none }
+
+// Whether any pot is away from its own place.
+pub fn Play.is_restacked(self) -> Bool {
+  claim result == any i, pot in @night.load.pots { @firing.load.pots[i].spot != pot.spot }
+
+  @firing.load != @night.load
+}
+
+pub fn Play.advice(self) -> Str {
+  if @is_restacked() {
+    "Your own stack. There may be no way to fill every order."
+  } else {
+    @night.advice
+  }
+}
+
+// Stands the pots at these places, unless that would break the rule or the firing has begun.
+pub fn Play.restack(edit self, places: [Spot]) {
+  if @can_stack() and stacking.restacked(@night.load, places) is some(load) {
+    @firing = Firing(load, @night.supply)
+  }
+}
+
+pub fn Play.begin_stacking(edit self) {
+  if not @can_stack() { return }
+  @hold = none
+  @news = :nothing
+  @stacking = :resting(0)
+}
+
+pub fn Play.end_stacking(edit self) { @stacking = none }
+
+pub fn Play.put_pots_back(edit self) {
+  claim if old @stacking is not none { @firing.load == @night.load and @carried() is none }
+
+  chosen = @stacking?.chosen() else return
+  @firing = Firing(@night.load, @night.supply)
+  @stacking = :resting(chosen)
+}
+
+pub fn Play.carried(self) -> Carried? { (try @stacking).carried() }
+
+pub fn Play.choose_pot(edit self, pot: Int) {
+  if edit @stacking is some(it) { it.choose(@firing.load, pot) }
+}
+
+pub fn Play.lift_pot(edit self, grip: Grip) {
+  if edit @stacking is some(it) { it.lift(@firing.load, grip) }
+}
+
+pub fn Play.carry_pot(edit self, grip: Grip, spot: Spot) {
+  if edit @stacking is some(it) { it.carry(grip, spot) }
+}
+
+// What would become of the carried pot, if it were let go now.
+pub fn Play.next_fit(self) -> Fit? {
+  carried = try @carried()
+  stacking.fit(@firing.load, carried.pot, carried.spot)
+}
+
+// The load as it's drawn: as it would stand if a carried pot were let go, or else with that pot
+// where it's being held.
+pub fn Play.shown_load(self) -> Load {
+  // Only a carried pot, and one that it would change places with, are away from their places.
+  claim has_same_pots(result, @firing.load)
+  claim every i, pot in @firing.load.pots {
+    result.pots[i] == pot or @carried()?.pot == some(i) or @next_fit() == some(:changes_places(i))
+  }
+
+  carried = @carried() else return @firing.load
+  match @next_fit() {
+    some(:stands(spot)) => @firing.load.with_pot_at(carried.pot, spot)
+    some(:changes_places(other)) => @firing.load.with_places_changed(carried.pot, other)
+    else => @firing.load.with_pot_at(carried.pot, carried.spot)
+  }
+}
+
+pub fn Play.set_pot_down(edit self, grip: Grip) {
+  // The pot stands in its new place, changes places with one other, or goes back. No third moves.
+  spec found = if old @carried()?.grip == grip { (old self).next_fit() } else { none }
+  claim match (old @stacking?.chosen(), found) {
+    (some(chosen), some(:stands(spot))) =>
+      @firing.load == (old @firing.load).with_pot_at(chosen, spot)
+    (some(chosen), some(:changes_places(other))) =>
+      @firing.load == (old @firing.load).with_places_changed(chosen, other)
+    else => @firing == old @firing
+  }
+
+  // That's what the player was shown and is then told, and the same pot stays chosen.
+  claim if found is some(it) and old @stacking is some(before) {
+    (it is :refused(_) or @firing.load == (old self).shown_load())
+      and @stacking == some(:let_go(before.chosen(), it))
+  }
+
+  carried = @carried() else return
+  if carried.grip != grip { return }
+  outcome = @next_fit() else return
+  if outcome is not :refused(_) { @firing = Firing(@shown_load(), @night.supply) }
+  @stacking = :let_go(carried.pot, outcome)
 }

@@ -152,12 +152,12 @@ test "nothing is thrown while stacking, even by a swing that had begun" {
 test "a load is restacked just while a pot is away from its own place" {
   var play = new_stacking()
   move_pot(edit play, 4, Spot { x: 280, y: 150 })
-  expect play.stacking?.outcome == some(:refused(:off_shelf)) and not play.is_restacked()
+  expect play.stacking == some(:let_go(4, :refused(:off_shelf))) and not play.is_restacked()
   move_pot(edit play, 4, Spot { x: 140, y: 270 })
   expect play.firing.load.pots[4].spot == Spot { x: 164, y: 246 } and play.is_restacked()
   move_pot(edit play, 4, Spot { x: 980, y: 150 })
   expect not play.is_restacked()
-    and play.stacking?.outcome == some(:stands(Spot { x: 980, y: 150 }))
+    and play.stacking == some(:let_go(4, :stands(Spot { x: 980, y: 150 })))
 }
 
 test "only what lifted a pot can carry it, set it down or back out, and no other can be chosen" {
@@ -184,5 +184,5 @@ test "two pots are shown as they'd stand, but only change places when the carrie
   expect play.shown_load() == own.with_pot_at(4, Spot { x: 190, y: 240 })
   play.carry_pot(:key, Spot { x: 190, y: 160 })
   play.set_pot_down(:key)
-  expect play.firing.load == changed and play.stacking?.chosen == some(4)
+  expect play.firing.load == changed and play.stacking?.chosen() == some(4)
 }

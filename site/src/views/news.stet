@@ -1,8 +1,9 @@
 // A line that says what to do, and then what each throw did.
 import ../game
 import ../rules/firing { Record }
+import ../rules/handling { Stacking }
 import ../rules/market
-import ../rules/play { Play, Stacking }
+import ../rules/play { Play }
 import ../rules/stacking { Refusal }
 import ../saved
 
@@ -27,9 +28,9 @@ fn describe(play: Play) -> Text {
 }
 
 fn describe_stacking(play: Play, now: Stacking) -> Text {
-  if now.outcome is :refused(refusal) { return explain(refusal) }
-  number = now.chosen + 1
-  if now.outcome is :changes_places(other) {
+  if now is :let_go(_, :refused(refusal)) { return explain(refusal) }
+  number = now.chosen() + 1
+  if now is :let_go(_, :changes_places(other)) {
     return "Pots {min(number, other + 1)} and {max(number, other + 1)} changed places."
   }
 

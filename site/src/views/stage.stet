@@ -6,7 +6,7 @@ import ../picture/easel { Easel }
 import ../picture/ink { Pixel }
 import ../picture/picking
 import ../rules/flight { Point, point_at }
-import ../rules/play { Grip }
+import ../rules/grip { Grip }
 import ./page_height
 
 fn animate(canvas: HTMLCanvasElement) {
@@ -53,7 +53,7 @@ data Pickup { id: Int, x: F64, y: F64, offset: Point, is_drag: Bool = false }
 var pickup: Pickup? = none
 
 fn pick_up(event: PointerEvent) {
-  if game.play.lift() is not none { return }
+  if game.play.carried() is not none { return }
   (camera, zoom) = camera_for(event)
   pots = game.firing.load.pots
   pot = picking.pot_at(camera, pots, Pixel { x: event.x, y: event.y } * zoom, reach * zoom)
