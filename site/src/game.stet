@@ -1,4 +1,5 @@
 // The page's state, and all the ways in which it changes.
+import browser
 import router
 import storage
 import widgets/dialog
@@ -107,8 +108,16 @@ fn start(night: Night, places: [Spot]) {
   focus_kiln()
 }
 
-// A button that has the focus keeps the space bar for itself.
-pub fn focus_kiln() { Window.focus("kiln") }
+// Gives the kiln the focus, so that Space goes to the game and not to the button that was last
+// pressed. `Window.focus` waits until the kiln is on the page and any dialog has closed, but it
+// also scrolls the kiln into view, which would move the picture under a pointer that's on it.
+pub fn focus_kiln(may_scroll: Bool = true) {
+  if may_scroll {
+    Window.focus("kiln")
+  } else {
+    document.element("canvas#kiln").focus(prevent_scroll: true)
+  }
+}
 
 // Closing the tab would abandon the firing too, and the browser can't tell that from a reload.
 task ask_before_leaving {

@@ -4,9 +4,11 @@ import ../helpers {
   move_pot, news, open_game, open_night, open_phone, open_stacking, pixel, places, point, slide_to,
   sticks_left, sticks_thrown, swing, throw_at, touch, turn_on_steady_hand,
 }
+import ../picture/ink { Pixel }
 import ../rules/aim
 import ../rules/kiln as plan { Spot }
 import ../rules/nights
+import ../rules/flight
 
 with test_tabs
 
