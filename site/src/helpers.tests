@@ -106,6 +106,38 @@ pub fn click_at(tab: BrowserTab, at: Pixel) {
   click(tab)
 }
 
+// Where in the window the foot of a pot that stands at this place now shows.
+pub fn in_window(tab: BrowserTab, place: (Int, Int)) -> Pixel {
+  box = tab.bounding_box(kiln())
+  Pixel { x: box.x, y: box.y } + foot_at(tab, place)
+}
+
+// A real mouse goes to a place in the window, and doesn't follow the picture if that has moved.
+// This points at the whole page, since pointing at the kiln would scroll that into view.
+pub fn point_in_window(tab: BrowserTab, at: Pixel) {
+  box = tab.bounding_box(css(".game"))
+  tab.point_at(css(".game"), at.x - box.x, at.y - box.y)
+}
+
+// Presses and lets go at this place in the window, which has to be on the target.
+pub fn press_at(tab: BrowserTab, target: Str, x: F64, y: F64, is_finger: Bool) {
+  box = tab.bounding_box(target)
+  if is_finger {
+    tab.finger_down(target, x - box.x, y - box.y)
+    tab.finger_up()
+  } else {
+    tab.point_at(target, x - box.x, y - box.y)
+    click(tab)
+  }
+}
+
+// Puts a second finger down near the picture's edge, and slides it off.
+pub fn slide_finger_off(tab: BrowserTab) {
+  tab.finger_down(kiln(), 220.0, 590.0, finger: 2)
+  tab.finger_move(kiln(), 220.0, 640.0, finger: 2)
+  tab.finger_up(finger: 2)
+}
+
 // Aims, holds on for this long, and waits for the stick to land.
 pub fn swing(tab: BrowserTab, x: F64, y: F64, time: Duration) {
   point(tab, x, y)
