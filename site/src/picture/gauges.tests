@@ -1,6 +1,8 @@
-// Where the gauges at the pots' feet show on the page. tags.tests checks their layout by itself.
 import test_tabs { BrowserTab, wait }
-import ../helpers { camera_of, click_at, color_at, foot_at, is_clay, move_pot, news, open_stacking, own_places, places, zoom_of }
+import ../helpers {
+  camera_of, click_at, color_at, foot_at, is_clay, move_pot, news, open_stacking, own_places,
+  places, zoom_of,
+}
 import ../rules/kiln { Spot }
 import ../rules/nights
 import ./camera

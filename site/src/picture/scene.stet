@@ -6,6 +6,7 @@ import ../rules/kiln { Pot }
 import ../rules/play { Play }
 import ./camera { Camera }
 import ./fire
+import ./gauges
 import ./glaze
 import ./guide
 import ./ink { Pen, Pixel, glow, placed, rgb }
@@ -112,13 +113,13 @@ fn draw_pot(pen: Pen, camera: Camera, pot: Pot, record: Record, daylight: F64) {
 fn draw_tags(pen: Pen, camera: Camera, play: Play) {
   (pots, forecast) = (play.shown_load().pots, play.forecast())
   arranged = tags.arrange(camera, pots)
-  for tag in arranged { tags.draw_string(pen, tag) }
+  for tag in arranged { gauges.draw_string(pen, tag) }
   for tag in arranged {
     i = tag.pot
     placed(pen, tag.at, tag.scale, () => {
-      tags.draw(pen, i + 1, pots[i].order, play.firing.records[i], forecast[i])
+      gauges.draw(pen, i + 1, pots[i].order, play.firing.records[i], forecast[i])
       if play.stacking?.chosen() == some(i) {
-        tags.draw_border(pen, stacking_guide.color_of(play), 2.0)
+        gauges.draw_border(pen, stacking_guide.color_of(play), 2.0)
       }
     })
   }

@@ -1,7 +1,7 @@
 // A card for each pot, with the finish that was ordered and how near the pot has come to it.
 import ../game
 import ../picture/glaze
-import ../picture/tags { Measure }
+import ../picture/measure { Measure }
 import ../rules/finish { Band }
 import ../rules/firing { Record }
 import ../rules/kiln { Pot }
