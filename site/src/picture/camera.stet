@@ -66,6 +66,17 @@ pub fn Camera.half_way_up(self, pot: Pot) -> Pixel {
   @foot_of(pot) - Pixel { y: F64(pot.form.height) / 2.0 * @scale }
 }
 
+// How far in front a pot is: the row of pixels that its foot is on, or that's this many centimeters
+// below its foot. Rows are whole, so `below` only matters to pots that are within a pixel of level.
+pub fn Camera.row_of(self, pot: Pot, below: F64 = 0.0) -> Int {
+  (@foot_of(pot).y + below * @scale).to_int_clamped()
+}
+
+// The pots' positions in the load, from the back to the front. On one row, the lowest comes first.
+pub fn Camera.back_to_front(self, pots: [Pot], below: F64 = 0.0) -> List<Int> {
+  List.filled_by(pots.size, i => i).sorted_by(i => @row_of(pots[i], below: below))
+}
+
 // The point on the floor that shows at this pixel.
 pub fn Camera.floor_under(self, pixel: Pixel) -> Point {
   offset = pixel - @origin

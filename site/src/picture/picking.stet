@@ -9,15 +9,19 @@ import ./tags
 // The position in the load of the pot that shows at this pixel, or else of the nearest within
 // reach. A pot's tag counts as the pot, so one that's hidden behind a jar can still be picked.
 pub fn pot_at(camera: Camera, pots: [Pot], pixel: Pixel, reach: F64) -> Int? {
-  back_to_front = tags.arrange(camera, pots).sorted_by(it => (it.home.y.to_int_clamped(), it.pot))
-  if back_to_front.first_where(tag => tag.covers(pixel)) is some(tag) { return tag.pot }
+  // A press can pick a pot or its tag, so this is measured just where the tags' layout measures it.
+  back_to_front = camera.back_to_front(pots, below: tags.below_foot)
+
+  // Tags don't overlap, but two can share an edge.
+  tagged = tags.arrange(camera, pots).filter(tag => tag.covers(pixel)).map(tag => tag.pot)
+  if back_to_front.first_where(i => tagged.has(i)) is some(i) { return i }
   var nearest: Int? = none, least_gap = reach
-  for _, tag in reverse back_to_front {
-    pot = pots[tag.pot]
+  for _, i in reverse back_to_front {
+    pot = pots[i]
     point = (pixel - camera.foot_of(pot)) / camera.scale
-    if Shape(pot.form, Record {}).covers(point) { return tag.pot }
+    if Shape(pot.form, Record {}).covers(point) { return i }
     gap = gap_to(pot, point) * camera.scale
-    if gap < least_gap { (nearest, least_gap) = (tag.pot, gap) }
+    if gap < least_gap { (nearest, least_gap) = (i, gap) }
   }
 
   nearest

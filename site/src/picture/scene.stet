@@ -86,8 +86,7 @@ fn draw_pots(pen: Pen, camera: Camera, pots: [Pot], records: [Record], daylight:
   require records.size == pots.size
   claim every i, pot in pots { draw_pot(pot: pot, record: records[i]) called }
 
-  feet = pots.map(pot => camera.foot_of(pot))
-  back_to_front = List.filled_by(feet.size, i => i).sorted_by(i => feet[i].y.to_int_clamped())
+  back_to_front = camera.back_to_front(pots)
   for at, i in back_to_front {
     invariant every done in back_to_front[..at] {
       draw_pot(pot: pots[done], record: records[done]) called
