@@ -3,8 +3,10 @@
 import browser
 import ../rules/finish { Band, Order }
 import ../rules/firing { Record }
+import ../rules/kiln { Pot }
 import ../rules/market
-import ./ink { Pen, Pixel, disc, line }
+import ./camera { Camera }
+import ./ink { Pen, Pixel, disc, line, placed }
 import ./measure { Measure }
 import ./tags { Tag }
 
@@ -14,8 +16,28 @@ const bad = "#ff6b78"
 const bar_left = -15.0
 const bar_width = 44.0
 
+// `outlined` is the position in the load of a pot whose tag stands out, and the color for that.
+pub fn draw_all(
+  pen: Pen,
+  camera: Camera,
+  pots: [Pot],
+  records: [Record],
+  forecast: [Record],
+  outlined: (Int, Str)? = none,
+) {
+  arranged = tags.arrange(camera, pots)
+  for tag in arranged { draw_string(pen, tag) }
+  for tag in arranged {
+    i = tag.pot
+    placed(pen, tag.at, tag.scale, () => {
+      draw(pen, i + 1, pots[i].order, records[i], forecast[i])
+      if outlined is some((pot, color)) and pot == i { draw_border(pen, color, 2.0) }
+    })
+  }
+}
+
 // A tag that had to move hangs from its pot by a string.
-pub fn draw_string(pen: Pen, tag: Tag) {
+fn draw_string(pen: Pen, tag: Tag) {
   if tag.at == tag.home { return }
   knot = tag.home - Pixel { y: 4.0 * tag.scale }
   line(pen, [knot, tag.at], paper, 1.2)
@@ -23,7 +45,7 @@ pub fn draw_string(pen: Pen, tag: Tag) {
 }
 
 // The origin is the middle of the tag's top edge.
-pub fn draw(pen: Pen, number: Int, order: Order, now: Record, next: Record) {
+fn draw(pen: Pen, number: Int, order: Order, now: Record, next: Record) {
   progress = market.progress(now, order)
   color = if progress == :ready { good } else if progress.is_lost() { bad } else { paper }
   trace_outline(pen)
@@ -44,7 +66,7 @@ fn trace_outline(pen: Pen) {
   pen.round_rect(-tags.width / 2.0, 0, tags.width, tags.height, 5)
 }
 
-pub fn draw_border(pen: Pen, color: Str, thickness: F64) {
+fn draw_border(pen: Pen, color: Str, thickness: F64) {
   trace_outline(pen)
   pen.line_width = thickness
   pen.stroke_style = color

@@ -14,9 +14,8 @@ import ./landscape
 import ./masonry
 import ./plume
 import ./pottery { Shape }
-import ./stacking_guide
+import ./stacking_guide { Marks }
 import ./stoker
-import ./tags
 import ./vault
 
 // What doesn't move, which can be painted once and kept.
@@ -36,50 +35,75 @@ pub fn draw(pen: Pen, sheet: Pen, camera: Camera, play: Play) {
 
   claim never uses Shape.draw except [draw_pot]
 
-  next_flight = play.next_flight()
-  draw_floor(pen, sheet, camera, play, next_flight)
-  stacking_guide.draw_rings(pen, camera, play)
-  draw_pots(pen, camera, play.shown_load().pots, play.firing.records, play.daylight())
-  masonry.draw_front(pen, camera)
-  vault.draw_near_end(pen, camera)
-  pen.global_alpha = 1.0 - play.daylight()
-  draw_fires(pen, camera, play)
-  stacking_guide.draw_arrow(pen, camera, play)
-  draw_tags(pen, camera, play)
-
-  // A carried pot is drawn once more, so that no other pot's tag hides it.
-  if play.carried()?.pot is some(i) {
-    draw_pot(pen, camera, play.shown_load().pots[i], play.firing.records[i], play.daylight())
-    stacking_guide.draw_cross(pen, camera, play)
+  if play.stacking is some(it) {
+    draw_stacking(pen, camera, play, it.chosen())
+  } else {
+    draw_stoking(pen, sheet, camera, play)
   }
+}
 
+fn draw_stoking(pen: Pen, sheet: Pen, camera: Camera, play: Play) {
+  (load, next_flight, daylight) = (play.firing.load, play.next_flight(), play.daylight())
+  for shelf in load.shelves { masonry.draw_shelf(pen, camera, shelf) }
+  draw_floor(pen, sheet, camera, play, next_flight)
+  draw_pots(pen, camera, load.pots, play.firing.records, daylight)
+  draw_near_walls(pen, camera)
+  pen.global_alpha = 1.0 - daylight
+  draw_fires(pen, camera, play)
+  gauges.draw_all(pen, camera, load.pots, play.firing.records, play.forecast())
   pen.global_alpha = 1
   if next_flight is some(flight) { guide.draw(pen, camera, play, flight) }
   if play.throws.last() is some(throw) { stoker.draw_flying(pen, camera, throw, play.clock) }
   stoker.draw(pen, camera, play)
-  if play.daylight() > 0.0 {
-    glow(pen, Pixel { y: 240.0 }, 2000.0, rgb(0xffd9a8), play.daylight() * 0.25)
-  }
+  if daylight > 0.0 { glow(pen, Pixel { y: 240.0 }, 2000.0, rgb(0xffd9a8), daylight * 0.25) }
 }
 
-fn draw_floor(pen: Pen, sheet: Pen, camera: Camera, play: Play, next_flight: Flight?) {
-  load = play.shown_load()
-  if play.stacking is not none { stacking_guide.light_floor(pen, camera, load.pots) }
+// It's still night, and no stick has been thrown or can be. `chosen` is a position in the load.
+fn draw_stacking(pen: Pen, camera: Camera, play: Play, chosen: Int) {
+  (load, records) = (play.shown_load(), play.firing.records)
+  marks = Marks {
+    pot: load.pots[chosen],
+    on_shelf: play.firing.load.pots[chosen],
+    fit: play.next_fit(),
+  }
+
+  stacking_guide.light_floor(pen, camera, load.pots)
   for shelf in load.shelves { masonry.draw_shelf(pen, camera, shelf) }
-  if play.stacking is not none { stacking_guide.light_shelves(pen, camera, load) }
+  stacking_guide.light_shelves(pen, camera, load)
+  marks.draw_rings(pen, camera)
+  draw_pots(pen, camera, load.pots, records, 0.0)
+  draw_near_walls(pen, camera)
+  draw_fires(pen, camera, play)
+  marks.draw_arrow(pen, camera)
+  gauges.draw_all(pen, camera, load.pots, records, records, outlined: (chosen, marks.color()))
+
+  // A carried pot is drawn once more, so that no other pot's tag hides it.
+  if marks.is_carried() { draw_pot(pen, camera, marks.pot, records[chosen], 0.0) }
+  marks.draw_cross(pen, camera)
+  stoker.draw(pen, camera, play)
+}
+
+// The sticks that have been thrown, and the light from them and from the next one.
+fn draw_floor(pen: Pen, sheet: Pen, camera: Camera, play: Play, next_flight: Flight?) {
+  pots = play.firing.load.pots
   if next_flight is some(flight) {
     guide.draw_reach(pen, camera, play)
-    plume.draw(pen, sheet, camera, flight.landing.stick, load.pots, 0.68)
+    plume.draw(pen, sheet, camera, flight.landing.stick, pots, 0.68)
   }
 
   for throw in play.throws {
     strength = fire.blaze(throw, play.clock)
     if strength > 0.0 {
-      plume.draw(pen, sheet, camera, throw.flight.landing.stick, load.pots, strength * 0.8)
+      plume.draw(pen, sheet, camera, throw.flight.landing.stick, pots, strength * 0.8)
     }
   }
 
   for throw in play.throws { fire.draw_stick(pen, camera, throw, play.clock) }
+}
+
+fn draw_near_walls(pen: Pen, camera: Camera) {
+  masonry.draw_front(pen, camera)
+  vault.draw_near_end(pen, camera)
 }
 
 fn draw_pots(pen: Pen, camera: Camera, pots: [Pot], records: [Record], daylight: F64) {
@@ -107,21 +131,6 @@ fn draw_pot(pen: Pen, camera: Camera, pot: Pot, record: Record, daylight: F64) {
     pen.global_alpha = 1.0 - daylight
     pottery.draw_glowing(pen, pot.form, record)
   })
-}
-
-fn draw_tags(pen: Pen, camera: Camera, play: Play) {
-  (pots, forecast) = (play.shown_load().pots, play.forecast())
-  arranged = tags.arrange(camera, pots)
-  for tag in arranged { gauges.draw_string(pen, tag) }
-  for tag in arranged {
-    i = tag.pot
-    placed(pen, tag.at, tag.scale, () => {
-      gauges.draw(pen, i + 1, pots[i].order, play.firing.records[i], forecast[i])
-      if play.stacking?.chosen() == some(i) {
-        gauges.draw_border(pen, stacking_guide.color_of(play), 2.0)
-      }
-    })
-  }
 }
 
 fn draw_fires(pen: Pen, camera: Camera, play: Play) {

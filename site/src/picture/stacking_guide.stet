@@ -3,8 +3,7 @@ import browser
 import math { tau }
 import ../rules/flight { Point, point_at }
 import ../rules/kiln { Load, Pot, Shelf }
-import ../rules/play { Play }
-import ../rules/stacking { shade_length }
+import ../rules/stacking { Fit, shade_length }
 import ./camera { Camera }
 import ./guide { alarm, chalk }
 import ./ink { Pen, Pixel, line, polygon }
@@ -39,18 +38,21 @@ fn light(pen: Pen, camera: Camera, surface: Shelf, z: F64, pots: [Pot]) {
   }
 }
 
-fn is_refused(play: Play) -> Bool { play.next_fit() is :refused(_) }
+// What marks the chosen pot in one frame. `pot` is where that's drawn, and `on_shelf` is where it
+// stands or was lifted from. While it's carried, `fit` is what would become of it.
+pub data Marks { pot: Pot, on_shelf: Pot, fit: Fit? }
 
-// What the chosen pot is marked in.
-pub fn color_of(play: Play) -> Str {
-  if is_refused(play) { alarm } else { chalk }
+pub fn Marks.is_carried(self) -> Bool { @fit is not none }
+fn Marks.is_refused(self) -> Bool { @fit is :refused(_) }
+
+pub fn Marks.color(self) -> Str {
+  if @is_refused() { alarm } else { chalk }
 }
 
-// A ring goes round the chosen pot's foot, and a faint one stays where it was lifted from.
-pub fn draw_rings(pen: Pen, camera: Camera, play: Play) {
-  chosen = play.stacking?.chosen() else return
-  draw_ring(pen, camera, play.firing.load.pots[chosen], "rgb(255 244 220 / 0.35)")
-  draw_ring(pen, camera, play.shown_load().pots[chosen], color_of(play))
+// A ring goes round the pot's foot, and a faint one stays where it was lifted from.
+pub fn Marks.draw_rings(self, pen: Pen, camera: Camera) {
+  draw_ring(pen, camera, @on_shelf, "rgb(255 244 220 / 0.35)")
+  draw_ring(pen, camera, @pot, @color())
 }
 
 fn draw_ring(pen: Pen, camera: Camera, pot: Pot, color: Str) {
@@ -63,24 +65,23 @@ fn draw_ring(pen: Pen, camera: Camera, pot: Pot, color: Str) {
   line(pen, outline, color, 2.5)
 }
 
-// The chosen pot's mark goes above it, where a finger on the pot won't hide it.
-fn mark_at(camera: Camera, play: Play) -> Pixel? {
-  pot = play.shown_load().pots[try play.stacking?.chosen()]
-  camera.foot_of(pot) - Pixel { y: F64(pot.form.height) * camera.scale + 14.0 }
+// A sign goes above the pot, where a finger on the pot won't hide it.
+fn Marks.sign_at(self, camera: Camera) -> Pixel {
+  camera.foot_of(@pot) - Pixel { y: F64(@pot.form.height) * camera.scale + 14.0 }
 }
 
-// The mark is a cross if the pot would be refused.
-pub fn draw_cross(pen: Pen, camera: Camera, play: Play) {
-  if is_refused(play) and mark_at(camera, play) is some(at) { guide.draw_cross(pen, at, alarm) }
+// The sign is a cross if the pot would be refused.
+pub fn Marks.draw_cross(self, pen: Pen, camera: Camera) {
+  if @is_refused() { guide.draw_cross(pen, @sign_at(camera), alarm) }
 }
 
 // Otherwise it's an arrow, which is filled once the pot is lifted.
-pub fn draw_arrow(pen: Pen, camera: Camera, play: Play) {
-  if is_refused(play) { return }
-  at = mark_at(camera, play) else return
+pub fn Marks.draw_arrow(self, pen: Pen, camera: Camera) {
+  if @is_refused() { return }
+  at = @sign_at(camera)
   corners =
     [(-7.0, -5.0), (7.0, -5.0), (0.0, 6.0), (-7.0, -5.0)].map(((x, y)) => at + Pixel { x, y })
   line(pen, corners, "rgb(0 0 0 / 0.5)", 4.5)
   line(pen, corners, chalk, 2.0)
-  if play.carried() is not none { polygon(pen, corners, chalk) }
+  if @is_carried() { polygon(pen, corners, chalk) }
 }
