@@ -56,6 +56,11 @@ class Tab:
         commands, self.commands = os.pipe()
         self.replies, replies = os.pipe()
         ends = [fcntl.fcntl(end, fcntl.F_DUPFD, 5) for end in (commands, replies)]
+
+        # Chromium's sandbox won't start for root, as in most containers. It only opens our own page.
+        # Without the GPU it draws in software, so pictures that are compared exactly don't depend on a
+        # machine's driver. It still has a graphics process to restart, and mustn't give up on that one
+        # after a few crashes.
         self.browser = subprocess.Popen(
             [find(), "--headless", "--no-sandbox", "--disable-gpu", "--remote-debugging-pipe",
              "--disable-gpu-process-crash-limit", f"--user-data-dir={profile}"],

@@ -40,7 +40,7 @@ def wait(tab, seconds):
 
 
 def throw_at(tab, x, y, seconds=2):
-    """Presses where this place on the floor shows, as camera.stet has it."""
+    """Presses where this place on the floor shows. The camera's figures are written out on purpose."""
     box = tab.run("kiln.getBoundingClientRect().toJSON()")
     if tab.is_phone:
         zoom, left, top = box["width"] / 420, 268 + 0.05 * x - 0.83 * y, 556 - 0.41 * x - 0.03 * y

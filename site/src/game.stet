@@ -1,4 +1,5 @@
-// The page's state, and all the ways in which it changes.
+// The night that's being played, and all the ways in which it changes. saved.stet has the stars and
+// the settings, and the views keep what only they need, such as a drag or an open dialog.
 import browser
 import router
 import storage

@@ -86,7 +86,8 @@ test "Space throws after a night is chosen by keyboard, and after the help is cl
 type Stage = fresh | under_way | at_dawn
 type Way = click | double_click | enter | space
 
-// Holds a key down until it repeats, as someone who's slow to let go would.
+// Works a button by a click, a double click or a key. A key is held down until it repeats, as it
+// would be by someone who's slow to let go.
 fn work(tab: BrowserTab, button: Str, way: Way) {
   if way == :click { return tab.click(button) }
   if way == :double_click { return tab.double_click(button) }

@@ -55,7 +55,9 @@ fn draw_stoking(pen: Pen, sheet: Pen, camera: Camera, play: Play) {
   if next_flight is some(flight) { guide.draw(pen, camera, play, flight) }
   if play.throws.last() is some(throw) { stoker.draw_flying(pen, camera, throw, play.clock) }
   stoker.draw(pen, camera, play)
-  if daylight > 0.0 { glow(pen, Pixel { y: 240.0 }, 2000.0, rgb(0xffd9a8), daylight * 0.25) }
+  if daylight > 0.0 {
+    glow(pen, Pixel { y: 240.0 }, 2000.0, rgb(0xffd9a8), daylight * 0.25)
+  }
 }
 
 // It's still night, and no stick has been thrown or can be. `chosen` is a position in the load.

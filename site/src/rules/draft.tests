@@ -55,6 +55,7 @@ test "an urn doesn't shelter the floor in front of it from a stick that lies bes
 }
 
 // How near someone would come to the middle of a pot, walking straight from the fire to the spot.
+// It's a slow model of shelter, and shares no sums with the code on purpose.
 fn nearest_approach(fire: Spot, spot: Spot, middle: Spot) -> F64 {
   var nearest = F64.infinity()
   for step in 0..=400 {

@@ -47,7 +47,8 @@ pub fn finish_for(heat: Int, ash: Int) -> Finish {
     (finish == result) == (finish.heat.has(heat) and finish.ash.has(ash))
   }
 
-  // No amount of ash saves a pot that's too cold or too hot, and none spoils any other.
+  // No amount of ash saves a pot that's too cold or too hot, and none spoils any other. The
+  // figures are written out on purpose, as a check on the constants.
   claim result.is_spoiled() == (heat < 40 or heat >= 100)
 
   if heat < gentle_heat { return :raw }

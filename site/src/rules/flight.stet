@@ -69,7 +69,8 @@ spec fn touches_at(point: Point, pot: Int, load: Load) -> Bool {
     and every earlier in 0..pot { not is_against(point, load.pots[earlier]) }
 }
 
-// A pot is an upright cylinder on its shelf, and a stick reaches 2 centimeters to each side.
+// A pot is an upright cylinder on its shelf, and a stick reaches 2 centimeters to each side. This
+// repeats `Body.touches` on purpose, as a check on it.
 spec fn is_against(point: Point, pot: Pot) -> Bool {
   point.z <= F64(kiln.shelf_height + pot.form.height)
     and (point.x - F64(pot.spot.x)).hypot(point.y - F64(pot.spot.y)) <= F64(pot.form.radius + 2)

@@ -19,7 +19,7 @@ pub fn price(record: Record, order: Order) -> Int {
   if record.is_chipped { whole / 2 } else { whole }
 }
 
-// The prices as How to play gives them.
+// The prices as How to play gives them. They're written out on purpose, as a check on `price`.
 spec fn worth(record: Record, order: Order) -> Int {
   if record.heat < 40 or record.heat >= 100 { return 0 }
   match (record.finish() == order, record.is_chipped) {

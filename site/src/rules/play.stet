@@ -48,6 +48,9 @@ pub fn Throw.lands_at(self) -> F64 { @at + F64(@flight.path.size) / flight.steps
 pub type News = nothing | let_go_too_soon | landed(spot: Spot, before: List<Record>)
 
 // `night` has the night's own stack, and `firing` has the pots where they now stand.
+//
+// The claims in this file write out figures such as 0.2 and 5.2 on purpose, so that a slip in one
+// of the constants above is caught.
 pub type Play {
   pub readonly night: Night,
   pub readonly firing: Firing,

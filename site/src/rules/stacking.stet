@@ -18,7 +18,9 @@ pub fn is_sound(load: Load) -> Bool {
     and every_pair(load.pots, (one, other) => not is_too_close(one, other))
 }
 
-// The rule for a stack, as the owner gave it.
+// The rule for a stack, as README.md gives it. This and the other spec functions here have their
+// own figures and sums on purpose, so that a slip in the code doesn't change what it's checked
+// against.
 pub spec fn is_well_stacked(load: Load) -> Bool {
   (every pot in load.pots {
     any shelf in load.shelves { is_wholly_on(shelf, pot) }

@@ -104,6 +104,8 @@ test "two pots don't change places if either would be over an edge, or too close
   expect drop(load, 5, 180, 79) == too_wide(5, 1) and drop(load, 5, 180, 81) == changes_with(4)
 }
 
+// The slow model starts here. It repeats the rules in its own way on purpose, so that one slip
+// can't change both it and the code.
 fn apart(one: Spot, other: Spot) -> F64 {
   F64((one.x - other.x).pow(2) + (one.y - other.y).pow(2)).sqrt()
 }
@@ -137,7 +139,8 @@ fn slow_fit(load: Load, moved: Int, spot: Spot) -> Fit {
   slow_change(load, moved, slow_under(load, moved, spot) else return found)
 }
 
-// The ticket's four steps, with a ruler, and a slide of one centimeter at a time.
+// README.md's four steps for a pot that's let go, with a ruler, and a slide of one centimeter at a
+// time.
 fn slow_steps(load: Load, moved: Int, spot: Spot) -> Fit {
   [shelf] = load.shelves.filter(it => {
     it.left <= spot.x <= it.right and it.near <= spot.y <= it.far
