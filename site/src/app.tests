@@ -1,7 +1,8 @@
 // The page as a whole: how it opens, and what none of its controls may do.
-import test_tabs { BrowserTab, wait }
+import test_tabs { BrowserTab, css, role, wait }
 import ./helpers {
-  cards_and_pile, kiln, mouse_to, news, open_game, open_night, pixel, slide_to, throw_at, touch,
+  cards_and_pile, gauges, give_up, kiln, mouse_to, news, open_game, open_night, open_steady, pixel,
+  press_keys, slide_to, throw_at, title, touch,
 }
 import ./picture/ink { Pixel }
 
@@ -19,6 +20,25 @@ test "an unfired pot stands on its shelf, the color of clay" {
   // This is the belly of the big jar, on the top shelf.
   clay = tab.color_at(kiln(), 1042.0, 218.0)
   expect 140 < clay.r < 170 and 120 < clay.g < 145
+}
+
+test "the short firing in README.md goes just as it's shown" {
+  set_time_limit(2m)
+  tab = open_steady()
+  expect title(tab) == "First Fire"
+  tab.reload()
+  for _ in 0..3 {
+    tab.press("space")
+    wait(1200ms)
+  }
+
+  expect gauges(tab, 1) == ["93", "12"] and tab.texts(css(".progress"))[0] == "Just right"
+  press_keys(tab, "d space")
+  wait(1200ms)
+  expect gauges(tab, 2) == ["73", "28"] and tab.texts(css(".progress"))[1] == "Just right"
+  give_up(tab)
+  expect tab.texts(css(".takings")) == ["2 of 5 pots came out as ordered. You made 20 of 50 coins."]
+  expect tab.is_visible(role(:img, "1 of 3 stars"))
 }
 
 fn cards_a_frame_later(tab: BrowserTab) -> List<Text> {
