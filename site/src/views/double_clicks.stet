@@ -1,10 +1,10 @@
-// Keeps the second half of a double click on a button, anywhere on the page, from doing harm.
+// Keeps the second half of a double click on a button, anywhere on the page, from taking the focus
+// off the kiln or throwing a stick.
 //
-// It could do two kinds, and each has to be told in its own way. The browser counts the clicks in a
-// row, but only at a mousedown. That's the event that moves the focus, so `keep_focus` can go by
-// the count. But a throw begins earlier, at a pointerdown, which has no count, and two quick
-// presses that are both on the kiln mustn't count as a double click. So `is_second_half` measures
-// for itself.
+// Each of those has its own way to tell a double click. The browser counts the clicks in a row at a
+// mousedown, which is the event that moves the focus, so `keep_focus` goes by that count. But a
+// throw begins earlier, at a pointerdown, which has no count, and two quick presses that are both
+// on the kiln mustn't be taken for a double click. So `is_second_half` measures for itself.
 import browser
 
 // Two presses that are this close, in time and in pixels, are a double click or tap.
